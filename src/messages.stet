@@ -8,9 +8,22 @@ pub type Node = distinct Int
 // A reader draws a random tag for each request, and routers pass it on unchanged.
 pub type Tag = distinct u32
 
-pub type Message = request(Request) | answer(Answer)
+pub type Message = request(Request) | answer(Answer) | refusal(Tag, Refusal)
 
 pub data Request { tag: Tag, expires: Duration }
 
 // One answer settles all that a neighbor has asked for, and `tags` says which requests those were.
 pub data Answer { content: Text, tags: List<Tag> }
+
+// The reasons are in order, from the least telling to the most.
+pub type Reason = no_route | looped | no_item
+
+// `by` is the node that first gave the reason. If a loop had any part in a refusal, then it holds
+// only for that one tag, and someone else's request might get through.
+pub data Refusal { reason: Reason, by: Node, involves_loop: Bool }
+
+// What to say when two directions have both refused.
+pub fn Refusal.merged_with(self, other: Refusal) -> Refusal {
+  telling = if Int(other.reason) >= Int(@reason) { other } else { self }
+  Refusal { ..telling, involves_loop: @involves_loop or other.involves_loop }
+}

@@ -1,6 +1,6 @@
 // What one router remembers about one name, and the rules that it follows for it. Nothing here
 // sends a message or reads a clock: `handle` is told the time, and returns what to do.
-import ./messages { Answer, Message, Node, Request, Tag }
+import ./messages { Answer, Message, Node, Refusal, Request, Tag }
 import ./routes { Direction }
 
 pub type Input = message(from: Node, Message) | alarm(Alarm)
@@ -13,18 +13,34 @@ pub type Action =
   | note_combined(Tag, behind: Tag)  // This one is only for whoever is watching.
 
 // A neighbor's request, which hasn't been settled yet.
-data Wait { neighbor: Node, expires: Duration }
+data Wait {
+  neighbor: Node,
+  expires: Duration,
+  asked: List<Node> = [],  // Where this tag has been sent.
+  refusals: Map<Node, Refusal> = Map(),
+}
 
 // The request that's out, on behalf of everyone who's waiting.
 data Attempt { neighbor: Node, tag: Tag }
 
+// A refusal that holds for everyone, until the request that it refused expires.
+data DeadEnd { refusal: Refusal, until: Duration }
+
 pub type Pending {
+  router: Node,
   directions: List<Direction>,
   waits: Map<Tag, Wait> = Map(),
+  // When each tag expires. It stays after its wait is settled, as a copy may still be going round.
+  seen: Map<Tag, Duration> = Map(),
+  dead_ends: Map<Node, DeadEnd> = Map(),
   attempt: Attempt? = none,
 }
+  // One request's loop never closes a direction to the others.
+  claim every _, dead_end in @dead_ends { not dead_end.refusal.involves_loop }
 
-pub fn Pending.new(take directions: List<Direction>) -> Pending { Pending { directions } }
+pub fn Pending.new(router: Node, take directions: List<Direction>) -> Pending {
+  Pending { router, directions }
+}
 
 pub fn Pending.handle(edit self, now: Duration, input: Input) -> List<Action> {
   // An answer goes only to neighbors with an unexpired wait.
@@ -49,9 +65,38 @@ pub fn Pending.handle(edit self, now: Duration, input: Input) -> List<Action> {
         and was.expires == wait.expires
   }
 
+  // A request whose tag has been here before is refused, and nothing else happens.
+  claim if input is :message(from, :request(request))
+      and now < request.expires
+      and (old @seen).has(request.tag) {
+    result == [:send(from, :refusal(request.tag, loop_at(@router)))] and identical(self, old self)
+  }
+
+  // As that refusal travels back, it ends no other wait, and refuses nobody else.
+  claim if input is :message(_, :refusal(looping, refusal)) and refusal.involves_loop {
+    (every tag, _ in old @waits { tag == looping or @waits.has(tag) })
+      and identical(@dead_ends, old @dead_ends)
+      and every action in result {
+        if action is :send(_, :refusal(tag, _)) { tag == looping }
+      }
+  }
+
+  // Any other request is refused only when each way onward has refused. If one of those refusals
+  // involved a loop, then so does this one.
+  claim every action in result {
+    if action is :send(to, :refusal(tag, refusal)) {
+      (input is :message(_, :request(_)) and (old @seen).has(tag) and refusal.involves_loop)
+        or every direction in @directions {
+          direction.neighbor == to
+            or (old self).has_refused(now, input, direction.neighbor, tag, refusal.involves_loop)
+        }
+    }
+  }
+
   match input {
     :message(from, :request(request)) => @on_request(now, from, request)
     :message(_, :answer(answer)) => @on_answer(now, answer.content)
+    :message(from, :refusal(tag, refusal)) => @on_refusal(now, from, tag, refusal)
     :alarm(:expiry(tag)) => @on_expiry(now, tag)
   }
 }
@@ -62,20 +107,39 @@ spec fn answers(actions: [Action], neighbor: Node, content: Str) -> Bool {
   }
 }
 
+// Whether a neighbor has refused this tag, or everyone. A loop counts only if `counts_loops`.
+spec fn Pending.has_refused(
+  self,
+  now: Duration,
+  input: Input,
+  neighbor: Node,
+  tag: Tag,
+  counts_loops: Bool,
+) -> Bool {
+  (@dead_ends.get(neighbor) is some(dead_end) and now < dead_end.until)
+    or (@waits.get(tag) is some(wait)
+      and wait.refusals.get(neighbor) is some(earlier)
+      and (counts_loops or not earlier.involves_loop))
+    or (input is :message(from, :refusal(refused, latest))
+      and from == neighbor
+      and (not latest.involves_loop or (counts_loops and refused == tag)))
+}
+
+fn loop_at(router: Node) -> Refusal { Refusal { reason: :looped, by: router, involves_loop: true } }
+
 fn Pending.on_request(edit self, now: Duration, from: Node, request: Request) -> List<Action> {
   Request { tag, expires } = request
   if expires <= now { return [] }
+  if @seen.has(tag) { return [:send(from, :refusal(tag, loop_at(@router)))] }
 
+  @seen[tag] = expires
   @waits[tag] = Wait { neighbor: from, expires }
   var actions: List<Action> = [:set_alarm(expires, :expiry(tag))]
-  if @attempt is some(attempt) {
-    actions.push(:note_combined(tag, attempt.tag))
-  } else if @directions.first_where(direction => direction.neighbor != from) is some(direction) {
-    @attempt = Attempt { neighbor: direction.neighbor, tag }
-    actions.push(:send(direction.neighbor, :request(request)))
-  }
+  actions.append(@refuse_hopeless(now, [tag]))
+  if not @waits.has(tag) { return actions }
 
-  actions
+  if @attempt is some(attempt) { actions.push(:note_combined(tag, attempt.tag)) }
+  actions + @ask_next(now)
 }
 
 fn Pending.on_answer(edit self, now: Duration, content: Str) -> List<Action> {
@@ -89,7 +153,124 @@ fn Pending.on_answer(edit self, now: Duration, content: Str) -> List<Action> {
   tags_by_neighbor.map((neighbor, tags) => Action.send(neighbor, :answer(Answer { content, tags })))
 }
 
+fn Pending.on_refusal(
+  edit self,
+  now: Duration,
+  from: Node,
+  tag: Tag,
+  refusal: Refusal,
+) -> List<Action> {
+  until = @seen.get(tag) else return []
+  if until <= now { return [] }
+
+  if edit @waits.get(tag) is some(wait) { wait.refusals[from] = refusal }
+  if not refusal.involves_loop { @dead_ends[from] = DeadEnd { refusal, until } }
+  if @attempt is some(attempt) and attempt.neighbor == from {
+    if attempt.tag == tag or not refusal.involves_loop { @attempt = none }
+  }
+
+  affected: List<Tag> = if refusal.involves_loop { [tag] } else { @waits.keys() }
+  refusals = @refuse_hopeless(now, affected)
+  refusals + @ask_next(now)
+}
+
 fn Pending.on_expiry(edit self, now: Duration, tag: Tag) -> List<Action> {
   if @waits.get(tag) is some(wait) and wait.expires <= now { @waits.swap_remove(tag) }
+  if @seen.get(tag) is some(expires) and expires <= now { @seen.swap_remove(tag) }
   []
 }
+
+// Why a neighbor is of no use to a wait, if it has said so.
+fn Pending.refusal_from(self, now: Duration, wait: Wait, neighbor: Node) -> Refusal? {
+  if @dead_ends.get(neighbor) is some(dead_end) and now < dead_end.until { return dead_end.refusal }
+  wait.refusals.get(neighbor)
+}
+
+// The refusal for a wait that every direction has refused, apart from the one that it came from.
+fn Pending.verdict(self, now: Duration, wait: Wait) -> Refusal? {
+  claim (result is not none) == @directions.all(direction => {
+    direction.neighbor == wait.neighbor or @refusal_from(now, wait, direction.neighbor) is not none
+  })
+
+  claim if result is some(verdict) {
+    every direction in @directions {
+      direction.neighbor == wait.neighbor
+        or @refusal_from(now, wait, direction.neighbor) is some(refusal)
+          and (verdict.involves_loop or not refusal.involves_loop)
+    }
+  }
+
+  var verdict = Refusal { reason: :no_route, by: @router, involves_loop: false }
+  for direction in @directions {
+    if direction.neighbor == wait.neighbor { continue }
+    verdict = verdict.merged_with(try @refusal_from(now, wait, direction.neighbor))
+  }
+
+  verdict
+}
+
+// Refuses those of these requests that have no direction left.
+fn Pending.refuse_hopeless(edit self, now: Duration, tags: [Tag]) -> List<Action> {
+  claim every action in result {
+    action is :send(to, :refusal(tag, refusal))
+      and tags.has(tag)
+      and (old @waits).get(tag) is some(wait)
+      and wait.neighbor == to
+      and (old self).verdict(now, wait) == refusal
+  }
+
+  claim every tag, wait in @waits { identical((old @waits).get(tag), wait) }
+  claim every tag, _ in old @waits { @waits.has(tag) or tags.has(tag) }
+  claim identical(self, Pending { ..old self, waits: @waits })
+
+  refusals = tags.filter_map(tag => {
+    wait = try @waits.get(tag)
+    if wait.expires <= now { return none }
+    Action.send(wait.neighbor, :refusal(tag, try @verdict(now, wait)))
+  })
+
+  for action in refusals {
+    if action is :send(_, :refusal(tag, _)) { @waits.swap_remove(tag) }
+  }
+
+  refusals
+}
+
+// The first direction that's still worth trying for a wait.
+fn Pending.next_direction(self, now: Duration, wait: Wait) -> Node? {
+  if wait.expires <= now { return none }
+
+  direction = try @directions.first_where(direction => {
+    direction.neighbor != wait.neighbor
+      and not wait.asked.has(direction.neighbor)
+      and @refusal_from(now, wait, direction.neighbor) is none
+  })
+
+  direction.neighbor
+}
+
+// Sends one waiting request on, unless one is out already.
+//
+// A tag that has begun to try directions goes on, or else a stream of newcomers would each try only
+// the first. After it comes the one with the most time left, as the oldest might always be too
+// close to expiring for an answer to get back.
+fn Pending.ask_next(edit self, now: Duration) -> List<Action> {
+  if @attempt is not none { return [] }
+
+  candidates = @waits.filter_map((tag, wait) => {
+    Candidate {
+      tag,
+      neighbor: try @next_direction(now, wait),
+      expires: wait.expires,
+      has_begun: not wait.asked.is_empty(),
+    }
+  })
+
+  best = candidates.max_by(candidate => (candidate.has_begun, candidate.expires)) else return []
+  Candidate { tag, neighbor, expires, .. } = best
+  @waits[tag].asked.push(neighbor)
+  @attempt = Attempt { neighbor, tag }
+  [:send(neighbor, :request(Request { tag, expires }))]
+}
+
+data Candidate { tag: Tag, neighbor: Node, expires: Duration, has_begun: Bool }

@@ -1,7 +1,7 @@
-// In these tests, nodes 1 to 3 ask, and nodes 7 to 9 are asked.
+// In these tests, the router is node 0, nodes 1 to 3 ask, and nodes 7 to 9 are asked.
 
 fn toward(neighbors: [Int]) -> Pending {
-  Pending(neighbors.map(neighbor => Direction { neighbor: Node(neighbor), matched: 1 }))
+  Pending(Node(0), neighbors.map(neighbor => Direction { neighbor: Node(neighbor), matched: 1 }))
 }
 
 // Handles an input, and describes the messages that it causes.
@@ -11,6 +11,10 @@ fn Pending.sends(edit self, now: Duration, input: Input) -> List<Text> {
     match message {
       :request(request) => "ask {to} with {request.tag}"
       :answer(answer) => "answer {to} for {answer.tags}"
+      :refusal(tag, refusal) => {
+        scope = if refusal.involves_loop { " alone" } else { "" }
+        "refuse {to} for {tag}{scope}: {refusal.reason.name} at {refusal.by}"
+      }
     }
   })
 }
@@ -21,6 +25,11 @@ fn request(from: Int, tag: u32, expires: Duration = 4s) -> Input {
 
 fn answer(from: Int) -> Input {
   :message(Node(from), :answer(Answer { content: "hi", tags: [] }))
+}
+
+fn refused(from: Int, tag: u32, reason: messages.Reason) -> Input {
+  refusal = Refusal { reason, by: Node(from), involves_loop: reason == :looped }
+  :message(Node(from), :refusal(Tag(tag), refusal))
 }
 
 test "requests are combined, and each neighbor gets one answer" {
@@ -47,4 +56,45 @@ test "a request that arrives expired is ignored" {
 test "a request isn't sent back where it came from" {
   var pending = toward([7, 8])
   expect pending.sends(0ms, request(7, 10)) == ["ask 8 with 10"]
+}
+
+test "a request with nowhere to go is refused" {
+  var pending = toward([7])
+  expect pending.sends(0ms, request(7, 10)) == ["refuse 7 for 10: no_route at 0"]
+}
+
+test "each refusal moves on to the next direction, and the last is passed to everyone" {
+  var pending = toward([7, 8])
+  _ = pending.sends(0ms, request(1, 10))
+  _ = pending.sends(0ms, request(2, 20))
+  expect pending.sends(1ms, refused(7, 10, :no_item)) == ["ask 8 with 10"]
+  expect pending.sends(2ms, refused(8, 10, :no_route))
+    == ["refuse 1 for 10: no_item at 7", "refuse 2 for 20: no_item at 7"]
+}
+
+test "a refusal is remembered until the refused request expires" {
+  var pending = toward([7])
+  _ = pending.sends(0ms, request(1, 10, expires: 1s))
+  _ = pending.sends(1ms, refused(7, 10, :no_item))
+  expect pending.sends(999ms, request(2, 20)) == ["refuse 2 for 20: no_item at 7"]
+  expect pending.sends(1s, request(3, 30)) == ["ask 7 with 30"]
+}
+
+test "a request that comes round again is refused, and its first wait stands" {
+  var pending = toward([7])
+  _ = pending.sends(0ms, request(1, 10))
+  _ = pending.sends(0ms, request(2, 20))
+  expect pending.sends(5ms, request(2, 10)) == ["refuse 2 for 10 alone: looped at 0"]
+  expect pending.sends(9ms, answer(7)) == ["answer 1 for [10]", "answer 2 for [20]"]
+  expect pending.sends(10ms, request(3, 10)) == ["refuse 3 for 10 alone: looped at 0"]
+}
+
+test "whoever was combined with a looping request gets a turn" {
+  var pending = toward([7, 8])
+  _ = pending.sends(0ms, request(1, 10))
+  _ = pending.sends(0ms, request(2, 20))
+  expect pending.sends(1ms, refused(7, 10, :looped)) == ["ask 8 with 10"]
+  expect pending.sends(2ms, refused(8, 10, :no_item))
+    == ["refuse 1 for 10 alone: no_item at 8", "ask 7 with 20"]
+  expect pending.sends(3ms, answer(7)) == ["answer 2 for [20]"]
 }
