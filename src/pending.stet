@@ -1,16 +1,18 @@
 // What one router remembers about one name, and the rules that it follows for it. Nothing here
 // sends a message or reads a clock: `handle` is told the time, and returns what to do.
 import ./messages { Answer, Message, Node, Refusal, Request, Tag }
-import ./routes { Direction }
+import ./routes { Direction, is_longest_first }
 
 pub type Input = message(from: Node, Message) | alarm(Alarm)
 
-pub type Alarm = expiry(Tag)
+pub type Alarm = expiry(Tag) | patience
 
 pub type Action =
   | send(to: Node, Message)
   | set_alarm(at: Duration, Alarm)
-  | note_combined(Tag, behind: Tag)  // This one is only for whoever is watching.
+  // The notes are only for whoever is watching.
+  | note_combined(Tag, behind: Tag)
+  | note_timeout(Tag, neighbor: Node)
 
 // A neighbor's request, which hasn't been settled yet.
 data Wait {
@@ -21,13 +23,14 @@ data Wait {
 }
 
 // The request that's out, on behalf of everyone who's waiting.
-data Attempt { neighbor: Node, tag: Tag }
+data Attempt { neighbor: Node, tag: Tag, deadline: Duration }
 
 // A refusal that holds for everyone, until the request that it refused expires.
 data DeadEnd { refusal: Refusal, until: Duration }
 
 pub type Pending {
   router: Node,
+  patience: Duration,  // How long a direction has to itself, before another is tried.
   directions: List<Direction>,
   waits: Map<Tag, Wait> = Map(),
   // When each tag expires. It stays after its wait is settled, as a copy may still be going round.
@@ -35,11 +38,15 @@ pub type Pending {
   dead_ends: Map<Node, DeadEnd> = Map(),
   attempt: Attempt? = none,
 }
+  claim is_longest_first(@directions)
+  claim every tag, wait in @waits { @seen.get(tag) == wait.expires }
   // One request's loop never closes a direction to the others.
   claim every _, dead_end in @dead_ends { not dead_end.refusal.involves_loop }
 
-pub fn Pending.new(router: Node, take directions: List<Direction>) -> Pending {
-  Pending { router, directions }
+pub fn Pending.new(router: Node, patience: Duration, take directions: List<Direction>) -> Pending {
+  proved require is_longest_first(directions)
+
+  Pending { router, patience, directions }
 }
 
 pub fn Pending.handle(edit self, now: Duration, input: Input) -> List<Action> {
@@ -50,10 +57,16 @@ pub fn Pending.handle(edit self, now: Duration, input: Input) -> List<Action> {
     }
   }
 
-  // Each of them gets it, and then nobody is waiting.
+  // Each of them gets it, just once, and then nobody is waiting.
   claim if input is :message(_, :answer(answer)) {
     @waits.is_empty() and every _, wait in old @waits {
       if now < wait.expires { answers(result, wait.neighbor, answer.content) }
+    }
+  }
+
+  claim if input is :message(_, :answer(_)) {
+    every neighbor: Node {
+      result.count(action => action is :send(to, _) and to == neighbor) <= 1
     }
   }
 
@@ -93,17 +106,70 @@ pub fn Pending.handle(edit self, now: Duration, input: Input) -> List<Action> {
     }
   }
 
+  // An unexpired wait ends only with an answer or a refusal to that neighbor.
+  claim every tag, wait in old @waits {
+    if now < wait.expires and not @waits.has(tag) {
+      input is :message(_, :answer(_)) or refuses(result, wait.neighbor, tag)
+    }
+  }
+
+  // While a request is out, no other is sent until there's an answer, a refusal or a timeout.
+  claim if (old @attempt) is some(attempt) and not ends(attempt, now, input) {
+    @attempt == attempt and every action in result { action is not :send(_, :request(_)) }
+  }
+
+  // At most one is sent at a time. It's then the one that's out, for the router's whole patience
+  // unless it expires sooner.
+  claim result.count(action => action is :send(_, :request(_))) <= 1
+  claim every action in result {
+    if action is :send(neighbor, :request(Request { tag, expires })) {
+      @attempt == Attempt { neighbor, tag, deadline: min(now + @patience, expires) }
+    }
+  }
+
+  // It goes to a direction only if each one with a longer match has been tried, or is its source.
+  claim every action in result {
+    if action is :send(to, :request(request)) { @is_longest_left(now, request.tag, to) }
+  }
+
   match input {
     :message(from, :request(request)) => @on_request(now, from, request)
     :message(_, :answer(answer)) => @on_answer(now, answer.content)
     :message(from, :refusal(tag, refusal)) => @on_refusal(now, from, tag, refusal)
     :alarm(:expiry(tag)) => @on_expiry(now, tag)
+    :alarm(:patience) => @on_patience(now)
   }
 }
 
 spec fn answers(actions: [Action], neighbor: Node, content: Str) -> Bool {
   any action in actions {
     action is :send(to, :answer(answer)) and to == neighbor and answer.content == content
+  }
+}
+
+spec fn refuses(actions: [Action], neighbor: Node, tag: Tag) -> Bool {
+  any action in actions {
+    action is :send(to, :refusal(refused, _)) and to == neighbor and refused == tag
+  }
+}
+
+spec fn ends(attempt: Attempt, now: Duration, input: Input) -> Bool {
+  match input {
+    :message(_, :request(_)) | :alarm(:expiry(_)) => false
+    :message(_, :answer(_)) => true
+    :message(from, :refusal(_, _)) => from == attempt.neighbor
+    :alarm(:patience) => attempt.deadline <= now
+  }
+}
+
+spec fn Pending.is_longest_left(self, now: Duration, tag: Tag, neighbor: Node) -> Bool {
+  @waits.get(tag) is some(wait) and any chosen in @directions {
+    chosen.neighbor == neighbor and every other in @directions {
+      other.matched <= chosen.matched
+        or other.neighbor == wait.neighbor
+        or (other.neighbor != neighbor and wait.asked.has(other.neighbor))
+        or @refusal_from(now, wait, other.neighbor) is not none
+    }
   }
 }
 
@@ -143,14 +209,41 @@ fn Pending.on_request(edit self, now: Duration, from: Node, request: Request) ->
 }
 
 fn Pending.on_answer(edit self, now: Duration, content: Str) -> List<Action> {
-  var tags_by_neighbor = Map<Node, List<Tag>>()
-  for tag, wait in @waits {
-    if now < wait.expires { tags_by_neighbor.get_or_insert(wait.neighbor, []).push(tag) }
+  claim every action in result {
+    action is :send(to, :answer(_)) and (old self).unexpired_tags(now).has(to)
+  }
+
+  claim every neighbor, _ in (old self).unexpired_tags(now) { answers(result, neighbor, content) }
+  claim every neighbor: Node {
+    result.count(action => action is :send(to, _) and to == neighbor) <= 1
+  }
+
+  var actions = List<Action>()
+  for neighbor, tags in @unexpired_tags(now) {
+    actions.push(:send(neighbor, :answer(Answer { content, tags })))
   }
 
   @waits.clear()
   @attempt = none
-  tags_by_neighbor.map((neighbor, tags) => Action.send(neighbor, :answer(Answer { content, tags })))
+  actions
+}
+
+// The tags that each neighbor is waiting on.
+fn Pending.unexpired_tags(self, now: Duration) -> Map<Node, List<Tag>> {
+  claim every neighbor, _ in result {
+    any _, wait in @waits { wait.neighbor == neighbor and now < wait.expires }
+  }
+
+  claim every _, wait in @waits {
+    if now < wait.expires { result.has(wait.neighbor) }
+  }
+
+  var tags = Map<Node, List<Tag>>()
+  for tag, wait in @waits {
+    if now < wait.expires { tags.get_or_insert(wait.neighbor, []).push(tag) }
+  }
+
+  tags
 }
 
 fn Pending.on_refusal(
@@ -178,6 +271,17 @@ fn Pending.on_expiry(edit self, now: Duration, tag: Tag) -> List<Action> {
   if @waits.get(tag) is some(wait) and wait.expires <= now { @waits.swap_remove(tag) }
   if @seen.get(tag) is some(expires) and expires <= now { @seen.swap_remove(tag) }
   []
+}
+
+// Silence isn't a refusal. The neighbor may be trying other directions itself, so everyone goes on
+// waiting, and its answer is still welcome.
+fn Pending.on_patience(edit self, now: Duration) -> List<Action> {
+  attempt = @attempt else return []
+  if now < attempt.deadline { return [] }
+
+  var actions: List<Action> = [:note_timeout(attempt.tag, attempt.neighbor)]
+  @attempt = none
+  actions + @ask_next(now)
 }
 
 // Why a neighbor is of no use to a wait, if it has said so.
@@ -220,7 +324,7 @@ fn Pending.refuse_hopeless(edit self, now: Duration, tags: [Tag]) -> List<Action
   }
 
   claim every tag, wait in @waits { identical((old @waits).get(tag), wait) }
-  claim every tag, _ in old @waits { @waits.has(tag) or tags.has(tag) }
+  claim every tag, wait in old @waits { @waits.has(tag) or refuses(result, wait.neighbor, tag) }
   claim identical(self, Pending { ..old self, waits: @waits })
 
   refusals = tags.filter_map(tag => {
@@ -238,15 +342,23 @@ fn Pending.refuse_hopeless(edit self, now: Duration, tags: [Tag]) -> List<Action
 
 // The first direction that's still worth trying for a wait.
 fn Pending.next_direction(self, now: Duration, wait: Wait) -> Node? {
+  claim if result is some(neighbor) {
+    not wait.asked.has(neighbor) and any chosen in @directions {
+      chosen.neighbor == neighbor and every other in @directions {
+        other.matched <= chosen.matched or not @is_open(now, wait, other.neighbor)
+      }
+    }
+  }
+
   if wait.expires <= now { return none }
 
-  direction = try @directions.first_where(direction => {
-    direction.neighbor != wait.neighbor
-      and not wait.asked.has(direction.neighbor)
-      and @refusal_from(now, wait, direction.neighbor) is none
-  })
+  @directions.first_where(direction => @is_open(now, wait, direction.neighbor))?.neighbor
+}
 
-  direction.neighbor
+fn Pending.is_open(self, now: Duration, wait: Wait, neighbor: Node) -> Bool {
+  neighbor != wait.neighbor
+    and not wait.asked.has(neighbor)
+    and @refusal_from(now, wait, neighbor) is none
 }
 
 // Sends one waiting request on, unless one is out already.
@@ -255,6 +367,15 @@ fn Pending.next_direction(self, now: Duration, wait: Wait) -> Node? {
 // the first. After it comes the one with the most time left, as the oldest might always be too
 // close to expiring for an answer to get back.
 fn Pending.ask_next(edit self, now: Duration) -> List<Action> {
+  claim every action in result {
+    if action is :send(to, :request(request)) { @is_longest_left(now, request.tag, to) }
+  }
+
+  // A router is never idle while a request has a direction left to try.
+  claim (@attempt is none)
+    == (old @attempt is none
+      and every _, wait in old @waits { (old self).next_direction(now, wait) is none })
+
   if @attempt is not none { return [] }
 
   candidates = @waits.filter_map((tag, wait) => {
@@ -269,8 +390,9 @@ fn Pending.ask_next(edit self, now: Duration) -> List<Action> {
   best = candidates.max_by(candidate => (candidate.has_begun, candidate.expires)) else return []
   Candidate { tag, neighbor, expires, .. } = best
   @waits[tag].asked.push(neighbor)
-  @attempt = Attempt { neighbor, tag }
-  [:send(neighbor, :request(Request { tag, expires }))]
+  deadline = min(now + @patience, expires)
+  @attempt = Attempt { neighbor, tag, deadline }
+  [:send(neighbor, :request(Request { tag, expires })), :set_alarm(deadline, :patience)]
 }
 
 data Candidate { tag: Tag, neighbor: Node, expires: Duration, has_begun: Bool }

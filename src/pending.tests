@@ -1,7 +1,10 @@
 // In these tests, the router is node 0, nodes 1 to 3 ask, and nodes 7 to 9 are asked.
 
 fn toward(neighbors: [Int]) -> Pending {
-  Pending(Node(0), neighbors.map(neighbor => Direction { neighbor: Node(neighbor), matched: 1 }))
+  Pending(Node(0), 100ms, neighbors.map(neighbor => Direction {
+    neighbor: Node(neighbor),
+    matched: 1,
+  }))
 }
 
 // Handles an input, and describes the messages that it causes.
@@ -97,4 +100,37 @@ test "whoever was combined with a looping request gets a turn" {
   expect pending.sends(2ms, refused(8, 10, :no_item))
     == ["refuse 1 for 10 alone: no_item at 8", "ask 7 with 20"]
   expect pending.sends(3ms, answer(7)) == ["answer 2 for [20]"]
+}
+
+test "a timeout moves on to the next direction, and a late answer still counts" {
+  var pending = toward([7, 8])
+  expect pending.handle(0ms, request(1, 10)).has(:set_alarm(100ms, :patience))
+  expect pending.sends(99ms, :alarm(:patience)) == []
+  expect pending.sends(100ms, :alarm(:patience)) == ["ask 8 with 10"]
+  expect pending.sends(101ms, refused(8, 10, :no_route)) == []
+  expect pending.sends(300ms, answer(7)) == ["answer 1 for [10]"]
+}
+
+test "after a timeout, the request with the most time left has a turn" {
+  var pending = toward([7])
+  _ = pending.sends(0ms, request(1, 10, expires: 50ms))
+  _ = pending.sends(1ms, request(2, 20, expires: 51ms))
+  _ = pending.sends(2ms, request(3, 30, expires: 900ms))
+  expect pending.sends(50ms, :alarm(:patience)) == ["ask 7 with 30"]
+}
+
+test "newcomers don't keep a router on a silent direction" {
+  var pending = toward([7, 8])
+  _ = pending.sends(0ms, request(1, 10, expires: 1s))
+  _ = pending.sends(90ms, request(2, 20, expires: 2s))
+  expect pending.sends(100ms, :alarm(:patience)) == ["ask 8 with 10"]
+}
+
+test "a late refusal of an earlier tag's loop doesn't end the current attempt" {
+  var pending = toward([7])
+  _ = pending.sends(0ms, request(1, 10))
+  _ = pending.sends(0ms, request(2, 20))
+  _ = pending.sends(0ms, request(3, 30, expires: 1s))
+  expect pending.sends(100ms, :alarm(:patience)) == ["ask 7 with 20"]
+  expect pending.sends(101ms, refused(7, 10, :looped)) == ["refuse 1 for 10 alone: looped at 7"]
 }
