@@ -49,6 +49,15 @@ pub fn Pending.new(router: Node, patience: Duration, take directions: List<Direc
   Pending { router, patience, directions }
 }
 
+pub fn Pending.waiting_tags(self) -> List<Tag> { @waits.keys() }
+
+// Whether every request has expired, so that there's nothing left to remember.
+pub fn Pending.is_spent(self) -> Bool {
+  claim if result { @waits.is_empty() }
+
+  @seen.is_empty()
+}
+
 pub fn Pending.handle(edit self, now: Duration, input: Input) -> List<Action> {
   // An answer goes only to neighbors with an unexpired wait.
   claim every action in result {
