@@ -1,0 +1,37 @@
+// What's to be simulated. parser.stet reads it from a file.
+import ./messages { Node }
+import ./names { Name }
+
+pub data Scenario {
+  seed: Int = 1,
+  patience: Duration = 500ms,
+  members: List<Member> = [],              // A Node is a position in this list.
+  links: Map<(Node, Node), Link> = Map(),  // The lower Node is first.
+  set_routes: List<SetRoute> = [],
+  asks: List<Ask> = [],
+}
+
+// Readers that were declared together share a name, and each has a number.
+pub data Member { name: Text, number: Int? = none, role: Role }
+
+pub type Role = router | publisher(Publisher) | reader(router: Node)
+
+pub data Publisher { takes: Duration, prefixes: Set<Name> = Set(), items: Map<Name, Text> = Map() }
+
+pub data Link { delay: Duration }
+
+// A route that was set by hand, and not learned from an advertisement.
+pub data SetRoute { router: Node, prefix: Name, neighbor: Node }
+
+pub data Ask { reader: Node, name: Name, at: Duration, expires: Duration }
+
+pub fn link_key(a: Node, b: Node) -> (Node, Node) {
+  if a < b { (a, b) } else { (b, a) }
+}
+
+pub fn Scenario.member(self, node: Node) -> edit Member { @members[Int(node)] }
+
+pub fn Scenario.label(self, node: Node) -> Text {
+  member = @member(node)
+  if member.number is some(number) { "{member.name}[{number}]" } else { member.name }
+}
