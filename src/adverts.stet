@@ -1,0 +1,74 @@
+// Spreads the publishers' prefixes through the network, before any request is made.
+//
+// A router tells each neighbor its best delay to a prefix, leaving out what it learned from that
+// neighbor. So every router learns every direction that leads to a publisher without doubling
+// back, including the long ways round that it will need when the short one fails.
+import ./messages { Node }
+import ./names { Name }
+import ./routes { Routes }
+import ./scenario { Scenario }
+
+data Offer { delay: Duration, from: Node, to: Node }
+
+// For each node, the routers that it's linked to, and those links' delays.
+type Neighbors = List<List<(Node, Duration)>>
+
+// The routes of each node, by its position. Only routers have any.
+pub fn routes_for(plan: Scenario) -> List<Routes> {
+  var tables = plan.members.map(_ => Routes())
+  for route in plan.set_routes { tables[Int(route.router)].add(route.prefix, route.neighbor) }
+
+  neighbors = router_neighbors(plan)
+  for prefix, publishers in advertisers(plan) {
+    for offer in spread(neighbors, publishers) { tables[Int(offer.to)].add(prefix, offer.from) }
+  }
+
+  tables
+}
+
+fn router_neighbors(plan: Scenario) -> Neighbors {
+  var neighbors = plan.members.map(_ => List<(Node, Duration)>())
+  for (a, b), link in plan.links {
+    if plan.member(b).role is :router { neighbors[Int(a)].push((b, link.delay)) }
+    if plan.member(a).role is :router { neighbors[Int(b)].push((a, link.delay)) }
+  }
+
+  neighbors
+}
+
+fn advertisers(plan: Scenario) -> Map<Name, List<Node>> {
+  var found = Map<Name, List<Node>>()
+  for index, member in plan.members {
+    :publisher(publisher) = member.role else continue
+    for prefix in publisher.prefixes { found.get_or_insert(prefix, []).push(Node(index)) }
+  }
+
+  found
+}
+
+fn is_better(a: Offer, b: Offer) -> Bool { (a.delay, Int(a.from)) < (b.delay, Int(b.from)) }
+
+// Every offer that's made for one prefix, with the best first. This is Dijkstra's algorithm, except
+// that a router also passes its second-best offer to the neighbor that made its best.
+fn spread(neighbors: Neighbors, publishers: [Node]) -> List<Offer> {
+  var queue = Heap<Offer>(), made = List<Offer>(), heard_from = Map<Node, List<Node>>()
+  for from in publishers {
+    for (to, delay) in neighbors[Int(from)] { queue.push(Offer { delay, from, to }, is_better) }
+  }
+
+  while queue.pop(is_better) is some(offer) {
+    made.push(offer)
+    edit sources = heard_from.get_or_insert(offer.to, [])
+    sources.push(offer.from)
+    if sources.size > 2 { continue }
+
+    for (to, delay) in neighbors[Int(offer.to)] {
+      is_news = if sources.size == 1 { to != sources[0] } else { to == sources[0] }
+      if is_news {
+        queue.push(Offer { delay: offer.delay + delay, from: offer.to, to }, is_better)
+      }
+    }
+  }
+
+  made
+}
