@@ -1,0 +1,24 @@
+// What happened in a simulation.
+import ./messages { Message, Node, Refusal, Tag }
+import ./names { Name }
+import ./scenario { Ask }
+
+// The events are in order of time, and the outcomes in the order of the scenario's requests.
+pub data History { events: List<Event> = [], outcomes: List<Outcome> = [] }
+
+// A position in `History.events`.
+pub type EventId = Int
+
+// `cause` links a message's arrival to its sending, and that to the arrival that prompted it.
+pub data Event { at: Duration, node: Node, name: Name, cause: EventId?, what: What }
+
+pub type What =
+  | sent(to: Node, Message)
+  | received(from: Node, Message)
+  | combined(Tag, behind: Tag)
+  | timed_out(Tag, neighbor: Node)
+  | finished_late(Tag)  // A publisher had the answer ready only after the request expired.
+
+pub data Outcome { ask: Ask, tag: Tag, ending: Ending }
+
+pub type Ending = answered(arrival: EventId) | refused(at: Duration, Refusal) | expired

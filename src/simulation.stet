@@ -1,0 +1,173 @@
+// Runs a scenario: it carries messages between the routers, and plays the readers and publishers.
+import random
+import ./adverts
+import ./history { Ending, Event, EventId, History, Outcome, What }
+import ./messages { Answer, Message, Node, Refusal, Request, Tag }
+import ./names { Name }
+import ./pending { Alarm, Input }
+import ./router { Router }
+import ./scenario { Publisher, Scenario, link_key }
+
+// Something that's due to happen at a node. `order` settles ties, so that runs repeat.
+data Task { at: Duration, order: Int, node: Node, name: Name, cause: EventId?, job: Job }
+
+type Job =
+  | ask(outcome: Int)
+  | deliver(from: Node, Message)
+  | ring(Alarm)
+  | publish(to: Node, Request, content: Text)
+
+type Simulation {
+  plan: read Scenario,
+  routers: Map<Node, Router>,
+  history: History,
+  queue: Heap<Task> = Heap(),
+  scheduled: Int = 0,
+  // The positions of the outcomes that a reader has asked for under a name, and had no reply to.
+  open_asks: Map<(Node, Name), List<Int>> = Map(),
+}
+
+// This ends because every request expires, and nothing is sent for one that has.
+pub fn run(plan: Scenario) -> History {
+  var simulation = Simulation {
+    plan,
+    routers: start_routers(plan),
+    history: History { outcomes: tag_requests(plan) },
+  }
+
+  for index, ask in plan.asks {
+    simulation.schedule(ask.at, ask.reader, ask.name, none, :ask(index))
+  }
+
+  while simulation.queue.pop(is_sooner) is some(task) { simulation.perform(task) }
+
+  simulation.history
+}
+
+fn start_routers(plan: Scenario) -> Map<Node, Router> {
+  var routers = Map<Node, Router>()
+  for index, routes in take adverts.routes_for(plan) {
+    node = Node(index)
+    if plan.member(node).role is :router { routers[node] = Router(node, plan.patience, routes) }
+  }
+
+  routers
+}
+
+// A tag that's been drawn already is drawn again, so the history can tell requests apart by tag.
+fn tag_requests(plan: Scenario) -> List<Outcome> {
+  var rng = random.new(plan.seed), drawn = Set<Tag>()
+  plan.asks.map(ask => {
+    loop {
+      tag = Tag(u32.wrap(rng.next()))
+      if drawn.add(tag) { return Outcome { ask, tag, ending: :expired } }
+    }
+  })
+}
+
+fn is_sooner(a: Task, b: Task) -> Bool { (a.at, a.order) < (b.at, b.order) }
+
+fn Simulation.schedule(edit self, at: Duration, node: Node, name: Name, cause: EventId?, job: Job) {
+  @queue.push(Task { at, order: @scheduled, node, name, cause, job }, is_sooner)
+  @scheduled += 1
+}
+
+fn Simulation.record(edit self, task: Task, take what: What) -> ignorable EventId {
+  @history.events.push(Event {
+    at: task.at,
+    node: task.node,
+    name: task.name,
+    cause: task.cause,
+    what,
+  })
+
+  @history.events.size - 1
+}
+
+fn Simulation.send(edit self, task: Task, to: Node, message: Message) {
+  sending = @record(task, :sent(to, message))
+  arrives = task.at + @plan.links[link_key(task.node, to)].delay
+  @schedule(arrives, to, task.name, sending, :deliver(task.node, message))
+}
+
+fn Simulation.perform(edit self, task: Task) {
+  match task.job {
+    :ask(index) => @ask(task, index)
+    :deliver(from, message) => @deliver(task, from, message)
+    :ring(alarm) => @tell_router(task, :alarm(alarm))
+    :publish(to, request, content) => @publish(task, to, request, content)
+  }
+}
+
+fn Simulation.deliver(edit self, task: Task, from: Node, message: Message) {
+  arrival = @record(task, :received(from, message))
+  reaction = Task { ..task, cause: arrival }
+  match @plan.member(task.node).role {
+    :router => @tell_router(reaction, :message(from, message))
+    :publisher(publisher) => @tell_publisher(reaction, publisher, from, message)
+    :reader(_) => @tell_reader(task, arrival, message)
+  }
+}
+
+fn Simulation.tell_router(edit self, task: Task, input: Input) {
+  for action in @routers[task.node].handle(task.at, task.name, input) {
+    match action {
+      :send(to, message) => @send(task, to, message)
+      :set_alarm(at, alarm) => @schedule(at, task.node, task.name, none, :ring(alarm))
+      :note_combined(tag, behind) => @record(task, :combined(tag, behind))
+      :note_timeout(tag, neighbor) => @record(task, :timed_out(tag, neighbor))
+    }
+  }
+}
+
+fn Simulation.tell_publisher(
+  edit self,
+  task: Task,
+  publisher: Publisher,
+  from: Node,
+  message: Message,
+) {
+  :request(request) = message else panic("a publisher asks for nothing, so it gets no replies")
+  if request.expires <= task.at { return }
+
+  if publisher.items.get(task.name) is some(content) {
+    ready = task.at + publisher.takes
+    @schedule(ready, task.node, task.name, task.cause, :publish(from, request, content))
+  } else {
+    refusal = Refusal { reason: :no_item, by: task.node, involves_loop: false }
+    @send(task, from, :refusal(request.tag, refusal))
+  }
+}
+
+fn Simulation.publish(edit self, task: Task, to: Node, request: Request, content: Str) {
+  if task.at < request.expires {
+    @send(task, to, :answer(Answer { content, tags: [request.tag] }))
+  } else {
+    @record(task, :finished_late(request.tag))
+  }
+}
+
+fn Simulation.ask(edit self, task: Task, index: Int) {
+  :reader(router) = @plan.member(task.node).role else panic("only a reader asks")
+  Outcome { ask, tag, .. } = @history.outcomes[index]
+  @open_asks.get_or_insert((task.node, task.name), []).push(index)
+  @send(task, router, :request(Request { tag, expires: ask.expires }))
+}
+
+// An answer settles all of the reader's unexpired requests for the name, and a refusal just one.
+fn Simulation.tell_reader(edit self, task: Task, arrival: EventId, message: Message) {
+  edit open = @open_asks[(task.node, task.name)]
+  open.retain(index => {
+    edit outcome = @history.outcomes[index]
+    if outcome.ask.expires <= task.at { return false }
+
+    outcome.ending = match message {
+      :answer(_) => Ending.answered(arrival)
+      :refusal(tag, refusal) if tag == outcome.tag => :refused(task.at, refusal)
+      :refusal(_, _) => return true
+      :request(_) => panic("no route leads to a reader")
+    }
+
+    false
+  })
+}

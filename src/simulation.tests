@@ -1,0 +1,90 @@
+import ./parser
+
+// How each request ended, with repeats counted, and how many requests the publishers heard.
+fn endings(text: Str) -> Text {
+  plan = parser.parse(text)
+  past = run(plan)
+  var counts = Map<Text, Int>()
+  for outcome in past.outcomes {
+    counts.increment(match outcome.ending {
+      :answered(arrival) => "answered at {past.events[arrival].at}"
+      :refused(_, refusal) => "{refusal.reason.name} at {plan.label(refusal.by)}"
+      :expired => "expired"
+    })
+  }
+
+  heard = past.events.count(event => {
+    event.what is :received(_, _) and plan.member(event.node).role is :publisher(_)
+  })
+
+  "{counts.map((ending, count) => "{count} {ending}").join(", ")}; heard {heard}"
+}
+
+const town = """
+  router core east west
+  link core east 10ms
+  link core west 20ms
+  publisher paper takes 30ms
+  link paper core 5ms
+  advertise paper /news
+  item paper /news/today Rain
+  reader ann at east
+  reader fans at east count 200
+  reader critics at west count 100
+  """
+
+test "hundreds of readers cost the publisher one request" {
+  expect endings("{town}\nask fans /news/today\nask critics /news/today")
+    == "200 answered at 62ms, 100 answered at 72ms; heard 1"
+}
+
+test "hundreds who want a missing item cost it one too" {
+  expect endings("{town}\nask fans /news/no every 1ms\nask critics /news/no")
+    == "300 no_item at paper; heard 1"
+}
+
+test "half a name part matches nothing" {
+  expect endings("{town}\nask ann /newsletter") == "1 no_route at east; heard 0"
+}
+
+test "an answer has to arrive before the request expires" {
+  expect endings("{town}\nask ann /news/today lifetime 63ms") == "1 answered at 62ms; heard 1"
+  expect endings("{town}\nask ann /news/today lifetime 62ms") == "1 expired; heard 1"
+}
+
+test "those behind a request that expires are asked for again" {
+  expect endings("{town}\nask ann /news/today lifetime 20ms\nask fans /news/today at 1ms")
+    == "1 expired, 200 answered at 81ms; heard 2"
+}
+
+test "a shorter prefix is tried when the longer one's publisher refuses" {
+  mirror = "publisher mirror\nlink mirror east 1ms\nadvertise mirror /\nitem mirror /news/old"
+  expect endings("{town}\n{mirror}\nask ann /news/old") == "1 answered at 34ms; heard 2"
+}
+
+// The routes that are set by hand lead round the ring, and only `a` has another.
+const ring = """
+  router a b c
+  link a b 10ms
+  link b c 10ms
+  link c a 10ms
+  route a /x b
+  route b /x c
+  route c /x a
+  publisher paper
+  link paper a 1ms
+  advertise paper /
+  item paper /x
+  reader ann at a
+  reader cy at c
+  """
+
+test "a loop is refused, and those who joined it are still answered" {
+  expect endings("{ring}\nask ann /x\nask cy /x at 25ms")
+    == "1 answered at 64ms, 1 answered at 74ms; heard 1"
+}
+
+test "routers that are waiting for each other time out, and look elsewhere" {
+  expect endings("{ring}\nask ann /x\nask cy /x")
+    == "1 answered at 504ms, 1 answered at 514ms; heard 1"
+}
