@@ -1,6 +1,7 @@
 // Reads the values on one line of a scenario.
 import time
 import ./names { Name }
+import ./scenario { Percent, Window }
 
 pub data Problem { message: Text }
 
@@ -35,6 +36,23 @@ pub fn positive_duration(word: Str) -> Duration {
 pub fn number(word: Str, least: Int) -> Int {
   if word.to_int() is some(value) and value >= least { return value }
   fail problem("expected a whole number from {least} up, but found {word}")
+}
+
+pub fn percent(word: Str) -> Percent {
+  if word.strip_suffix("%")?.to_int() is some(number) and Percent.of(number) is some(value) {
+    return value
+  }
+
+  fail problem("expected a whole percentage from 0% to 100%, but found {word}")
+}
+
+// Reads `from TIME until TIME`, either of which may be left out.
+pub fn window(words: [Str]) -> Window {
+  found = options(words, ["from", "until"])
+  from = duration(found.get("from") else "0s")
+  until = found.get("until").map(word => duration(word))
+  if until is some(end) and end <= from { fail problem("a fault has to end after it begins") }
+  Window { from, until }
 }
 
 pub fn name(word: Str) -> Name {

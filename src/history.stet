@@ -1,4 +1,5 @@
 // What happened in a simulation.
+import ./faults { Loss }
 import ./messages { Message, Node, Refusal, Tag }
 import ./names { Name }
 import ./scenario { Ask }
@@ -15,6 +16,8 @@ pub data Event { at: Duration, node: Node, name: Name, cause: EventId?, what: Wh
 pub type What =
   | sent(to: Node, Message)
   | received(from: Node, Message)
+  | lost(from: Node, Message, Loss)  // This is recorded where and when it would have arrived.
+  | forgot(Tag)                      // The node crashed while it held this request.
   | combined(Tag, behind: Tag)
   | timed_out(Tag, neighbor: Node)
   | finished_late(Tag)  // A publisher had the answer ready only after the request expired.

@@ -1,7 +1,9 @@
 // Reads a scenario. README.md describes its lines.
 import ./fields { Problem, problem }
 import ./messages { Node }
-import ./scenario { Ask, Link, Member, Publisher, Role, Scenario, SetRoute, link_key }
+import ./scenario {
+  Ask, Link, LinkFault, Member, Publisher, Role, Scenario, SetRoute, Window, link_key,
+}
 
 pub data Mistake { line: Int, message: Text }
 
@@ -16,6 +18,10 @@ table Keyword | usage: Str {
   item        | "PUBLISHER /NAME [TEXT...]"
   route       | "ROUTER /PREFIX NEIGHBOR"
   ask         | "READER /NAME [at TIME] [every TIME] [lifetime TIME]"
+  crash       | "NODE [from TIME] [until TIME]"
+  cut         | "NODE NODE [from TIME] [until TIME]"
+  lose        | "NODE NODE PERCENT% [from TIME] [until TIME]"
+  slow        | "NODE NODE TIME [from TIME] [until TIME]"
 }
 
 // Sums of Durations stop here, some 36,000 years on.
@@ -50,6 +56,10 @@ fn Parser.read(edit self, words: [Str]) {
     (:item, [publisher, name, ..]) => @add_item(publisher, name, rest[2..].join(" "))
     (:route, [router, prefix, neighbor]) => @set_route(router, prefix, neighbor)
     (:ask, [reader, name, ..]) => @add_asks(reader, name, rest[2..])
+    (:crash, [node, ..]) => @add_outage(node, fields.window(rest[1..]))
+    (:cut, [a, b, ..]) => @add_fault(a, b, :cut, rest[2..])
+    (:lose, [a, b, share, ..]) => @add_fault(a, b, :lossy(fields.percent(share)), rest[3..])
+    (:slow, [a, b, extra, ..]) => @add_fault(a, b, :slow(fields.duration(extra)), rest[3..])
     else => fail problem("expected {keyword.name} {keyword.usage}")
   }
 }
@@ -156,5 +166,24 @@ fn Parser.add_asks(edit self, reader_name: Str, word: Str, words: [Str]) {
     }
 
     @built.asks.push(Ask { reader, name, at, expires: at + lifetime })
+  }
+}
+
+fn Parser.add_outage(edit self, name: Str, window: Window) {
+  node = @router_or_publisher(name)
+  @built.member(node).outages.push(window)
+}
+
+// If one end is a group of readers, each of their links has the fault.
+fn Parser.add_fault(edit self, a: Str, b: Str, fault: LinkFault, words: [Str]) {
+  window = fields.window(words)
+  ends = copy @nodes(a)
+  other_ends = copy @nodes(b)
+  for end in ends {
+    for other_end in other_ends {
+      edit link =
+        @built.links.get(link_key(end, other_end)) else fail problem("{a} and {b} aren't linked")
+      link.faults.push((window, fault))
+    }
   }
 }

@@ -58,6 +58,10 @@ test complaint {
   "advertise a /x"           => "a isn't a publisher"
   "item paper /news/today"   => "paper has /news/today already"
   "route a /x c"             => "a and c aren't linked"
+  "cut a c"                  => "a and c aren't linked"
+  "cut a b from 2s until 2s" => "a fault has to end after it begins"
+  "lose a b 101%"            => "expected a whole percentage from 0% to 100%, but found 101%"
+  "crash ann"                => "ann is a reader, not a router or a publisher"
   "ask a /x"                 => "a isn't a reader"
   "ask ann x"                => "expected a name such as /news/today, but found x"
   "ask ann /x at"            => "at needs a value"

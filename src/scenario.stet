@@ -12,13 +12,32 @@ pub data Scenario {
 }
 
 // Readers that were declared together share a name, and each has a number.
-pub data Member { name: Text, number: Int? = none, role: Role }
+pub data Member { name: Text, number: Int? = none, role: Role, outages: List<Window> = [] }
 
 pub type Role = router | publisher(Publisher) | reader(router: Node)
 
 pub data Publisher { takes: Duration, prefixes: Set<Name> = Set(), items: Map<Name, Text> = Map() }
 
-pub data Link { delay: Duration }
+pub data Link { delay: Duration, faults: List<(Window, LinkFault)> = [] }
+
+pub type LinkFault = cut | lossy(Percent) | slow(extra: Duration)
+
+pub type Percent = Int where 0 <= it <= 100
+
+// When a fault is in force. It includes its start, and not its end.
+pub data Window { from: Duration, until: Duration? }
+
+// Whether it's in force at any time from `first` to `last`, including both.
+pub fn Window.touches(self, first: Duration, last: Duration) -> Bool {
+  @from <= last and (@until is not some(until) or first < until)
+}
+
+pub fn Member.is_down(self, at: Duration) -> Bool { @outages.any(outage => outage.touches(at, at)) }
+
+// When the first outage begins that touches these times.
+pub fn Member.first_crash(self, first: Duration, last: Duration) -> Duration? {
+  @outages.filter(outage => outage.touches(first, last)).map(outage => outage.from).min()
+}
 
 // A route that was set by hand, and not learned from an advertisement.
 pub data SetRoute { router: Node, prefix: Name, neighbor: Node }

@@ -1,6 +1,7 @@
 // Runs a scenario: it carries messages between the routers, and plays the readers and publishers.
 import random
 import ./adverts
+import ./faults { Loss }
 import ./history { Ending, Event, EventId, History, Outcome, What }
 import ./messages { Answer, Message, Node, Refusal, Request, Tag }
 import ./names { Name }
@@ -14,13 +15,17 @@ data Task { at: Duration, order: Int, node: Node, name: Name, cause: EventId?, j
 type Job =
   | ask(outcome: Int)
   | deliver(from: Node, Message)
+  | lose(from: Node, Message, Loss)
   | ring(Alarm)
   | publish(to: Node, Request, content: Text)
+  | forget(Tag)
+  | crash
 
 type Simulation {
   plan: read Scenario,
   routers: Map<Node, Router>,
   history: History,
+  luck: random.Rng,  // This decides which messages a lossy link drops.
   queue: Heap<Task> = Heap(),
   scheduled: Int = 0,
   // The positions of the outcomes that a reader has asked for under a name, and had no reply to.
@@ -33,7 +38,10 @@ pub fn run(plan: Scenario) -> History {
     plan,
     routers: start_routers(plan),
     history: History { outcomes: tag_requests(plan) },
+    luck: random.stream(plan.seed, 1),
   }
+
+  simulation.schedule_crashes()
 
   for index, ask in plan.asks {
     simulation.schedule(ask.at, ask.reader, ask.name, none, :ask(index))
@@ -56,7 +64,7 @@ fn start_routers(plan: Scenario) -> Map<Node, Router> {
 
 // A tag that's been drawn already is drawn again, so the history can tell requests apart by tag.
 fn tag_requests(plan: Scenario) -> List<Outcome> {
-  var rng = random.new(plan.seed), drawn = Set<Tag>()
+  var rng = random.stream(plan.seed, 0), drawn = Set<Tag>()
   plan.asks.map(ask => {
     loop {
       tag = Tag(u32.wrap(rng.next()))
@@ -70,6 +78,16 @@ fn is_sooner(a: Task, b: Task) -> Bool { (a.at, a.order) < (b.at, b.order) }
 fn Simulation.schedule(edit self, at: Duration, node: Node, name: Name, cause: EventId?, job: Job) {
   @queue.push(Task { at, order: @scheduled, node, name, cause, job }, is_sooner)
   @scheduled += 1
+}
+
+// These are scheduled first, so a crash comes before anything else that's due at the same time.
+fn Simulation.schedule_crashes(edit self) {
+  for index, member in @plan.members {
+    if member.role is not :router { continue }
+    for outage in member.outages {
+      @schedule(outage.from, Node(index), Name { parts: [] }, none, :crash)
+    }
+  }
 }
 
 fn Simulation.record(edit self, task: Task, take what: What) -> ignorable EventId {
@@ -86,16 +104,28 @@ fn Simulation.record(edit self, task: Task, take what: What) -> ignorable EventI
 
 fn Simulation.send(edit self, task: Task, to: Node, message: Message) {
   sending = @record(task, :sent(to, message))
-  arrives = task.at + @plan.links[link_key(task.node, to)].delay
-  @schedule(arrives, to, task.name, sending, :deliver(task.node, message))
+  link = @plan.links[link_key(task.node, to)]
+  (arrives, loss) = faults.cross(link, @plan.member(to), task.at, edit @luck)
+  job: Job = if loss is some(how) {
+    :lose(task.node, message, how)
+  } else {
+    :deliver(task.node, message)
+  }
+
+  @schedule(arrives, to, task.name, sending, job)
 }
 
 fn Simulation.perform(edit self, task: Task) {
   match task.job {
     :ask(index) => @ask(task, index)
     :deliver(from, message) => @deliver(task, from, message)
+    :lose(from, message, loss) => @record(task, :lost(from, message, loss))
     :ring(alarm) => @tell_router(task, :alarm(alarm))
     :publish(to, request, content) => @publish(task, to, request, content)
+    :forget(tag) => @record(task, :forgot(tag))
+    :crash => for (name, tag) in @routers[task.node].crash() {
+      @record(Task { ..task, name }, :forgot(tag))
+    }
   }
 }
 
@@ -132,7 +162,11 @@ fn Simulation.tell_publisher(
 
   if publisher.items.get(task.name) is some(content) {
     ready = task.at + publisher.takes
-    @schedule(ready, task.node, task.name, task.cause, :publish(from, request, content))
+    if @plan.member(task.node).first_crash(task.at, ready) is some(crash) {
+      @schedule(crash, task.node, task.name, none, :forget(request.tag))
+    } else {
+      @schedule(ready, task.node, task.name, task.cause, :publish(from, request, content))
+    }
   } else {
     refusal = Refusal { reason: :no_item, by: task.node, involves_loop: false }
     @send(task, from, :refusal(request.tag, refusal))

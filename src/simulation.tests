@@ -88,3 +88,37 @@ test "routers that are waiting for each other time out, and look elsewhere" {
   expect endings("{ring}\nask ann /x\nask cy /x")
     == "1 answered at 504ms, 1 answered at 514ms; heard 1"
 }
+
+// Without faults, ann's request is on the link from east to core from 1ms to 11ms. It waits at
+// core until 51ms, and paper works on it from 16ms to 46ms.
+fn with_fault(line: Str) -> Text { endings("{town}\nask ann /news/today\n{line}") }
+
+test with_fault {
+  "cut east core until 1ms"            => "1 answered at 62ms; heard 1"
+  "cut east core from 5ms until 6ms"   => "1 expired; heard 0"
+  "cut east core from 12ms until 51ms" => "1 answered at 62ms; heard 1"
+  "cut east core from 61ms"            => "1 expired; heard 1"
+  "lose ann east 0%"                   => "1 answered at 62ms; heard 1"
+  "lose ann east 100%"                 => "1 expired; heard 0"
+  "slow core paper 1s until 20ms"      => "1 answered at 1.062s; heard 1"
+  "crash core until 11ms"              => "1 answered at 62ms; heard 1"
+  "crash core from 11ms until 12ms"    => "1 expired; heard 0"
+  "crash core from 20ms until 21ms"    => "1 expired; heard 1"
+  "crash paper from 20ms until 21ms"   => "1 expired; heard 1"
+  "crash paper from 47ms"              => "1 answered at 62ms; heard 1"
+}
+
+test "a timeout finds the way round a cut link" {
+  expect with_fault("link east west 1ms\ncut east core") == "1 answered at 584ms; heard 1"
+}
+
+test "one lost message doesn't lose a whole crowd's answer" {
+  expect endings("{town}\nask fans /news/today\ncut core paper until 100ms")
+    == "200 answered at 562ms; heard 1"
+}
+
+test "the seed decides what a lossy link drops" {
+  lossy = "{town}\nask fans /news/today\nlose fans east 50%"
+  expect endings(lossy) == endings(lossy)
+  expect endings(lossy) != endings("{lossy}\nseed 2")
+}
