@@ -1,4 +1,5 @@
 import ./parser
+import ./tangles { Tangle, tangle }
 
 // How each request ended, with repeats counted, and how many requests the publishers heard.
 fn endings(text: Str) -> Text {
@@ -121,4 +122,80 @@ test "the seed decides what a lossy link drops" {
   lossy = "{town}\nask fans /news/today\nlose fans east 50%"
   expect endings(lossy) == endings(lossy)
   expect endings(lossy) != endings("{lossy}\nseed 2")
+}
+
+// Whether a publisher that's connected to the router has the item, and advertises a prefix of it.
+fn can_be_had(network: Tangle, router: Int, name: Str) -> Bool {
+  var connected = Set.of([router])
+  for _ in network.links {
+    for (a, b) in network.links {
+      if connected.has(a) or connected.has(b) { connected.extend([a, b]) }
+    }
+  }
+
+  network.sources.any(source => {
+    matches = source.prefix == "/" or "{name}/".starts_with("{source.prefix}/")
+    matches and source.item == name and connected.has(source.router)
+  })
+}
+
+test "with no faults, what can be had arrives, and the rest is refused" (seed: Int) {
+  var rng = random.new(seed)
+  for _ in 0..5 {
+    network = tangle(edit rng, is_troubled: false)
+    past = run(parser.parse(network.text))
+    for index, (router, name) in network.asks {
+      ending = past.outcomes[index].ending
+      if can_be_had(network, router, name) {
+        expect ending is :answered(arrival)
+          and past.events[arrival].what is :received(_, :answer(answer))
+          and answer.content == "all of {name}"
+      } else {
+        expect ending is :refused(_, _)
+      }
+    }
+  }
+}
+
+// A request that has reached a node, and had no reply.
+data Debt { node: Node, neighbor: Node, name: Name, request: Request, is_due: Bool = false }
+
+// Checks the answers against the requests, going only by what crossed the links and the crashes.
+fn audit_answers(past: History) {
+  var debts = List<Debt>()
+  for Event { at, node, name, what, .. } in past.events {
+    match what {
+      :received(neighbor, :request(request)) => debts.push(Debt { node, neighbor, name, request })
+      :received(_, :answer(_)) => for edit debt in debts {
+        if debt.node == node and debt.name == name and at < debt.request.expires {
+          debt.is_due = true
+        }
+      }
+      :sent(to, :answer(answer)) => {
+        expect not answer.tags.is_empty()
+        for tag in answer.tags {
+          debt = pay(edit debts, node, to, tag)
+          expect debt.name == name and at < debt.request.expires
+        }
+      }
+      :sent(to, :refusal(tag, _)) => _ = pay(edit debts, node, to, tag)
+      :forgot(tag) => debts.retain(debt => debt.node != node or debt.request.tag != tag)
+      else => {}
+    }
+  }
+
+  expect not debts.any(debt => debt.is_due)
+}
+
+fn pay(edit debts: List<Debt>, node: Node, neighbor: Node, tag: Tag) -> Debt {
+  index =
+    debts.find_where(debt => (debt.node, debt.neighbor, debt.request.tag) == (node, neighbor, tag))
+  debts.remove(index else panic("a reply went to a neighbor that had no such request"))
+}
+
+test "whatever fails, answers go to all who are waiting, and to nobody else" (seed: Int) {
+  var rng = random.new(seed)
+  for _ in 0..5 {
+    audit_answers(run(parser.parse(tangle(edit rng, is_troubled: true).text)))
+  }
 }
