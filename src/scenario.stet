@@ -54,3 +54,31 @@ pub fn Scenario.label(self, node: Node) -> Text {
   member = @member(node)
   if member.number is some(number) { "{member.name}[{number}]" } else { member.name }
 }
+
+// Names several nodes briefly, as in "ann, fans[1-3,7]".
+pub fn Scenario.labels(self, nodes: [Node]) -> Text {
+  var ordered = nodes.sorted_by(node => Int(node))
+  ordered.dedup()
+  var groups = Map<Text, List<Int>>()
+  for node in ordered {
+    member = @member(node)
+    edit numbers = groups.get_or_insert(member.name, [])
+    if member.number is some(number) { numbers.push(number) }
+  }
+
+  groups
+    .map((name, numbers) => if numbers.is_empty() { name } else { "{name}[{ranges(numbers)}]" })
+    .join(", ")
+}
+
+// Writes rising numbers as in "1-3,7".
+fn ranges(numbers: [Int]) -> Text {
+  var runs = List<Text>(), start = 0
+  for index, last in numbers {
+    if numbers.get(index + 1) == last + 1 { continue }
+    runs.push(if start == index { "{last}" } else { "{numbers[start]}-{last}" })
+    start = index + 1
+  }
+
+  runs.join(",")
+}
