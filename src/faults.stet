@@ -2,7 +2,11 @@
 import random
 import ./scenario { Link, Member }
 
-pub type Loss = link_cut | dropped | node_down
+pub table Loss | text: Str {
+  link_cut     | "the link was cut"
+  dropped      | "the link dropped it"
+  node_down    | "the receiver was down"
+}
 
 // When a message reaches the far end of a link, and why it's lost, if it is. A cut takes any
 // message that's on the link, but the other faults only affect those sent while they're in force.

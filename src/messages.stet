@@ -15,6 +15,22 @@ pub data Request { tag: Tag, expires: Duration }
 // One answer settles all that a neighbor has asked for, and `tags` says which requests those were.
 pub data Answer { content: Text, tags: List<Tag> }
 
+pub fn Message.noun(self) -> Str {
+  match self {
+    :request(_) => "request"
+    :answer(_) => "answer"
+    :refusal(_, _) => "refusal"
+  }
+}
+
+// The requests that a message is about.
+pub fn Message.tags(self) -> List<Tag> {
+  match self {
+    :request(Request { tag, .. }) | :refusal(tag, _) => [tag]
+    :answer(answer) => answer.tags
+  }
+}
+
 // The reasons are in order, from the least telling to the most.
 pub type Reason = no_route | looped | no_item
 

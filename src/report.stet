@@ -1,7 +1,8 @@
 // Says what became of the requests for each name.
 import ./history { EventId, History, Outcome }
-import ./messages { Node }
+import ./messages { Node, Tag }
 import ./names { Name }
+import ./reasons { Reasons }
 import ./return_paths
 import ./scenario { Scenario }
 
@@ -18,10 +19,13 @@ pub fn write(plan: Scenario, past: History) -> Text {
 
   for id, event in past.events { topics[event.name].events.push(id) }
 
+  why = Reasons(plan, past.events, past.outcomes)
   topics
     .map((name, topic) => {
       "{name.text()}: {summary(plan, past, topic)}\n"
         + section("Return paths", return_paths.draw(plan, past.events, topic.outcomes))
+        + section("Combined", combined(plan, past, topic, why))
+        + section("Unanswered", unanswered(plan, topic, why))
     })
     .join("\n")
 }
@@ -45,4 +49,52 @@ fn summary(plan: Scenario, past: History, topic: Topic) -> Text {
   loads = heard.map((node, count) => "{plan.label(node)} heard {count.with_commas()}")
   load: Text = if loads.is_empty() { "no publisher heard any" } else { loads.join(", ") }
   "{asked}, {answered.with_commas()} answered; {load}"
+}
+
+// A line for each request that others joined, at each router where they did.
+fn combined(plan: Scenario, past: History, topic: Topic, why: Reasons) -> List<Text> {
+  readers = Map.of(topic.outcomes, outcome => (outcome.tag, outcome.ask.reader))
+  var groups = Map<(Node, Tag), List<Node>>()
+  for id in topic.events {
+    event = past.events[id]
+    :combined(tag, behind) = event.what else continue
+    groups.get_or_insert((event.node, behind), []).push(readers[tag])
+  }
+
+  var lines = List<Text>()
+  for (router, behind), joiners in groups {
+    joined = "{joiners.size.with_commas()} joined {why.request_text(behind)}"
+    lines.push("at {plan.label(router)}, {joined}: {plan.labels(joiners)}")
+  }
+
+  lines
+}
+
+// Requests that ended in the same way, for the same reasons, are listed together.
+fn unanswered(plan: Scenario, topic: Topic, why: Reasons) -> List<Text> {
+  var groups = Map<(Text, List<Text>), List<(Node, Duration)>>()
+  for outcome in topic.outcomes {
+    (verb, at) = match outcome.ending {
+      :answered(_) => continue
+      :refused(refused_at, _) => ("refused", refused_at)
+      :expired => ("expired", outcome.ask.expires)
+    }
+
+    groups.get_or_insert((verb, why.of(outcome)), []).push((outcome.ask.reader, at))
+  }
+
+  var lines = List<Text>()
+  for (verb, causes), members in groups {
+    readers = plan.labels(members.map(member => member.0))
+    lines.push("{readers} {verb} {span(members.map(member => member.1))}")
+    for cause in causes { lines.push("  {cause}") }
+  }
+
+  lines
+}
+
+fn span(times: [Duration]) -> Text {
+  ordered = times.sorted()
+  (first, last) = (ordered[0], ordered[ordered.size - 1])
+  if first == last { "at {first}" } else { "from {first} to {last}" }
 }

@@ -1,0 +1,81 @@
+// Explains why requests went unanswered. It sees the whole history, so it knows more than any
+// router did, such as where a message was lost.
+import ./history { Event, Outcome }
+import ./messages { Node, Refusal, Tag }
+import ./scenario { Ask, Scenario }
+
+pub type Reasons {
+  plan: read Scenario,
+  asks: Map<Tag, Ask>,
+  // For each request that expired, what got in its way.
+  setbacks: Map<Tag, Set<Text>> = Map(),
+}
+
+pub fn Reasons.new(plan: Scenario, events: [Event], outcomes: [Outcome]) -> Reasons {
+  var reasons = Reasons { plan, asks: Map.of(outcomes, outcome => (outcome.tag, outcome.ask)) }
+  for outcome in outcomes {
+    if outcome.ending is :expired { reasons.setbacks[outcome.tag] = Set() }
+  }
+
+  for event in events {
+    for tag in tags_in(event) {
+      if reasons.setbacks.has(tag) and reasons.setback(event, tag) is some(text) {
+        _ = reasons.setbacks[tag].add(text)
+      }
+    }
+  }
+
+  reasons
+}
+
+// The reasons hold no times, and don't name the request's own reader, so that readers who met the
+// same fate get the same words.
+pub fn Reasons.of(self, outcome: Outcome) -> List<Text> {
+  match outcome.ending {
+    :answered(_) => []
+    :refused(_, refusal) => [refusal_text(@plan, refusal)]
+    :expired => @setbacks[outcome.tag].keys()
+  }
+}
+
+pub fn Reasons.request_text(self, tag: Tag) -> Text {
+  ask = @asks[tag]
+  "{@plan.label(ask.reader)}'s request of {ask.at}"
+}
+
+pub fn refusal_text(plan: Scenario, refusal: Refusal) -> Text {
+  by = plan.label(refusal.by)
+  match refusal.reason {
+    :no_route => "{by} has no route onward"
+    :looped => "it looped, and reached {by} a second time"
+    :no_item if refusal.involves_loop => "{by} has no such item, and another direction looped"
+    :no_item => "{by} has no such item"
+  }
+}
+
+fn tags_in(event: Event) -> List<Tag> {
+  match event.what {
+    :sent(_, message) | :received(_, message) | :lost(_, message, _) => message.tags()
+    :forgot(tag) | :combined(tag, _) | :timed_out(tag, _) | :finished_late(tag) => [tag]
+  }
+}
+
+// A timeout isn't a setback in itself, since whatever caused it further on is one.
+fn Reasons.setback(self, event: Event, tag: Tag) -> Text? {
+  here = @place(event.node)
+  match event.what {
+    :sent(_, :refusal(_, refusal)) if refusal.by == event.node => refusal_text(@plan, refusal)
+    :received(_, message) if event.at >= @asks[tag].expires =>
+      "the {message.noun()} reached {here} too late"
+    :lost(from, message, loss) =>
+      "the {message.noun()} from {@place(from)} to {here} was lost: {loss.text}"
+    :forgot(_) => "{here} crashed, and forgot it"
+    :combined(_, behind) => "it waited at {here} behind {@request_text(behind)}"
+    :finished_late(_) => "{here} had the answer ready too late"
+    :sent(_, _) | :received(_, _) | :timed_out(_, _) => none
+  }
+}
+
+fn Reasons.place(self, node: Node) -> Text {
+  if @plan.member(node).role is :reader(_) { "the reader" } else { @plan.label(node) }
+}
