@@ -1,4 +1,4 @@
-// byname [FILE]
+// byname [--trace] [FILE]
 //
 // Simulates the scenario in the file, or on standard input, and prints what became of its requests.
 import cli
@@ -7,9 +7,13 @@ import system
 import ./parser
 import ./report
 import ./simulation
+import ./timeline
 
 // Simulates routers that forward requests by name.
-data Options { file: cli.File? }
+data Options {
+  file: cli.File?,
+  trace: Bool,  // list every event before the report
+}
 
 Options is cli.Cli { file as "FILE" }
 
@@ -27,8 +31,15 @@ fn main() -> u8 {
   input = read_scenario(options.file) catch e { return complain(2, "{e}") }
   text = input.utf8() else return complain(1, "the scenario isn't UTF-8")
   plan = parser.parse(text) catch e { return complain(1, "line {e.line}: {e.message}") }
-  output = report.write(plan, simulation.run(plan))
-  io.with_stdout(print => print(output)) catch e {
+  past = simulation.run(plan)
+  io.with_stdout(print => {
+    if options.trace {
+      for event in past.events { print(timeline.line(plan, event)) }
+      print("\n")
+    }
+
+    print(report.write(plan, past))
+  }) catch e {
     return complain(3, "the output is incomplete: {e.text()}")
   }
 

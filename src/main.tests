@@ -39,3 +39,34 @@ test "a mistake in the scenario exits with 1, and a missing file with 2" with sc
       == CommandResult { exit_code: 2, stderr: "byname: \"x\": no such file or folder\n" }
   })
 }
+
+test "--trace lists each event before the report" with scenarios {
+  with_tool(() => {
+    expect run_command("--trace hello").stdout == """
+            0s  /hello  ann sends request #0fc710c5 to r, which expires at 4s
+           1ms  /hello  r gets request #0fc710c5 from ann
+           1ms  /hello  r sends request #0fc710c5 to p, which expires at 4s
+           6ms  /hello  p gets request #0fc710c5 from r
+           6ms  /hello  p sends answer #0fc710c5 to r
+          11ms  /hello  r gets answer #0fc710c5 from p
+          11ms  /hello  r sends answer #0fc710c5 to ann
+          12ms  /hello  ann gets answer #0fc710c5 from r
+
+      {hello_report}
+      """
+  })
+}
+
+const loop_example: [u8] = embed "../examples/loop.txt"
+const crowd_example: [u8] = embed "../examples/crowd.txt"
+
+test "the examples' traces show a loop, a loss and a timeout" with scenarios {
+  with_tool(() => {
+    ring = run_command("--trace", input: loop_example).stdout
+    expect ring.contains("26ms  /maps/paris  c combines #47364cea with #0fc710c5\n")
+    expect ring.contains("a sends refusal #0fc710c5 to c: it looped: a had seen its tag before\n")
+    crowd = run_command("--trace", input: crowd_example).stdout
+    expect crowd.contains("core misses request #0fc710c5 from east: the link was cut\n")
+    expect crowd.contains("501ms  /news/today  east times out on core for #0fc710c5\n")
+  })
+}

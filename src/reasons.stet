@@ -47,7 +47,7 @@ pub fn refusal_text(plan: Scenario, refusal: Refusal) -> Text {
   by = plan.label(refusal.by)
   match refusal.reason {
     :no_route => "{by} has no route onward"
-    :looped => "it looped, and reached {by} a second time"
+    :looped => "it looped: {by} had seen its tag before"
     :no_item if refusal.involves_loop => "{by} has no such item, and another direction looped"
     :no_item => "{by} has no such item"
   }

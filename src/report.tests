@@ -86,8 +86,7 @@ test "each way to be refused is explained" {
   expect fate("ask ann /news/no") == "ann refused at 34ms paper has no such item"
   ring =
     "link hill east 1ms\nroute east / core\nroute core / west\nroute west / hill\nroute hill / east"
-  expect fate("{ring}\nask ann /x")
-    == "ann refused at 68ms it looped, and reached east a second time"
+  expect fate("{ring}\nask ann /x") == "ann refused at 68ms it looped: east had seen its tag before"
   expect fate("{ring}\nask ann /news/no")
     .ends_with("paper has no such item, and another direction looped")
 }

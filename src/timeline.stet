@@ -1,0 +1,36 @@
+// Lists every event of a simulation, for following one request through the network.
+import ./history { Event }
+import ./messages { Message, Tag }
+import ./reasons { refusal_text }
+import ./scenario { Scenario }
+
+pub fn line(plan: Scenario, event: Event) -> Text {
+  what = match event.what {
+    :sent(to, message) =>
+      "sends {message_text(message)} to {plan.label(to)}{details(plan, message)}"
+    :received(from, message) => "gets {message_text(message)} from {plan.label(from)}"
+    :lost(from, message, loss) =>
+      "misses {message_text(message)} from {plan.label(from)}: {loss.text}"
+    :forgot(tag) => "crashes, and forgets {tag_text(tag)}"
+    :combined(tag, behind) => "combines {tag_text(tag)} with {tag_text(behind)}"
+    :timed_out(tag, neighbor) => "times out on {plan.label(neighbor)} for {tag_text(tag)}"
+    :finished_late(tag) => "is too late for {tag_text(tag)}"
+  }
+
+  at = "{event.at}"
+  "{at.pad_start(8)}  {event.name.text()}  {plan.label(event.node)} {what}\n"
+}
+
+fn tag_text(tag: Tag) -> Text { "#{u32(tag).hex(8)}" }
+
+fn message_text(message: Message) -> Text {
+  "{message.noun()} {message.tags().map(tag_text).join(" ")}"
+}
+
+fn details(plan: Scenario, message: Message) -> Text {
+  match message {
+    :request(request) => ", which expires at {request.expires}"
+    :answer(_) => ""
+    :refusal(_, refusal) => ": {refusal_text(plan, refusal)}"
+  }
+}
