@@ -1,14 +1,14 @@
 // Spreads the publishers' prefixes through the network, before any request is made.
 //
-// A router tells each neighbor its best delay to a prefix, leaving out what it learned from that
+// A router tells each neighbor its best delay to a publisher, leaving out what it learned from that
 // neighbor. So every router learns every direction that leads to a publisher without doubling
 // back, including the long ways round that it will need when the short one fails.
 import ./messages { Node }
 import ./names { Name }
-import ./routes { Routes }
+import ./routes { Route, Routes }
 import ./scenario { Scenario }
 
-data Offer { delay: Duration, from: Node, to: Node }
+data Offer { delay: Duration, from: Node, to: Node, publisher: Node }
 
 // For each node, the routers that it's linked to, and those links' delays.
 type Neighbors = List<List<(Node, Duration)>>
@@ -16,11 +16,17 @@ type Neighbors = List<List<(Node, Duration)>>
 // The routes of each node, by its position. Only routers have any.
 pub fn routes_for(plan: Scenario) -> List<Routes> {
   var tables = plan.members.map(_ => Routes())
-  for route in plan.set_routes { tables[Int(route.router)].add(route.prefix, route.neighbor) }
+  for route in plan.set_routes {
+    tables[Int(route.router)].add(route.prefix, Route { neighbor: route.neighbor })
+  }
 
   neighbors = router_neighbors(plan)
   for prefix, publishers in advertisers(plan) {
-    for offer in spread(neighbors, publishers) { tables[Int(offer.to)].add(prefix, offer.from) }
+    var offers = publishers.flat_map(publisher => spread(neighbors, publisher))
+    offers.sort_with(is_better)
+    for Offer { from, to, publisher, .. } in offers {
+      tables[Int(to)].add(prefix, Route { neighbor: from, publisher })
+    }
   }
 
   tables
@@ -48,12 +54,12 @@ fn advertisers(plan: Scenario) -> Map<Name, List<Node>> {
 
 fn is_better(a: Offer, b: Offer) -> Bool { (a.delay, Int(a.from)) < (b.delay, Int(b.from)) }
 
-// Every offer that's made for one prefix, with the best first. This is Dijkstra's algorithm, except
-// that a router also passes its second-best offer to the neighbor that made its best.
-fn spread(neighbors: Neighbors, publishers: [Node]) -> List<Offer> {
+// Every offer of a way to one publisher. This is Dijkstra's algorithm, except that a router also
+// passes its second-best offer to the neighbor that made its best.
+fn spread(neighbors: Neighbors, publisher: Node) -> List<Offer> {
   var queue = Heap<Offer>(), made = List<Offer>(), heard_from = Map<Node, List<Node>>()
-  for from in publishers {
-    for (to, delay) in neighbors[Int(from)] { queue.push(Offer { delay, from, to }, is_better) }
+  for (to, delay) in neighbors[Int(publisher)] {
+    queue.push(Offer { delay, from: publisher, to, publisher }, is_better)
   }
 
   while queue.pop(is_better) is some(offer) {
@@ -65,7 +71,7 @@ fn spread(neighbors: Neighbors, publishers: [Node]) -> List<Offer> {
     for (to, delay) in neighbors[Int(offer.to)] {
       is_news = if sources.size == 1 { to != sources[0] } else { to == sources[0] }
       if is_news {
-        queue.push(Offer { delay: offer.delay + delay, from: offer.to, to }, is_better)
+        queue.push(Offer { delay: offer.delay + delay, from: offer.to, to, publisher }, is_better)
       }
     }
   }

@@ -45,3 +45,10 @@ test "a publisher doesn't pass on another's prefixes" {
   text = "{diamond}\nrouter island\npublisher other\nlink other top 1ms\nlink other island 1ms"
   expect directions(text, "island", "/news") == ""
 }
+
+test "a route says which publisher it leads to" {
+  plan = parser.parse("{diamond}\npublisher mirror\nlink mirror bottom 2ms\nadvertise mirror /news")
+  from_leaf = routes_for(plan)[4].directions(fields.name("/news"))
+  expect from_leaf.filter_map(direction => plan.label(try direction.publisher))
+    == ["mirror", "paper"]
+}

@@ -1,4 +1,5 @@
 import ./messages { Answer, Request }
+import ./routes { Route }
 
 const today = Name { parts: ["news", "today"] }
 const archive = Name { parts: ["news", "archive"] }
@@ -6,8 +7,8 @@ const archive = Name { parts: ["news", "archive"] }
 // A router that sends /news to node 7, and /news/archive to node 8.
 fn news_router() -> Router {
   var routes = Routes()
-  routes.add(Name { parts: ["news"] }, Node(7))
-  routes.add(archive, Node(8))
+  routes.add(Name { parts: ["news"] }, Route { neighbor: Node(7) })
+  routes.add(archive, Route { neighbor: Node(8) })
   Router(Node(0), 100ms, routes)
 }
 

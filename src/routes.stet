@@ -2,20 +2,21 @@
 import ./messages { Node }
 import ./names { Name }
 
-// Each prefix has its neighbors in order of preference.
-pub type Routes { by_prefix: Map<Name, List<Node>> = Map() }
+// Each prefix has its routes in order of preference.
+pub type Routes { by_prefix: Map<Name, List<Route>> = Map() }
 
-// A neighbor to ask, and how many parts of the name its prefix matched.
-pub data Direction { neighbor: Node, matched: Int }
+// A neighbor to ask, and whose advertisement it passed on. A route set by hand has no publisher.
+pub data Route { neighbor: Node, publisher: Node? = none }
+
+// A route, and how many parts of a name its prefix matched.
+pub data Direction { neighbor: Node, publisher: Node? = none, matched: Int }
 
 pub fn Routes.new() -> Routes { Routes {} }
 
-// Adds a neighbor after those that the prefix already has.
-pub fn Routes.add(edit self, prefix: Name, neighbor: Node) {
-  @by_prefix.get_or_insert(prefix, []).push(neighbor)
+// Adds a route after those that the prefix already has.
+pub fn Routes.add(edit self, prefix: Name, route: Route) {
+  @by_prefix.get_or_insert(prefix, []).push(route)
 }
-
-fn Routes.neighbors(self, prefix: Name) -> [Node] { @by_prefix.get(prefix) else [] }
 
 // The directions in which to look for a name, in the order to try them.
 pub fn Routes.directions(self, name: Name) -> List<Direction> {
@@ -24,8 +25,8 @@ pub fn Routes.directions(self, name: Name) -> List<Direction> {
 
   // No such route is left out.
   claim every matched in 0..=name.parts.size {
-    every neighbor in @neighbors(name.prefix(matched)) {
-      result.has(Direction { neighbor, matched })
+    every route in @by_prefix.get(Name { parts: name.parts[..matched] }) else [] {
+      result.has(Direction { neighbor: route.neighbor, publisher: route.publisher, matched })
     }
   }
 
@@ -33,15 +34,18 @@ pub fn Routes.directions(self, name: Name) -> List<Direction> {
 
   var found = List<Direction>()
   for matched in reverse 0..name.parts.size + 1 {
-    for neighbor in @neighbors(name.prefix(matched)) { found.push(Direction { neighbor, matched }) }
+    for Route { neighbor, publisher } in @by_prefix.get(name.prefix(matched)) else [] {
+      found.push(Direction { neighbor, publisher, matched })
+    }
   }
 
   found
 }
 
 spec fn Routes.leads(self, name: Name, direction: Direction) -> Bool {
-  0 <= direction.matched <= name.parts.size and any prefix, neighbors in @by_prefix {
-    prefix.parts == name.parts[..direction.matched] and neighbors.has(direction.neighbor)
+  0 <= direction.matched <= name.parts.size and any prefix, routes in @by_prefix {
+    prefix.parts == name.parts[..direction.matched]
+      and routes.has(Route { neighbor: direction.neighbor, publisher: direction.publisher })
   }
 }
 

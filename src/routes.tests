@@ -3,7 +3,7 @@ fn name(text: Str) -> Name { names.parse(text) else panic("the test's names are 
 // Looks a name up in a table where each prefix leads to the neighbor with its position.
 fn look_up(prefixes: [Str], text: Str) -> List<Int> {
   var routes = Routes()
-  for index, prefix in prefixes { routes.add(name(prefix), Node(index)) }
+  for index, prefix in prefixes { routes.add(name(prefix), Route { neighbor: Node(index) }) }
   routes.directions(name(text)).map(direction => Int(direction.neighbor))
 }
 
