@@ -10,7 +10,11 @@ pub type Tag = distinct u32
 
 pub type Message = request(Request) | answer(Answer) | refusal(Tag, Refusal)
 
-pub data Request { tag: Tag, expires: Duration }
+pub data Request { tag: Tag, expires: Duration, lacks: List<Lack> = [] }
+
+// News that a publisher doesn't have the item, which is good until the request that it refused
+// expires. Requests and refusals carry it, so that routers don't look for other ways to get there.
+pub data Lack { publisher: Node, until: Duration }
 
 // One answer settles all that a neighbor has asked for, and `tags` says which requests those were.
 pub data Answer { content: Text, tags: List<Tag> }
@@ -36,10 +40,11 @@ pub type Reason = no_route | looped | no_item
 
 // `by` is the node that first gave the reason. If a loop had any part in a refusal, then it holds
 // only for that one tag, and someone else's request might get through.
-pub data Refusal { reason: Reason, by: Node, involves_loop: Bool }
+pub data Refusal { reason: Reason, by: Node, involves_loop: Bool, lacks: List<Lack> = [] }
 
-// What to say when two directions have both refused.
+// The reason to give when two directions have both refused.
 pub fn Refusal.merged_with(self, other: Refusal) -> Refusal {
   telling = if Int(other.reason) >= Int(@reason) { other } else { self }
-  Refusal { ..telling, involves_loop: @involves_loop or other.involves_loop }
+  involves_loop = @involves_loop or other.involves_loop
+  Refusal { reason: telling.reason, by: telling.by, involves_loop }
 }

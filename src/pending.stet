@@ -1,6 +1,6 @@
 // What one router remembers about one name, and the rules that it follows for it. Nothing here
 // sends a message or reads a clock: `handle` is told the time, and returns what to do.
-import ./messages { Answer, Message, Node, Refusal, Request, Tag }
+import ./messages { Answer, Lack, Message, Node, Refusal, Request, Tag }
 import ./routes { Direction, is_longest_first }
 
 pub type Input = message(from: Node, Message) | alarm(Alarm)
@@ -36,6 +36,7 @@ pub type Pending {
   // When each tag expires. It stays after its wait is settled, as a copy may still be going round.
   seen: Map<Tag, Duration> = Map(),
   dead_ends: Map<Node, DeadEnd> = Map(),
+  lacks: List<Lack> = [],
   attempt: Attempt? = none,
 }
   claim is_longest_first(@directions)
@@ -81,7 +82,8 @@ pub fn Pending.handle(edit self, now: Duration, input: Input) -> List<Action> {
 
   // Only a neighbor's own request makes it wait, and only until that request expires.
   claim every tag, wait in @waits {
-    input == :message(wait.neighbor, :request(Request { tag, expires: wait.expires }))
+    (input is :message(from, :request(request))
+        and (from, request.tag, request.expires) == (wait.neighbor, tag, wait.expires))
       or (old @waits).get(tag) is some(was)
         and was.neighbor == wait.neighbor
         and was.expires == wait.expires
@@ -98,22 +100,27 @@ pub fn Pending.handle(edit self, now: Duration, input: Input) -> List<Action> {
   claim if input is :message(_, :refusal(looping, refusal)) and refusal.involves_loop {
     (every tag, _ in old @waits { tag == looping or @waits.has(tag) })
       and identical(@dead_ends, old @dead_ends)
+      and @lacks == old @lacks
       and every action in result {
         if action is :send(_, :refusal(tag, _)) { tag == looping }
       }
   }
 
-  // Any other request is refused only when each way onward has refused. If one of those refusals
-  // involved a loop, then so does this one.
+  // Any other request is refused only when each way onward has refused, or leads to a publisher
+  // that has. If it rests on a refusal that involved a loop, then it says so too.
   claim every action in result {
     if action is :send(to, :refusal(tag, refusal)) {
       (input is :message(_, :request(_)) and (old @seen).has(tag) and refusal.involves_loop)
         or every direction in @directions {
           direction.neighbor == to
+            or @lacks.any(lack => direction.publisher == lack.publisher and now < lack.until)
             or (old self).has_refused(now, input, direction.neighbor, tag, refusal.involves_loop)
         }
     }
   }
+
+  // A router never makes up news that a publisher lacks the item.
+  claim every lack in @lacks { (old @lacks).has(lack) or brings(input, lack) }
 
   // An unexpired wait ends only with an answer or a refusal to that neighbor.
   claim every tag, wait in old @waits {
@@ -131,7 +138,7 @@ pub fn Pending.handle(edit self, now: Duration, input: Input) -> List<Action> {
   // unless it expires sooner.
   claim result.count(action => action is :send(_, :request(_))) <= 1
   claim every action in result {
-    if action is :send(neighbor, :request(Request { tag, expires })) {
+    if action is :send(neighbor, :request(Request { tag, expires, .. })) {
       @attempt == Attempt { neighbor, tag, deadline: min(now + @patience, expires) }
     }
   }
@@ -162,6 +169,14 @@ spec fn refuses(actions: [Action], neighbor: Node, tag: Tag) -> Bool {
   }
 }
 
+spec fn brings(input: Input, lack: Lack) -> Bool {
+  match input {
+    :message(_, :request(request)) => request.lacks.has(lack)
+    :message(_, :refusal(_, refusal)) => refusal.lacks.has(lack)
+    else => false
+  }
+}
+
 spec fn ends(attempt: Attempt, now: Duration, input: Input) -> Bool {
   match input {
     :message(_, :request(_)) | :alarm(:expiry(_)) => false
@@ -177,7 +192,7 @@ spec fn Pending.is_longest_left(self, now: Duration, tag: Tag, neighbor: Node) -
       other.matched <= chosen.matched
         or other.neighbor == wait.neighbor
         or (other.neighbor != neighbor and wait.asked.has(other.neighbor))
-        or @refusal_from(now, wait, other.neighbor) is not none
+        or @refusal_from(now, wait, other) is not none
     }
   }
 }
@@ -203,14 +218,15 @@ spec fn Pending.has_refused(
 fn loop_at(router: Node) -> Refusal { Refusal { reason: :looped, by: router, involves_loop: true } }
 
 fn Pending.on_request(edit self, now: Duration, from: Node, request: Request) -> List<Action> {
-  Request { tag, expires } = request
+  Request { tag, expires, .. } = request
   if expires <= now { return [] }
   if @seen.has(tag) { return [:send(from, :refusal(tag, loop_at(@router)))] }
 
   @seen[tag] = expires
   @waits[tag] = Wait { neighbor: from, expires }
   var actions: List<Action> = [:set_alarm(expires, :expiry(tag))]
-  actions.append(@refuse_hopeless(now, [tag]))
+  affected: List<Tag> = if @learn(now, request.lacks) { @waits.keys() } else { [tag] }
+  actions.append(@refuse_hopeless(now, affected))
   if not @waits.has(tag) { return actions }
 
   if @attempt is some(attempt) { actions.push(:note_combined(tag, attempt.tag)) }
@@ -266,7 +282,11 @@ fn Pending.on_refusal(
   if until <= now { return [] }
 
   if edit @waits.get(tag) is some(wait) { wait.refusals[from] = refusal }
-  if not refusal.involves_loop { @dead_ends[from] = DeadEnd { refusal, until } }
+  if not refusal.involves_loop {
+    @dead_ends[from] = DeadEnd { refusal, until }
+    _ = @learn(now, refusal.lacks)
+  }
+
   if @attempt is some(attempt) and attempt.neighbor == from {
     if attempt.tag == tag or not refusal.involves_loop { @attempt = none }
   }
@@ -293,22 +313,40 @@ fn Pending.on_patience(edit self, now: Duration) -> List<Action> {
   actions + @ask_next(now)
 }
 
-// Why a neighbor is of no use to a wait, if it has said so.
-fn Pending.refusal_from(self, now: Duration, wait: Wait, neighbor: Node) -> Refusal? {
-  if @dead_ends.get(neighbor) is some(dead_end) and now < dead_end.until { return dead_end.refusal }
-  wait.refusals.get(neighbor)
+// Takes in news of publishers that lack the item, and returns whether any of it was new.
+fn Pending.learn(edit self, now: Duration, lacks: [Lack]) -> Bool {
+  news = lacks.filter(lack => now < lack.until and not @is_lacking(now, lack.publisher))
+  @lacks = @lacks.filter(lack => now < lack.until) + news
+  not news.is_empty()
+}
+
+fn Pending.is_lacking(self, now: Duration, publisher: Node) -> Bool {
+  @lacks.any(lack => lack.publisher == publisher and now < lack.until)
+}
+
+// Why a direction is of no use to a wait, if its publisher or its neighbor has said so.
+fn Pending.refusal_from(self, now: Duration, wait: Wait, direction: Direction) -> Refusal? {
+  if direction.publisher is some(publisher) and @is_lacking(now, publisher) {
+    return Refusal { reason: :no_item, by: publisher, involves_loop: false }
+  }
+
+  if @dead_ends.get(direction.neighbor) is some(dead_end) and now < dead_end.until {
+    return dead_end.refusal
+  }
+
+  wait.refusals.get(direction.neighbor)
 }
 
 // The refusal for a wait that every direction has refused, apart from the one that it came from.
 fn Pending.verdict(self, now: Duration, wait: Wait) -> Refusal? {
   claim (result is not none) == @directions.all(direction => {
-    direction.neighbor == wait.neighbor or @refusal_from(now, wait, direction.neighbor) is not none
+    direction.neighbor == wait.neighbor or @refusal_from(now, wait, direction) is not none
   })
 
   claim if result is some(verdict) {
     every direction in @directions {
       direction.neighbor == wait.neighbor
-        or @refusal_from(now, wait, direction.neighbor) is some(refusal)
+        or @refusal_from(now, wait, direction) is some(refusal)
           and (verdict.involves_loop or not refusal.involves_loop)
     }
   }
@@ -316,10 +354,10 @@ fn Pending.verdict(self, now: Duration, wait: Wait) -> Refusal? {
   var verdict = Refusal { reason: :no_route, by: @router, involves_loop: false }
   for direction in @directions {
     if direction.neighbor == wait.neighbor { continue }
-    verdict = verdict.merged_with(try @refusal_from(now, wait, direction.neighbor))
+    verdict = verdict.merged_with(try @refusal_from(now, wait, direction))
   }
 
-  verdict
+  Refusal { ..verdict, lacks: @lacks }
 }
 
 // Refuses those of these requests that have no direction left.
@@ -354,20 +392,20 @@ fn Pending.next_direction(self, now: Duration, wait: Wait) -> Node? {
   claim if result is some(neighbor) {
     not wait.asked.has(neighbor) and any chosen in @directions {
       chosen.neighbor == neighbor and every other in @directions {
-        other.matched <= chosen.matched or not @is_open(now, wait, other.neighbor)
+        other.matched <= chosen.matched or not @is_open(now, wait, other)
       }
     }
   }
 
   if wait.expires <= now { return none }
 
-  @directions.first_where(direction => @is_open(now, wait, direction.neighbor))?.neighbor
+  @directions.first_where(direction => @is_open(now, wait, direction))?.neighbor
 }
 
-fn Pending.is_open(self, now: Duration, wait: Wait, neighbor: Node) -> Bool {
-  neighbor != wait.neighbor
-    and not wait.asked.has(neighbor)
-    and @refusal_from(now, wait, neighbor) is none
+fn Pending.is_open(self, now: Duration, wait: Wait, direction: Direction) -> Bool {
+  direction.neighbor != wait.neighbor
+    and not wait.asked.has(direction.neighbor)
+    and @refusal_from(now, wait, direction) is none
 }
 
 // Sends one waiting request on, unless one is out already.
@@ -401,7 +439,8 @@ fn Pending.ask_next(edit self, now: Duration) -> List<Action> {
   @waits[tag].asked.push(neighbor)
   deadline = min(now + @patience, expires)
   @attempt = Attempt { neighbor, tag, deadline }
-  [:send(neighbor, :request(Request { tag, expires })), :set_alarm(deadline, :patience)]
+  request = Request { tag, expires, lacks: @lacks }
+  [:send(neighbor, :request(request)), :set_alarm(deadline, :patience)]
 }
 
 data Candidate { tag: Tag, neighbor: Node, expires: Duration, has_begun: Bool }

@@ -134,3 +134,18 @@ test "a late refusal of an earlier tag's loop doesn't end the current attempt" {
   expect pending.sends(100ms, :alarm(:patience)) == ["ask 7 with 20"]
   expect pending.sends(101ms, refused(7, 10, :looped)) == ["refuse 1 for 10 alone: looped at 7"]
 }
+
+test "directions to a publisher that lacks the item are skipped, until that news expires" {
+  ways = [(7, 5), (8, 5), (9, 6)].map(((neighbor, publisher)) => Direction {
+    neighbor: Node(neighbor),
+    publisher: Node(publisher),
+    matched: 1,
+  })
+
+  var pending = Pending(Node(0), 100ms, ways)
+  lacks: List<Lack> = [Lack { publisher: Node(5), until: 1s }]
+  informed = Request { tag: Tag(10), expires: 4s, lacks }
+  expect pending.handle(0ms, :message(Node(1), :request(informed)))
+    .has(:send(Node(9), :request(informed)))
+  expect pending.sends(1s, :alarm(:patience)) == ["ask 7 with 10"]
+}

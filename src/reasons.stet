@@ -48,8 +48,12 @@ pub fn refusal_text(plan: Scenario, refusal: Refusal) -> Text {
   match refusal.reason {
     :no_route => "{by} has no route onward"
     :looped => "it looped: {by} had seen its tag before"
-    :no_item if refusal.involves_loop => "{by} has no such item, and another direction looped"
-    :no_item => "{by} has no such item"
+    :no_item => {
+      publishers = refusal.lacks.map(lack => lack.publisher) + [refusal.by]
+      verb = if publishers.all(publisher => publisher == refusal.by) { "has" } else { "have" }
+      loop_note = if refusal.involves_loop { ", and another direction looped" } else { "" }
+      "{plan.labels(publishers)} {verb} no such item{loop_note}"
+    }
   }
 }
 

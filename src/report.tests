@@ -84,6 +84,8 @@ fn fate(lines: Str) -> Text {
 test "each way to be refused is explained" {
   expect fate("ask ann /sport") == "ann refused at 4ms east has no route onward"
   expect fate("ask ann /news/no") == "ann refused at 34ms paper has no such item"
+  mirror = "publisher mirror\nlink mirror east 1ms\nadvertise mirror /"
+  expect fate("{mirror}\nask ann /news/no") == "ann refused at 36ms paper, mirror have no such item"
   ring =
     "link hill east 1ms\nroute east / core\nroute core / west\nroute west / hill\nroute hill / east"
   expect fate("{ring}\nask ann /x") == "ann refused at 68ms it looped: east had seen its tag before"

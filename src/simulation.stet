@@ -3,7 +3,7 @@ import random
 import ./adverts
 import ./faults { Loss }
 import ./history { Ending, Event, EventId, History, Outcome, What }
-import ./messages { Answer, Message, Node, Refusal, Request, Tag }
+import ./messages { Answer, Lack, Message, Node, Refusal, Request, Tag }
 import ./names { Name }
 import ./pending { Alarm, Input }
 import ./router { Router }
@@ -168,7 +168,8 @@ fn Simulation.tell_publisher(
       @schedule(ready, task.node, task.name, task.cause, :publish(from, request, content))
     }
   } else {
-    refusal = Refusal { reason: :no_item, by: task.node, involves_loop: false }
+    lack = Lack { publisher: task.node, until: request.expires }
+    refusal = Refusal { reason: :no_item, by: task.node, involves_loop: false, lacks: [lack] }
     @send(task, from, :refusal(request.tag, refusal))
   }
 }

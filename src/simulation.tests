@@ -44,6 +44,15 @@ test "hundreds who want a missing item cost it one too" {
     == "300 no_item at paper; heard 1"
 }
 
+test "a ring doesn't send a crowd looking for other ways to publishers that have refused" {
+  crowd = "{town}\nlink east west 15ms\nask fans /news/no\nask critics /news/no"
+  expect endings(crowd) == "300 no_item at paper; heard 1"
+
+  // Each side hears from its own publisher first, and then asks the other side.
+  mirror = "publisher mirror takes 30ms\nlink mirror west 1ms\nadvertise mirror /news"
+  expect endings("{crowd}\n{mirror}") == "200 no_item at paper, 100 no_item at mirror; heard 2"
+}
+
 test "half a name part matches nothing" {
   expect endings("{town}\nask ann /newsletter") == "1 no_route at east; heard 0"
 }
