@@ -89,6 +89,18 @@ pub fn Pending.handle(edit self, now: Duration, input: Input) -> List<Action> {
         and was.expires == wait.expires
   }
 
+  // A new request in good time is never ignored, and its tag is remembered until it expires.
+  claim if input is :message(from, :request(request))
+      and now < request.expires
+      and not (old @seen).has(request.tag) {
+    @seen.get(request.tag) == request.expires
+      and (@waits.has(request.tag) or refuses(result, from, request.tag))
+  }
+
+  claim every tag, expires in old @seen {
+    if now < expires { @seen.get(tag) == expires }
+  }
+
   // A request whose tag has been here before is refused, and nothing else happens.
   claim if input is :message(from, :request(request))
       and now < request.expires

@@ -22,6 +22,14 @@ awk 'BEGIN {
 "$PROGRAM" grid > out
 expect_line '9,000 requests, 9,000 answered; paper heard 1'
 
+# They get round a cut beside the publisher, and are told promptly if the item doesn't exist.
+{ cat grid; echo 'cut r0.0 r1.0'; } | "$PROGRAM" > out
+expect_line '9,000 requests, 9,000 answered; paper heard 2'
+grep -v '^item' grid | "$PROGRAM" > out
+expect_line '9,000 requests, 0 answered; paper heard 1'
+expect_line 'paper has no such item'
+if grep -q expired out; then echo 'a request for a missing item expired'; exit 1; fi
+
 # A chain of 20,000 routers with 100,000 readers at its far end.
 awk 'BEGIN {
   print "patience 1m\nrouter r0"
