@@ -6,6 +6,9 @@
   goes to the publisher again.
 - **May the nodes share a clock?** They do here. A request carries the time when it expires, so it
   expires everywhere at once, and can't outlive a router's memory of its tag.
+- **Should a crowd be told of a loop all at once?** It isn't, as that would cancel the others'
+  waits. Each request goes round for itself, in turn. So where routes set by hand only ever loop,
+  much of a large crowd expires before its turn, and is reported as waiting behind the first.
 
 ## Rules that must always hold
 1. An answer goes only to neighbors with an unexpired request for it, and each of them gets one.
@@ -13,6 +16,21 @@
 3. A looping request is refused without canceling anyone else's wait.
 4. However many readers want an item at once, a router asks for it once, and asks again only after
    a refusal or a timeout.
-5. A router refuses a request only when every direction has refused. So if nothing is broken, an
-   item that the routes lead to arrives, given time.
+5. Unless it's looping, a request is refused only when every direction has refused, or leads to a
+   publisher that has. So if nothing is broken, an advertised item arrives, given time.
 6. Every request is accounted for: the report shows its answer's path, or why it had none.
+
+## Other rules
+- A request has expired at its expiry time, so an answer that arrives just then is too late.
+- Advertisements have spread before the run begins, and faults don't change routes.
+- Among routes with equally long prefixes, the one with the least delay to its publisher is first.
+- A request is never sent back to the neighbor that it came from, or twice to the same one.
+- A timeout isn't a refusal. The router tries elsewhere, but still takes a late answer.
+- When one request has tried every direction, the waiting one with the most time left has a turn.
+  So a slow publisher hears a request from each neighbor about once per `patience`.
+- A tag that reaches a router twice counts as a loop, even if it came by two separate ways.
+- A refusal that involved no loop holds for everyone, until the request that it refused expires.
+- Readers don't retry. To retry, write another `ask`.
+- An answer settles all of a reader's unexpired requests for that name.
+- Publishers don't forward or combine requests, and they refuse at once, whatever `takes` says.
+- A request that's combined at two routers is listed at both.
