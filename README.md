@@ -29,7 +29,7 @@ In the first example, 300 readers want one story, and the link that 200 of them 
 
 With no file, it reads standard input. It exits with 0 whatever became of the requests, 1 for a
 mistake in the scenario, and 2 for a wrong option or a file that can't be read. The same scenario
-always gives the same output. A million readers take about five seconds and 2.3 GB.
+always gives the same output. A million readers take several seconds and 2.4 GB.
 
 ## Scenarios
 
@@ -62,7 +62,7 @@ The routers' rules are in src/pending.stet and src/routes.stet. These are proved
 one name, whatever it's sent and whenever:
 
 - An answer goes only to neighbors with an unexpired request for it, and each of them gets it once.
-- A new request is never ignored, and waits until it's answered, refused or expired.
+- A new, unexpired request is never ignored, and waits until it's answered, refused or expired.
 - The directions for a name are exactly the routes whose prefix is whole parts of it. One is tried
   only when every longer match has been tried or has refused, leads to a publisher that has refused,
   or is where the request came from.
@@ -73,8 +73,9 @@ one name, whatever it's sent and whenever:
 - While a request is out, no other is sent until an answer, a refusal or a timeout.
 
 All that involves more than one router is only tested: spreading routes, carrying messages, faults,
-the readers and the publishers. So are reading scenarios and names, and writing the report. On
-generated networks with rings and bad routes, the tests check that:
+the readers and the publishers. So are a router's keeping of a record for each name, reading
+scenarios and names, and writing the report. On generated networks with rings and bad routes, the
+tests check that:
 
 - with no faults and enough time, every item that's advertised and connected arrives, and every
   other request is refused

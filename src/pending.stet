@@ -131,8 +131,26 @@ pub fn Pending.handle(edit self, now: Duration, input: Input) -> List<Action> {
     }
   }
 
-  // A router never makes up news that a publisher lacks the item.
+  // A router never makes up a refusal, a try, or news that a publisher lacks the item.
   claim every lack in @lacks { (old @lacks).has(lack) or brings(input, lack) }
+  claim every neighbor, dead_end in @dead_ends {
+    (old @dead_ends).get(neighbor) == dead_end
+      or input is :message(from, :refusal(_, refusal))
+        and (from, refusal) == (neighbor, dead_end.refusal)
+  }
+
+  claim every tag, wait in @waits {
+    every neighbor, refusal in wait.refusals {
+      input == :message(neighbor, :refusal(tag, refusal))
+        or (old @waits).get(tag) is some(was) and was.refusals.get(neighbor) == refusal
+    }
+  }
+
+  claim every tag, wait in @waits {
+    every neighbor in wait.asked {
+      asks(result, neighbor, tag) or (old @waits).get(tag) is some(was) and was.asked.has(neighbor)
+    }
+  }
 
   // An unexpired wait ends only with an answer or a refusal to that neighbor.
   claim every tag, wait in old @waits {
@@ -175,6 +193,12 @@ spec fn answers(actions: [Action], neighbor: Node, content: Str) -> Bool {
   }
 }
 
+spec fn asks(actions: [Action], neighbor: Node, tag: Tag) -> Bool {
+  any action in actions {
+    action is :send(to, :request(request)) and to == neighbor and request.tag == tag
+  }
+}
+
 spec fn refuses(actions: [Action], neighbor: Node, tag: Tag) -> Bool {
   any action in actions {
     action is :send(to, :refusal(refused, _)) and to == neighbor and refused == tag
@@ -204,7 +228,9 @@ spec fn Pending.is_longest_left(self, now: Duration, tag: Tag, neighbor: Node) -
       other.matched <= chosen.matched
         or other.neighbor == wait.neighbor
         or (other.neighbor != neighbor and wait.asked.has(other.neighbor))
-        or @refusal_from(now, wait, other) is not none
+        or wait.refusals.has(other.neighbor)
+        or (@dead_ends.get(other.neighbor) is some(dead_end) and now < dead_end.until)
+        or @lacks.any(lack => other.publisher == lack.publisher and now < lack.until)
     }
   }
 }
@@ -385,6 +411,7 @@ fn Pending.refuse_hopeless(edit self, now: Duration, tags: [Tag]) -> List<Action
   claim every tag, wait in @waits { identical((old @waits).get(tag), wait) }
   claim every tag, wait in old @waits { @waits.has(tag) or refuses(result, wait.neighbor, tag) }
   claim identical(self, Pending { ..old self, waits: @waits })
+  claim result.count(action => action is :send(_, :request(_))) == 0
 
   refusals = tags.filter_map(tag => {
     wait = try @waits.get(tag)
@@ -429,6 +456,8 @@ fn Pending.ask_next(edit self, now: Duration) -> List<Action> {
   claim every action in result {
     if action is :send(to, :request(request)) { @is_longest_left(now, request.tag, to) }
   }
+
+  claim result.count(action => action is :send(_, :request(_))) <= 1
 
   // A router is never idle while a request has a direction left to try.
   claim (@attempt is none)
