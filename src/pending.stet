@@ -97,6 +97,28 @@ pub fn Pending.handle(edit self, now: Duration, input: Input) -> List<Action> {
       and (@waits.has(request.tag) or refuses(result, from, request.tag))
   }
 
+  // If it waits, it's either sent on or noted as combined with the one that's out, and not both.
+  claim if input is :message(_, :request(request))
+      and not (old @seen).has(request.tag)
+      and @waits.has(request.tag) {
+    @attempt is some(attempt)
+      and if attempt.tag == request.tag {
+        asks(result, attempt.neighbor, request.tag)
+      } else {
+        result.has(:note_combined(request.tag, attempt.tag))
+      }
+  }
+
+  claim every action in result {
+    if action is :note_combined(tag, behind) {
+      input is :message(_, :request(request))
+        and request.tag == tag
+        and @waits.has(tag)
+        and @attempt?.tag == behind
+        and behind != tag
+    }
+  }
+
   claim every tag, expires in old @seen {
     if now < expires { @seen.get(tag) == expires }
   }
@@ -267,8 +289,13 @@ fn Pending.on_request(edit self, now: Duration, from: Node, request: Request) ->
   actions.append(@refuse_hopeless(now, affected))
   if not @waits.has(tag) { return actions }
 
-  if @attempt is some(attempt) { actions.push(:note_combined(tag, attempt.tag)) }
-  actions + @ask_next(now)
+  // Even at an idle router the turn may go to an older request, if a refusal has lapsed.
+  actions.append(@ask_next(now))
+  if @attempt is some(attempt) and attempt.tag != tag {
+    actions.push(:note_combined(tag, attempt.tag))
+  }
+
+  actions
 }
 
 fn Pending.on_answer(edit self, now: Duration, content: Str) -> List<Action> {

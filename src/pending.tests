@@ -149,3 +149,16 @@ test "directions to a publisher that lacks the item are skipped, until that news
     .has(:send(Node(9), :request(informed)))
   expect pending.sends(1s, :alarm(:patience)) == ["ask 7 with 10"]
 }
+
+test "a newcomer is combined with an older request that a lapsed refusal lets go first" {
+  var pending = toward([7, 8])
+  _ = pending.sends(0ms, request(1, 10, expires: 500ms))
+  _ = pending.sends(0ms, request(2, 20))
+  expect pending.sends(1ms, refused(7, 10, :no_item)) == ["ask 8 with 10"]
+  expect pending.sends(101ms, :alarm(:patience)) == ["ask 8 with 20"]
+  expect pending.sends(201ms, :alarm(:patience)) == []
+
+  actions = pending.handle(600ms, request(3, 30, expires: 601ms))
+  expect actions.has(:send(Node(7), :request(Request { tag: Tag(20), expires: 4s })))
+  expect actions.has(:note_combined(Tag(30), Tag(20)))
+}

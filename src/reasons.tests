@@ -1,16 +1,51 @@
 import random
 import ./parser
 import ./simulation
-import ./tangles { tangle }
+import ./tangles { lapsing_tangle, tangle }
+
+// The reasons that are given for each request that went unanswered.
+fn explanations(text: Str) -> List<List<Text>> {
+  plan = parser.parse(text)
+  past = simulation.run(plan)
+  why = Reasons(plan, past.events, past.outcomes)
+  past.outcomes.filter_map(outcome => {
+    if outcome.ending is not :answered(_) { return why.of(outcome) }
+    expect why.of(outcome).is_empty()
+    none
+  })
+}
 
 test "whatever fails, each unanswered request has a reason" (seed: Int) {
   var rng = random.new(seed)
   for _ in 0..5 {
-    plan = parser.parse(tangle(edit rng, is_troubled: true).text)
-    past = simulation.run(plan)
-    why = Reasons(plan, past.events, past.outcomes)
-    for outcome in past.outcomes {
-      expect why.of(outcome).is_empty() == (outcome.ending is :answered(_))
-    }
+    expect not explanations(tangle(edit rng, is_troubled: true).text).has([])
   }
+}
+
+test "each unanswered request has a reason, as refusals lapse" (seed: Int) {
+  var rng = random.new(seed)
+  for _ in 0..5 {
+    expect not explanations(lapsing_tangle(edit rng).text).has([])
+  }
+}
+
+// The nearer publisher lacks the item, and the other never replies.
+const unlucky = """
+  patience 50ms
+  router r
+  publisher lacking
+  publisher silent
+  link lacking r 1ms
+  link silent r 2ms
+  advertise lacking /
+  advertise silent /
+  crash silent
+  reader ann at r
+  reader bo at r
+  reader cy at r
+  """
+
+test "a brief request that arrives after a refusal has lapsed waited behind an older one" {
+  asks = "ask ann /x lifetime 200ms\nask bo /x at 10ms\nask cy /x at 300ms lifetime 2ms"
+  expect explanations("{unlucky}\n{asks}").last() == ["it waited at r behind bo's request of 10ms"]
 }

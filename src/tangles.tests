@@ -9,34 +9,61 @@ pub data Source { router: Int, prefix: Text, item: Text }
 
 // The scenario's text, and enough about it for a model to work from.
 pub data Tangle {
-  text: Text = "",
+  text: Text,
+  routers: Int,
   links: List<(Int, Int)> = [],
   sources: List<Source> = [],
+  readers: List<Int> = [],       // The router that each is at.
   asks: List<(Int, Text)> = [],  // The reader's router, and the name.
 }
 
 // With `is_troubled`, there are faults, and requests have little time.
 pub fn tangle(edit rng: random.Rng, is_troubled: Bool) -> Tangle {
-  var made = Tangle { text: "seed {rng.below(1000)}\npatience {1 + rng.below(60)}ms\n" }
-  routers = 1 + rng.below(7)
-  for router in 0..routers {
+  var made = linked_routers(edit rng, most: 7)
+  for _ in 0..1 + rng.below(4) { made.add_source(edit rng, pick(edit rng, prefixes)) }
+  for _ in 0..1 + rng.below(10) {
+    lifetime = if is_troubled { "{1 + rng.below(200)}ms" } else { "1h" }
+    reader = made.add_reader(edit rng)
+    made.add_ask(reader, pick(edit rng, items), "at {rng.below(40)}ms lifetime {lifetime}")
+  }
+
+  if is_troubled {
+    for _ in 0..rng.below(5) { made.add_fault(edit rng) }
+  }
+
+  made
+}
+
+// A network where what routers remember of refusals lapses while requests are still waiting. A few
+// readers keep asking for one name, some briefly and some patiently. Most publishers lack it, and
+// some never reply.
+pub fn lapsing_tangle(edit rng: random.Rng) -> Tangle {
+  var made = linked_routers(edit rng, most: 4)
+  for index in 0..2 + rng.below(3) {
+    made.add_source(edit rng, pick(edit rng, ["/", "/a", "/a/b"]))
+    if rng.chance(0.4) { made.text.add("crash p{index}\n") }
+  }
+
+  for _ in 0..1 + rng.below(4) { _ = made.add_reader(edit rng) }
+  for _ in 0..4 + rng.below(16) {
+    lifetime = if rng.chance(0.7) { 2 + rng.below(60) } else { 100 + rng.below(300) }
+    timing = "at {rng.below(250)}ms lifetime {lifetime}ms"
+    made.add_ask(rng.below(made.readers.size), "/a/b", timing)
+  }
+
+  for _ in 0..rng.below(3) { made.add_fault(edit rng) }
+
+  made
+}
+
+fn linked_routers(edit rng: random.Rng, most: Int) -> Tangle {
+  text = "seed {rng.below(1000)}\npatience {1 + rng.below(60)}ms\n"
+  var made = Tangle { text, routers: 1 + rng.below(most) }
+  for router in 0..made.routers {
     made.text.add("router r{router}\n")
     for other in 0..router {
       if rng.chance(0.5) { made.add_link(edit rng, router, other) }
     }
-  }
-
-  for _ in 0..1 + rng.below(4) { made.add_source(edit rng, rng.below(routers)) }
-  for index in 0..1 + rng.below(10) {
-    (router, name) = (rng.below(routers), pick(edit rng, items))
-    lifetime = if is_troubled { "{1 + rng.below(200)}ms" } else { "1h" }
-    made.asks.push((router, name))
-    made.text.add("reader u{index} at r{router}\n")
-    made.text.add("ask u{index} {name} at {rng.below(40)}ms lifetime {lifetime}\n")
-  }
-
-  if is_troubled {
-    for _ in 0..rng.below(5) { made.add_fault(edit rng, routers) }
   }
 
   made
@@ -51,26 +78,39 @@ fn Tangle.add_link(edit self, edit rng: random.Rng, a: Int, b: Int) {
   if rng.chance(0.4) { @text.add("route r{b} {pick(edit rng, prefixes)} r{a}\n") }
 }
 
-fn Tangle.add_source(edit self, edit rng: random.Rng, router: Int) {
-  name = "p{@sources.size}"
-  source = Source { router, prefix: pick(edit rng, prefixes), item: pick(edit rng, items) }
+fn Tangle.add_source(edit self, edit rng: random.Rng, prefix: Str) {
+  (name, router) = ("p{@sources.size}", rng.below(@routers))
+  source = Source { router, prefix, item: pick(edit rng, items) }
   @text.add("publisher {name} takes {rng.below(30)}ms\nlink {name} r{router} 1ms\n")
   @text.add("advertise {name} {source.prefix}\nitem {name} {source.item} all of {source.item}\n")
   @sources.push(source)
 }
 
-fn Tangle.add_fault(edit self, edit rng: random.Rng, routers: Int) {
+// Returns the reader's number.
+fn Tangle.add_reader(edit self, edit rng: random.Rng) -> Int {
+  (reader, router) = (@readers.size, rng.below(@routers))
+  @text.add("reader u{reader} at r{router}\n")
+  @readers.push(router)
+  reader
+}
+
+fn Tangle.add_ask(edit self, reader: Int, name: Str, timing: Str) {
+  @text.add("ask u{reader} {name} {timing}\n")
+  @asks.push((@readers[reader], name))
+}
+
+fn Tangle.add_fault(edit self, edit rng: random.Rng) {
   start = rng.below(60)
   window = "from {start}ms until {start + 1 + rng.below(60)}ms"
-  asker = rng.below(@asks.size)
+  asker = rng.below(@readers.size)
   ends = if rng.choice(@links) is some((a, b)) and rng.chance(0.8) {
     "r{a} r{b}"
   } else {
-    "u{asker} r{@asks[asker].0}"
+    "u{asker} r{@readers[asker]}"
   }
 
   fault = match rng.below(5) {
-    0 => "crash r{rng.below(routers)}"
+    0 => "crash r{rng.below(@routers)}"
     1 => "crash p{rng.below(@sources.size)}"
     2 => "cut {ends}"
     3 => "lose {ends} 50%"
