@@ -19,9 +19,8 @@ pub fn Reasons.new(plan: Scenario, events: [Event], outcomes: [Outcome]) -> Reas
 
   for event in events {
     for tag in tags_in(event) {
-      if reasons.setbacks.has(tag) and reasons.setback(event, tag) is some(text) {
-        _ = reasons.setbacks[tag].add(text)
-      }
+      if not reasons.setbacks.has(tag) or relays_refusal(events, event, tag) { continue }
+      if reasons.setback(event, tag) is some(text) { _ = reasons.setbacks[tag].add(text) }
     }
   }
 
@@ -64,11 +63,20 @@ fn tags_in(event: Event) -> List<Tag> {
   }
 }
 
+// A refusal is a setback where it begins for a request, even if a router gives it from memory. It
+// isn't one again at each router on the way back.
+fn relays_refusal(events: [Event], event: Event, tag: Tag) -> Bool {
+  event.what is :sent(_, :refusal(_, _))
+    and event.cause is some(cause)
+    and events[cause].what is :received(_, :refusal(received, _))
+    and received == tag
+}
+
 // A timeout isn't a setback in itself, since whatever caused it further on is one.
 fn Reasons.setback(self, event: Event, tag: Tag) -> Text? {
   here = @place(event.node)
   match event.what {
-    :sent(_, :refusal(_, refusal)) if refusal.by == event.node => refusal_text(@plan, refusal)
+    :sent(_, :refusal(_, refusal)) => refusal_text(@plan, refusal)
     :received(_, message) if event.at >= @asks[tag].expires =>
       "the {message.noun()} reached {here} too late"
     :lost(from, message, loss) =>

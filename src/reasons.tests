@@ -49,3 +49,48 @@ test "a brief request that arrives after a refusal has lapsed waited behind an o
   asks = "ask ann /x lifetime 200ms\nask bo /x at 10ms\nask cy /x at 300ms lifetime 2ms"
   expect explanations("{unlucky}\n{asks}").last() == ["it waited at r behind bo's request of 10ms"]
 }
+
+// Because of dee, s remembers that far lacks the item, and refuses bo's request itself. By then
+// near's refusal has lapsed, so bo has a direction left, but expires before it has a turn.
+test "a refusal that a router gave from memory is a reason" {
+  reasons = explanations("""
+    patience 15ms
+    router r s
+    link r s 20ms
+    publisher near
+    publisher far
+    link near r 5ms
+    link far s 1ms
+    route r / near
+    route r / s
+    route s / far
+    reader ann at r
+    reader bo at r
+    reader cy at r
+    reader dee at s
+    ask bo /x at 26ms lifetime 42ms
+    ask ann /x lifetime 50ms
+    ask cy /x at 42ms
+    ask dee /x
+    """)
+
+  expect reasons[0] == ["near, far have no such item"]  // The request itself told s about near.
+}
+
+test "a refusal isn't told again by the routers that pass it back" {
+  reasons = explanations("""
+    router r
+    publisher near
+    publisher far
+    link near r 1ms
+    link far r 2ms
+    advertise near /
+    advertise far /
+    reader ann at r delay 10ms
+    ask ann /x lifetime 20ms
+    """)
+
+  expect reasons == [
+    ["near has no such item", "far has no such item", "the refusal reached the reader too late"],
+  ]
+}
