@@ -102,7 +102,7 @@ pub fn Pending.handle(edit self, now: Duration, input: Input) -> List<Action> {
       and not (old @seen).has(request.tag)
       and @waits.has(request.tag) {
     @attempt is some(attempt)
-      and if attempt.tag == request.tag {
+      and if old @attempt is none and attempt.tag == request.tag {
         asks(result, attempt.neighbor, request.tag)
       } else {
         result.has(:note_combined(request.tag, attempt.tag))
@@ -114,8 +114,9 @@ pub fn Pending.handle(edit self, now: Duration, input: Input) -> List<Action> {
       input is :message(_, :request(request))
         and request.tag == tag
         and @waits.has(tag)
-        and @attempt?.tag == behind
-        and behind != tag
+        and @attempt is some(attempt)
+        and attempt.tag == behind
+        and not asks(result, attempt.neighbor, tag)
     }
   }
 
@@ -157,8 +158,9 @@ pub fn Pending.handle(edit self, now: Duration, input: Input) -> List<Action> {
   claim every lack in @lacks { (old @lacks).has(lack) or brings(input, lack) }
   claim every neighbor, dead_end in @dead_ends {
     (old @dead_ends).get(neighbor) == dead_end
-      or input is :message(from, :refusal(_, refusal))
+      or input is :message(from, :refusal(tag, refusal))
         and (from, refusal) == (neighbor, dead_end.refusal)
+        and (old @seen).get(tag) == dead_end.until
   }
 
   claim every tag, wait in @waits {
@@ -173,6 +175,29 @@ pub fn Pending.handle(edit self, now: Duration, input: Input) -> List<Action> {
       asks(result, neighbor, tag) or (old @waits).get(tag) is some(was) and was.asked.has(neighbor)
     }
   }
+
+  // A refusal that involved no loop is remembered until the request that it refused expires,
+  // whatever is heard later. So is news that a publisher lacks the item.
+  claim if input is :message(from, :refusal(tag, refusal))
+      and not refusal.involves_loop
+      and (old @seen).get(tag) is some(expires)
+      and now < expires {
+    @dead_ends.get(from) is some(dead_end)
+      and dead_end.until >= expires
+      and every lack in refusal.lacks { @remembers(now, lack) }
+  }
+
+  claim if input is :message(_, :request(request))
+      and now < request.expires
+      and not (old @seen).has(request.tag) {
+    every lack in request.lacks { @remembers(now, lack) }
+  }
+
+  claim every neighbor, was in old @dead_ends {
+    @dead_ends.get(neighbor) is some(dead_end) and dead_end.until >= was.until
+  }
+
+  claim every lack in old @lacks { @remembers(now, lack) }
 
   // An unexpired wait ends only with an answer or a refusal to that neighbor.
   claim every tag, wait in old @waits {
@@ -235,6 +260,34 @@ spec fn brings(input: Input, lack: Lack) -> Bool {
   }
 }
 
+// Whether a direction has refused this wait or everyone, or leads to a publisher that has.
+spec fn Pending.is_closed(self, now: Duration, wait: Wait, direction: Direction) -> Bool {
+  wait.refusals.has(direction.neighbor)
+    or (@dead_ends.get(direction.neighbor) is some(dead_end) and now < dead_end.until)
+    or @lacks.any(lack => direction.publisher == lack.publisher and now < lack.until)
+}
+
+// Whether an answer could still come, by a direction that's been asked or one that hasn't.
+spec fn Pending.has_hope(self, now: Duration, wait: Wait) -> Bool {
+  any direction in @directions {
+    direction.neighbor != wait.neighbor and not @is_closed(now, wait, direction)
+  }
+}
+
+spec fn Pending.has_direction_left(self, now: Duration, wait: Wait) -> Bool {
+  now < wait.expires and any direction in @directions {
+    direction.neighbor != wait.neighbor
+      and not wait.asked.has(direction.neighbor)
+      and not @is_closed(now, wait, direction)
+  }
+}
+
+spec fn Pending.remembers(self, now: Duration, lack: Lack) -> Bool {
+  lack.until <= now or any known in @lacks {
+    known.publisher == lack.publisher and known.until >= lack.until
+  }
+}
+
 spec fn ends(attempt: Attempt, now: Duration, input: Input) -> Bool {
   match input {
     :message(_, :request(_)) | :alarm(:expiry(_)) => false
@@ -290,8 +343,9 @@ fn Pending.on_request(edit self, now: Duration, from: Node, request: Request) ->
   if not @waits.has(tag) { return actions }
 
   // Even at an idle router the turn may go to an older request, if a refusal has lapsed.
+  was_idle = @attempt is none
   actions.append(@ask_next(now))
-  if @attempt is some(attempt) and attempt.tag != tag {
+  if @attempt is some(attempt) and not (was_idle and attempt.tag == tag) {
     actions.push(:note_combined(tag, attempt.tag))
   }
 
@@ -348,7 +402,8 @@ fn Pending.on_refusal(
 
   if edit @waits.get(tag) is some(wait) { wait.refusals[from] = refusal }
   if not refusal.involves_loop {
-    @dead_ends[from] = DeadEnd { refusal, until }
+    is_outlasted = @dead_ends.get(from) is some(known) and known.until > until
+    if not is_outlasted { @dead_ends[from] = DeadEnd { refusal, until } }
     _ = @learn(now, refusal.lacks)
   }
 
@@ -378,11 +433,18 @@ fn Pending.on_patience(edit self, now: Duration) -> List<Action> {
   actions + @ask_next(now)
 }
 
-// Takes in news of publishers that lack the item, and returns whether any of it was new.
+// Takes in news of publishers that lack the item, and keeps the longest-lasting for each. Returns
+// whether it named any publisher that wasn't known to lack it.
 fn Pending.learn(edit self, now: Duration, lacks: [Lack]) -> Bool {
-  news = lacks.filter(lack => now < lack.until and not @is_lacking(now, lack.publisher))
-  @lacks = @lacks.filter(lack => now < lack.until) + news
-  not news.is_empty()
+  news = lacks.filter(lack => now < lack.until and not covers(@lacks, lack))
+  names_another = news.any(lack => not @is_lacking(now, lack.publisher))
+  @lacks = @lacks.filter(lack => now < lack.until and not covers(news, lack)) + news
+  names_another
+}
+
+// Whether one of these says the same as `lack`, for at least as long.
+fn covers(known: [Lack], lack: Lack) -> Bool {
+  known.any(other => other.publisher == lack.publisher and other.until >= lack.until)
 }
 
 fn Pending.is_lacking(self, now: Duration, publisher: Node) -> Bool {
@@ -391,6 +453,8 @@ fn Pending.is_lacking(self, now: Duration, publisher: Node) -> Bool {
 
 // Why a direction is of no use to a wait, if its publisher or its neighbor has said so.
 fn Pending.refusal_from(self, now: Duration, wait: Wait, direction: Direction) -> Refusal? {
+  claim (result is not none) == @is_closed(now, wait, direction)
+
   if direction.publisher is some(publisher) and @is_lacking(now, publisher) {
     return Refusal { reason: :no_item, by: publisher, involves_loop: false }
   }
@@ -408,6 +472,7 @@ fn Pending.verdict(self, now: Duration, wait: Wait) -> Refusal? {
     direction.neighbor == wait.neighbor or @refusal_from(now, wait, direction) is not none
   })
 
+  claim (result is none) == @has_hope(now, wait)
   claim if result is some(verdict) {
     every direction in @directions {
       direction.neighbor == wait.neighbor
@@ -437,6 +502,10 @@ fn Pending.refuse_hopeless(edit self, now: Duration, tags: [Tag]) -> List<Action
 
   claim every tag, wait in @waits { identical((old @waits).get(tag), wait) }
   claim every tag, wait in old @waits { @waits.has(tag) or refuses(result, wait.neighbor, tag) }
+  claim every tag in tags {
+    if @waits.get(tag) is some(wait) and now < wait.expires { @has_hope(now, wait) }
+  }
+
   claim identical(self, Pending { ..old self, waits: @waits })
   claim result.count(action => action is :send(_, :request(_))) == 0
 
@@ -446,7 +515,17 @@ fn Pending.refuse_hopeless(edit self, now: Duration, tags: [Tag]) -> List<Action
     Action.send(wait.neighbor, :refusal(tag, try @verdict(now, wait)))
   })
 
-  for action in refusals {
+  prove every tag in tags {
+    if @waits.get(tag) is some(wait) and now < wait.expires {
+      @has_hope(now, wait) or refuses(refusals, wait.neighbor, tag)
+    }
+  }
+
+  for at, action in refusals {
+    invariant every done in refusals[..at] {
+      if done is :send(_, :refusal(tag, _)) { not @waits.has(tag) }
+    }
+
     if action is :send(_, :refusal(tag, _)) { @waits.swap_remove(tag) }
   }
 
@@ -455,6 +534,7 @@ fn Pending.refuse_hopeless(edit self, now: Duration, tags: [Tag]) -> List<Action
 
 // The first direction that's still worth trying for a wait.
 fn Pending.next_direction(self, now: Duration, wait: Wait) -> Node? {
+  claim (result is not none) == @has_direction_left(now, wait)
   claim if result is some(neighbor) {
     not wait.asked.has(neighbor) and any chosen in @directions {
       chosen.neighbor == neighbor and every other in @directions {
@@ -490,6 +570,35 @@ fn Pending.ask_next(edit self, now: Duration) -> List<Action> {
   claim (@attempt is none)
     == (old @attempt is none
       and every _, wait in old @waits { (old self).next_direction(now, wait) is none })
+
+  claim if @attempt is none {
+    every _, wait in @waits { not @has_direction_left(now, wait) }
+  }
+
+  // It either does nothing, or sends one request and records that.
+  claim if old @attempt is none and @attempt is some(Attempt { neighbor, tag, deadline }) {
+    (old @waits).get(tag) is some(was)
+      and deadline == min(now + @patience, was.expires)
+      and result == [
+        :send(neighbor, :request(Request { tag, expires: was.expires, lacks: @lacks })),
+        :set_alarm(deadline, :patience),
+      ]
+  } else {
+    result.is_empty() and identical(self, old self)
+  }
+
+  claim identical(self, Pending { ..old self, waits: @waits, attempt: @attempt })
+  claim every tag, _ in old @waits { @waits.has(tag) }
+  claim every tag, wait in @waits {
+    (old @waits).get(tag) is some(was)
+      and (wait.neighbor, wait.expires) == (was.neighbor, was.expires)
+      and identical(wait.refusals, was.refusals)
+      and if old @attempt is none and @attempt is some(attempt) and attempt.tag == tag {
+        wait.asked == was.asked + [attempt.neighbor]
+      } else {
+        wait.asked == was.asked
+      }
+  }
 
   if @attempt is not none { return [] }
 

@@ -162,3 +162,41 @@ test "a newcomer is combined with an older request that a lapsed refusal lets go
   expect actions.has(:send(Node(7), :request(Request { tag: Tag(20), expires: 4s })))
   expect actions.has(:note_combined(Tag(30), Tag(20)))
 }
+
+test "a refusal of a brief request doesn't cut short the memory of an earlier one" {
+  var pending = toward([7])
+  _ = pending.sends(0ms, request(1, 10))
+  _ = pending.sends(0ms, request(2, 20, expires: 1s))
+  expect pending.sends(100ms, :alarm(:patience)) == ["ask 7 with 20"]
+  _ = pending.sends(150ms, refused(7, 10, :no_item))
+  _ = pending.sends(250ms, refused(7, 20, :no_item))
+  expect pending.sends(2s, request(3, 30)) == ["refuse 3 for 30: no_item at 7"]
+}
+
+test "a refusal of a request that has expired is ignored, even before the alarm rings" {
+  var pending = toward([7])
+  _ = pending.sends(0ms, request(1, 10, expires: 10ms))
+  _ = pending.sends(0ms, request(2, 20))
+  expect pending.sends(10ms, refused(7, 10, :no_item)) == []
+  expect pending.sends(10ms, :alarm(:patience)) == ["ask 7 with 20"]
+}
+
+// A router whose only route leads to publisher 5, by node 7.
+fn toward_publisher() -> Pending {
+  Pending(Node(0), 100ms, [Direction { neighbor: Node(7), publisher: Node(5), matched: 1 }])
+}
+
+// A request that brings news that publisher 5 lacks the item.
+fn informed_request(from: Int, tag: u32, until: Duration) -> Input {
+  lacks: List<Lack> = [Lack { publisher: Node(5), until }]
+  :message(Node(from), :request(Request { tag: Tag(tag), expires: 4s, lacks }))
+}
+
+test "news of a lack lasts as long as the longest that was heard, in either order" {
+  (first, second) = each((1s, 3s), (3s, 1s))
+  var pending = toward_publisher()
+  _ = pending.sends(0ms, informed_request(1, 10, first))
+  _ = pending.sends(0ms, informed_request(1, 11, second))
+  expect pending.sends(2s, request(2, 20)) == ["refuse 2 for 20: no_item at 5"]
+  expect pending.sends(3s, request(2, 21)) == ["ask 7 with 21"]
+}
