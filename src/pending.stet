@@ -67,6 +67,13 @@ pub fn Pending.handle(edit self, now: Duration, input: Input) -> List<Action> {
     }
   }
 
+  // It's sent only when one has arrived, and says what that one said.
+  claim every action in result {
+    if action is :send(_, :answer(sent)) {
+      input is :message(_, :answer(arrived)) and sent.content == arrived.content
+    }
+  }
+
   // Each of them gets it, just once, and then nobody is waiting.
   claim if input is :message(_, :answer(answer)) {
     @waits.is_empty() and every _, wait in old @waits {
@@ -211,6 +218,54 @@ pub fn Pending.handle(edit self, now: Duration, input: Input) -> List<Action> {
     @attempt == attempt and every action in result { action is not :send(_, :request(_)) }
   }
 
+  // After a refusal or a timeout another is sent, unless no wait has a direction left.
+  claim if (old @attempt) is some(attempt) and (old self).gives_up(attempt, now, input) {
+    if @attempt is some(next) {
+      asks(result, next.neighbor, next.tag)
+    } else {
+      every _, wait in @waits { not @has_direction_left(now, wait) }
+    }
+  }
+
+  // A request that every direction has refused isn't left to expire.
+  claim if input is :message(_, :refusal(refused, refusal))
+      and (old @seen).get(refused) is some(expires)
+      and now < expires {
+    every tag, wait in @waits {
+      if now < wait.expires and (tag == refused or not refusal.involves_loop) {
+        @has_hope(now, wait)
+      }
+    }
+  }
+
+  // A request counts as out only once it's sent, with an alarm so that silence can't hold it up.
+  claim if @attempt is some(attempt) and @attempt != old @attempt {
+    asks(result, attempt.neighbor, attempt.tag)
+      and result.has(:set_alarm(attempt.deadline, :patience))
+  }
+
+  // What's sent on is an unexpired wait's own request. It never goes back where it came from, twice
+  // to one neighbor, or to a neighbor whose refusal still holds.
+  claim every action in result {
+    if action is :send(to, :request(request)) {
+      @waits.get(request.tag) is some(wait)
+        and now < request.expires
+        and request.expires == wait.expires
+        and to != wait.neighbor
+        and wait.asked.has(to)
+        and not ((old @waits).get(request.tag) is some(was) and was.asked.has(to))
+        and any direction in @directions {
+          direction.neighbor == to and not @is_closed(now, wait, direction)
+        }
+    }
+  }
+
+  claim every tag, was in old @waits {
+    if @waits.get(tag) is some(wait) {
+      every neighbor in was.asked { wait.asked.has(neighbor) }
+    }
+  }
+
   // At most one is sent at a time. It's then the one that's out, for the router's whole patience
   // unless it expires sooner.
   claim result.count(action => action is :send(_, :request(_))) <= 1
@@ -297,6 +352,18 @@ spec fn ends(attempt: Attempt, now: Duration, input: Input) -> Bool {
   }
 }
 
+// Whether the request that's out has timed out, or been refused before it expired.
+spec fn Pending.gives_up(self, attempt: Attempt, now: Duration, input: Input) -> Bool {
+  match input {
+    :message(from, :refusal(tag, refusal)) => from == attempt.neighbor
+      and (tag == attempt.tag or not refusal.involves_loop)
+      and @seen.get(tag) is some(expires)
+      and now < expires
+    :alarm(:patience) => attempt.deadline <= now
+    else => false
+  }
+}
+
 spec fn Pending.is_longest_left(self, now: Duration, tag: Tag, neighbor: Node) -> Bool {
   @waits.get(tag) is some(wait) and any chosen in @directions {
     chosen.neighbor == neighbor and every other in @directions {
@@ -354,7 +421,9 @@ fn Pending.on_request(edit self, now: Duration, from: Node, request: Request) ->
 
 fn Pending.on_answer(edit self, now: Duration, content: Str) -> List<Action> {
   claim every action in result {
-    action is :send(to, :answer(_)) and (old self).unexpired_tags(now).has(to)
+    action is :send(to, :answer(answer))
+      and (old self).unexpired_tags(now).has(to)
+      and answer.content == content
   }
 
   claim every neighbor, _ in (old self).unexpired_tags(now) { answers(result, neighbor, content) }
@@ -537,7 +606,7 @@ fn Pending.next_direction(self, now: Duration, wait: Wait) -> Node? {
   claim (result is not none) == @has_direction_left(now, wait)
   claim if result is some(neighbor) {
     not wait.asked.has(neighbor) and any chosen in @directions {
-      chosen.neighbor == neighbor and every other in @directions {
+      chosen.neighbor == neighbor and @is_open(now, wait, chosen) and every other in @directions {
         other.matched <= chosen.matched or not @is_open(now, wait, other)
       }
     }
@@ -578,6 +647,12 @@ fn Pending.ask_next(edit self, now: Duration) -> List<Action> {
   // It either does nothing, or sends one request and records that.
   claim if old @attempt is none and @attempt is some(Attempt { neighbor, tag, deadline }) {
     (old @waits).get(tag) is some(was)
+      and now < was.expires
+      and neighbor != was.neighbor
+      and not was.asked.has(neighbor)
+      and (any direction in @directions {
+        direction.neighbor == neighbor and not @is_closed(now, was, direction)
+      })
       and deadline == min(now + @patience, was.expires)
       and result == [
         :send(neighbor, :request(Request { tag, expires: was.expires, lacks: @lacks })),
