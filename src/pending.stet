@@ -29,9 +29,9 @@ data Attempt { neighbor: Node, tag: Tag, deadline: Duration }
 data DeadEnd { refusal: Refusal, until: Duration }
 
 pub type Pending {
-  router: Node,
-  patience: Duration,  // How long a direction has to itself, before another is tried.
-  directions: List<Direction>,
+  pub readonly router: Node,
+  pub readonly patience: Duration,  // How long a direction has to itself, before another is tried.
+  pub readonly directions: List<Direction>,
   waits: Map<Tag, Wait> = Map(),
   // When each tag expires. It stays after its wait is settled, as a copy may still be going round.
   seen: Map<Tag, Duration> = Map(),
@@ -50,11 +50,27 @@ pub fn Pending.new(router: Node, patience: Duration, take directions: List<Direc
   Pending { router, patience, directions }
 }
 
-pub fn Pending.waiting_tags(self) -> List<Tag> { @waits.keys() }
+pub fn Pending.waiting_tags(self) -> List<Tag> {
+  claim every tag: Tag { result.has(tag) == @waits.has(tag) }
+
+  @waits.keys()
+}
+
+// Whether a neighbor has an unexpired request here.
+pub spec fn Pending.is_awaited_by(self, now: Duration, neighbor: Node) -> Bool {
+  any _, wait in @waits { wait.neighbor == neighbor and now < wait.expires }
+}
+
+// What `handle` would leave and return, so that a caller can claim to follow it.
+pub fn Pending.after(self, now: Duration, input: Input) -> (Pending, List<Action>) {
+  var next = copy self
+  actions = next.handle(now, input)
+  (next, actions)
+}
 
 // Whether every request has expired, so that there's nothing left to remember.
 pub fn Pending.is_spent(self) -> Bool {
-  claim if result { @waits.is_empty() }
+  claim if result { @waits.is_empty() and @seen.is_empty() }
 
   @seen.is_empty()
 }
@@ -280,6 +296,8 @@ pub fn Pending.handle(edit self, now: Duration, input: Input) -> List<Action> {
     if action is :send(to, :request(request)) { @is_longest_left(now, request.tag, to) }
   }
 
+  claim (@router, @patience, @directions) == old (@router, @patience, @directions)
+
   match input {
     :message(from, :request(request)) => @on_request(now, from, request)
     :message(_, :answer(answer)) => @on_answer(now, answer.content)
@@ -289,7 +307,7 @@ pub fn Pending.handle(edit self, now: Duration, input: Input) -> List<Action> {
   }
 }
 
-spec fn answers(actions: [Action], neighbor: Node, content: Str) -> Bool {
+pub spec fn answers(actions: [Action], neighbor: Node, content: Str) -> Bool {
   any action in actions {
     action is :send(to, :answer(answer)) and to == neighbor and answer.content == content
   }

@@ -15,22 +15,17 @@ pub fn Routes.new() -> Routes { Routes {} }
 
 // Adds a route after those that the prefix already has.
 pub fn Routes.add(edit self, prefix: Name, route: Route) {
+  claim @by_prefix.get(prefix) == ((old @by_prefix).get(prefix) else []) + [route]
+  claim every other: Name {
+    other == prefix or @by_prefix.get(other) == (old @by_prefix).get(other)
+  }
+
   @by_prefix.get_or_insert(prefix, []).push(route)
 }
 
 // The directions in which to look for a name, in the order to try them.
 pub fn Routes.directions(self, name: Name) -> List<Direction> {
-  // Each direction has a route whose prefix is the name's first few parts, whole.
-  claim every direction in result { @leads(name, direction) }
-
-  // No such route is left out.
-  claim every matched in 0..=name.parts.size {
-    every route in @by_prefix.get(Name { parts: name.parts[..matched] }) else [] {
-      result.has(Direction { neighbor: route.neighbor, publisher: route.publisher, matched })
-    }
-  }
-
-  claim is_longest_first(result)
+  claim @has_directions(name, result)
 
   var found = List<Direction>()
   for matched in reverse 0..name.parts.size + 1 {
@@ -42,7 +37,19 @@ pub fn Routes.directions(self, name: Name) -> List<Direction> {
   found
 }
 
-spec fn Routes.leads(self, name: Name, direction: Direction) -> Bool {
+pub spec fn Routes.has_directions(self, name: Name, directions: [Direction]) -> Bool {
+  is_longest_first(directions)
+    // Each direction has a route whose prefix is the name's first few parts, whole.
+    and (every direction in directions { @leads(name, direction) })
+    // No such route is left out.
+    and every matched in 0..=name.parts.size {
+      every route in @by_prefix.get(Name { parts: name.parts[..matched] }) else [] {
+        directions.has(Direction { neighbor: route.neighbor, publisher: route.publisher, matched })
+      }
+    }
+}
+
+pub spec fn Routes.leads(self, name: Name, direction: Direction) -> Bool {
   0 <= direction.matched <= name.parts.size and any prefix, routes in @by_prefix {
     prefix.parts == name.parts[..direction.matched]
       and routes.has(Route { neighbor: direction.neighbor, publisher: direction.publisher })
