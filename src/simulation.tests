@@ -1,5 +1,5 @@
 import ./parser
-import ./tangles { Tangle, tangle }
+import ./tangles { Tangle, crowded_tangle, lapsing_tangle, tangle }
 
 // How each request ended, with repeats counted, and how many requests the publishers heard.
 fn endings(text: Str) -> Text {
@@ -148,22 +148,73 @@ fn can_be_had(network: Tangle, router: Int, name: Str) -> Bool {
   })
 }
 
+fn expect_what_can_be_had(network: Tangle, past: History) {
+  for index, (router, name) in network.asks {
+    ending = past.outcomes[index].ending
+    if can_be_had(network, router, name) {
+      expect ending is :answered(arrival)
+        and past.events[arrival].what is :received(_, :answer(answer))
+        and answer.content == "all of {name}"
+    } else {
+      expect ending is :refused(_, _)
+    }
+  }
+}
+
 test "with no faults, what can be had arrives, and the rest is refused" (seed: Int) {
   var rng = random.new(seed)
   for _ in 0..5 {
     network = tangle(edit rng, is_troubled: false)
-    past = run(parser.parse(network.text))
-    for index, (router, name) in network.asks {
-      ending = past.outcomes[index].ending
-      if can_be_had(network, router, name) {
-        expect ending is :answered(arrival)
-          and past.events[arrival].what is :received(_, :answer(answer))
-          and answer.content == "all of {name}"
-      } else {
-        expect ending is :refused(_, _)
+    expect_what_can_be_had(network, run(parser.parse(network.text)))
+  }
+}
+
+// Requests from different routers may miss each other, so the limit isn't 1. The patience is longer
+// than any round trip here, since each timeout would cost another request.
+test "a crowd costs each publisher no more requests than there are routers" (seed: Int) {
+  var rng = random.new(seed)
+  network = crowded_tangle(edit rng, group_size: 30)
+  plan = parser.parse("{network.text}patience 500ms")
+  past = run(plan)
+  expect_what_can_be_had(network, past)
+  for index, member in plan.members {
+    if member.role is not :publisher(_) { continue }
+    heard = past.events.count(event => event.node == Node(index) and event.what is :received(_, _))
+    expect heard <= network.routers
+  }
+}
+
+data Sending { to: Node, at: Duration, deadline: Duration }
+
+// Checks that a router asks for a name again only after an answer, a refusal, a timeout or a crash.
+fn audit_combining(text: Str) {
+  plan = parser.parse(text)
+  var out = Map<(Node, Name), Sending>()
+  for Event { at, node, name, what, .. } in run(plan).events {
+    router = plan.member(node)
+    if router.role is not :router { continue }
+
+    match what {
+      :sent(to, :request(request)) => {
+        if out.get((node, name)) is some(last) {
+          expect last.deadline <= at or router.outages.any(outage => last.at < outage.from <= at)
+        }
+
+        out[(node, name)] = Sending { to, at, deadline: min(at + plan.patience, request.expires) }
       }
+      :received(_, :answer(_)) => out.swap_remove((node, name))
+      :received(from, :refusal(_, _)) if out.get((node, name))?.to == from =>
+        out.swap_remove((node, name))
+      else => {}
     }
   }
+}
+
+test "whatever fails, each router has one request out at a time for a name" (seed: Int) {
+  var rng = random.new(seed)
+  audit_combining(tangle(edit rng, is_troubled: true).text)
+  audit_combining(lapsing_tangle(edit rng).text)
+  audit_combining(crowded_tangle(edit rng, group_size: 5).text)
 }
 
 // A request that has reached a node, and had no reply.

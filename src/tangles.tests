@@ -56,6 +56,23 @@ pub fn lapsing_tangle(edit rng: random.Rng) -> Tangle {
   made
 }
 
+// A network with no faults, where groups of readers all ask for one name at once.
+pub fn crowded_tangle(edit rng: random.Rng, group_size: Int) -> Tangle {
+  var made = linked_routers(edit rng, most: 7)
+  for _ in 0..1 + rng.below(4) {
+    made.add_source(edit rng, pick(edit rng, ["/", "/a", "/a/b"]))
+  }
+
+  for group in 0..1 + rng.below(4) {
+    router = rng.below(made.routers)
+    made.text.add("reader g{group} at r{router} count {group_size}\n")
+    made.text.add("ask g{group} /a/b lifetime 1h\n")
+    made.asks.grow_by(group_size, (router, "/a/b"))
+  }
+
+  made
+}
+
 fn linked_routers(edit rng: random.Rng, most: Int) -> Tangle {
   text = "seed {rng.below(1000)}\npatience {1 + rng.below(60)}ms\n"
   var made = Tangle { text, routers: 1 + rng.below(most) }
