@@ -1,5 +1,5 @@
 import ./parser
-import ./tangles { Tangle, crowded_tangle, lapsing_tangle, tangle }
+import ./tangles { Tangle, crowded_tangle, lapsing_tangle, severed_tangle, tangle }
 
 // How each request ended, with repeats counted, and how many requests the publishers heard.
 fn endings(text: Str) -> Text {
@@ -169,6 +169,30 @@ test "with no faults, what can be had arrives, and the rest is refused" (seed: I
   }
 }
 
+test "timeouts find any way that's left round broken links and publishers" (seed: Int) {
+  var rng = random.new(seed)
+  for _ in 0..3 {
+    network = severed_tangle(edit rng)
+    past = run(parser.parse(network.text))
+    for index, (router, name) in network.asks {
+      expect (past.outcomes[index].ending is :answered(_)) == can_be_had(network, router, name)
+    }
+  }
+}
+
+// A reader that's refused stops hoping, so silence or a lapse must never pass for a refusal.
+test "whatever fails, only a loop gets a request refused for an item that can be had" (seed: Int) {
+  var rng = random.new(seed)
+  for network in [tangle(edit rng, is_troubled: true), lapsing_tangle(edit rng)] {
+    past = run(parser.parse(network.text))
+    for index, (router, name) in network.asks {
+      if past.outcomes[index].ending is :refused(_, refusal) {
+        expect refusal.involves_loop or not can_be_had(network, router, name)
+      }
+    }
+  }
+}
+
 // Requests from different routers may miss each other, so the limit isn't 1. The patience is longer
 // than any round trip here, since each timeout would cost another request.
 test "a crowd costs each publisher no more requests than there are routers" (seed: Int) {
@@ -257,5 +281,29 @@ test "whatever fails, answers go to all who are waiting, and to nobody else" (se
   var rng = random.new(seed)
   for _ in 0..5 {
     audit_answers(run(parser.parse(tangle(edit rng, is_troubled: true).text)))
+  }
+}
+
+// How a request should have ended, going only by what reached its reader in its lifetime.
+fn first_reply(past: History, outcome: Outcome) -> Ending {
+  Outcome { ask, tag, .. } = outcome
+  for id, Event { at, node, name, what, .. } in past.events {
+    if (node, name) != (ask.reader, ask.name) or not (ask.at <= at < ask.expires) { continue }
+    match what {
+      :received(_, :answer(_)) => return :answered(id)
+      :received(_, :refusal(refused, refusal)) if refused == tag => return :refused(at, refusal)
+      else => {}
+    }
+  }
+
+  :expired
+}
+
+test "when readers ask again and again, each request ends with its first reply" (seed: Int) {
+  var rng = random.new(seed)
+  for _ in 0..2 {
+    past = run(parser.parse(lapsing_tangle(edit rng).text))
+    audit_answers(past)
+    for outcome in past.outcomes { expect outcome.ending == first_reply(past, outcome) }
   }
 }

@@ -34,6 +34,21 @@ pub fn tangle(edit rng: random.Rng, is_troubled: Bool) -> Tangle {
   made
 }
 
+// A network whose requests have all the time they need, but where some links and publishers are
+// broken for good. Those are left out of `links` and `sources`.
+pub fn severed_tangle(edit rng: random.Rng) -> Tangle {
+  var made = tangle(edit rng, is_troubled: false)
+  for (a, b) in replace(edit made.links, []) {
+    if rng.chance(0.3) { made.text.add("cut r{a} r{b}\n") } else { made.links.push((a, b)) }
+  }
+
+  for index, source in replace(edit made.sources, []) {
+    if rng.chance(0.3) { made.text.add("crash p{index}\n") } else { made.sources.push(source) }
+  }
+
+  made
+}
+
 // A network where what routers remember of refusals lapses while requests are still waiting. A few
 // readers keep asking for one name, some briefly and some patiently. Most publishers lack it, and
 // some never reply.
