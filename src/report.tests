@@ -1,5 +1,7 @@
+import random
 import ./parser
 import ./simulation
+import ./tangles { lapsing_tangle, tangle }
 
 const town = """
   router core east west hill
@@ -103,4 +105,90 @@ test "each way to expire is explained" {
     ("slow core east 60ms from 20ms", "the answer reached east too late"),
   )
   expect fate("{fault}\nask ann /news/today lifetime 100ms") == "ann expired at 100ms {reason}"
+}
+
+// The lines of one section of the report on a name, without the section's indent.
+fn section_lines(text: Str, name: Name, title: Str) -> List<Text> {
+  var lines = List<Text>(), is_in_topic = false, is_in_section = false
+  for line in text.lines() {
+    if line.strip_prefix("    ") is some(content) {
+      if is_in_topic and is_in_section { lines.push(content) }
+    } else if line.starts_with("/") {
+      is_in_topic = line.starts_with("{name.text()}: ")
+    } else {
+      is_in_section = line == "  {title}"
+    }
+  }
+
+  lines
+}
+
+// Reads the trees of return paths back, as a line such as "p0 r2 r1 u3 at 9ms" for each reader.
+fn drawn_paths(lines: [Text]) -> Set<Text> {
+  var paths = Set<Text>(), trunks = List<Text>()
+  for line in lines {
+    // Each level is indented by three characters, the last two of which are the arrow and a space.
+    lead = if line.cut_text("├→ ").1 is none { line.cut_text("└→ ") } else { line.cut_text("├→ ") }
+    trunks.truncate(if lead.1 is none { 0 } else { lead.0.char_count() / 3 + 1 })
+    var path: Text = trunks.last() else ""
+    for hop in (lead.1 else line).split_text(" → ") {
+      if hop.starts_with("u") and hop.cut_text(" at ") is (readers, some(time)) {
+        for reader in readers.split_text(", ") { _ = paths.add("{path}{reader} at {time}") }
+      } else {
+        path.add("{hop.cut(' ').0} ")
+      }
+    }
+
+    trunks.push(path)
+  }
+
+  paths
+}
+
+// The way that an answer came, in the same form.
+fn true_path(plan: Scenario, past: History, arrival: EventId) -> Text {
+  last = past.events[arrival]
+  var path = "{plan.label(last.node)} at {last.at}", id = arrival
+  while past.events[id].what is :received(from, :answer(_)) {
+    path = "{plan.label(from)} {path}"
+    id = past.events[past.events[id].cause else panic("it was sent")].cause else break
+  }
+
+  path
+}
+
+// Reads back who is listed as unanswered with at least one reason, as in "u3 expired".
+fn explained(lines: [Text]) -> Set<Text> {
+  var found = Set<Text>()
+  for index, line in lines {
+    if line.starts_with(" ") { continue }
+    expect lines.get(index + 1) is some(reason) and reason.starts_with("  ")
+    verb = if line.contains(" refused ") { "refused" } else { "expired" }
+    for reader in line.cut_text(" {verb} ").0.split_text(", ") { _ = found.add("{reader} {verb}") }
+  }
+
+  found
+}
+
+test "whatever fails, the report shows each request's true path, or a reason" (seed: Int) {
+  var rng = random.new(seed)
+  for network in [tangle(edit rng, is_troubled: true), lapsing_tangle(edit rng)] {
+    plan = parser.parse(network.text)
+    past = simulation.run(plan)
+    text = write(plan, past)
+    for name, outcomes in past.outcomes.group_by(outcome => outcome.ask.name) {
+      var paths = Set<Text>(), unanswered = Set<Text>()
+      for Outcome { ask, ending, .. } in outcomes {
+        _ = match ending {
+          :answered(arrival) => paths.add(true_path(plan, past, arrival))
+          :refused(_, _) => unanswered.add("{plan.label(ask.reader)} refused")
+          :expired => unanswered.add("{plan.label(ask.reader)} expired")
+        }
+      }
+
+      expect drawn_paths(section_lines(text, name, "Return paths")) == paths
+      expect explained(section_lines(text, name, "Unanswered")) == unanswered
+      expect paths.all(path => path.starts_with("p"))
+    }
+  }
 }
