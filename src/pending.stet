@@ -179,6 +179,14 @@ pub fn Pending.handle(edit self, now: Duration, input: Input) -> List<Action> {
 
   // A router never makes up a refusal, a try, or news that a publisher lacks the item.
   claim every lack in @lacks { (old @lacks).has(lack) or brings(input, lack) }
+  claim every action in result {
+    match action {
+      :send(_, :request(request)) => request.lacks == @lacks
+      :send(_, :refusal(_, refusal)) => refusal.lacks.is_empty() or refusal.lacks == @lacks
+      else => true
+    }
+  }
+
   claim every neighbor, dead_end in @dead_ends {
     (old @dead_ends).get(neighbor) == dead_end
       or input is :message(from, :refusal(tag, refusal))
@@ -221,6 +229,19 @@ pub fn Pending.handle(edit self, now: Duration, input: Input) -> List<Action> {
   }
 
   claim every lack in old @lacks { @remembers(now, lack) }
+
+  // A wait keeps every refusal of its own tag, even one that involved a loop.
+  claim every tag, wait in @waits {
+    if input is :message(from, :refusal(refused, _)) and refused == tag and now < wait.expires {
+      wait.refusals.has(from)
+    }
+  }
+
+  claim every tag, was in old @waits {
+    if @waits.get(tag) is some(wait) {
+      every neighbor, _ in was.refusals { wait.refusals.has(neighbor) }
+    }
+  }
 
   // An unexpired wait ends only with an answer or a refusal to that neighbor.
   claim every tag, wait in old @waits {
@@ -560,6 +581,7 @@ fn Pending.verdict(self, now: Duration, wait: Wait) -> Refusal? {
   })
 
   claim (result is none) == @has_hope(now, wait)
+  claim if result is some(verdict) { verdict.lacks == @lacks }
   claim if result is some(verdict) {
     every direction in @directions {
       direction.neighbor == wait.neighbor
