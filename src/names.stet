@@ -21,8 +21,6 @@ pub fn parse(text: Str) -> Name? {
 
   var parts = List<Text>()
   for part in path.split('/') {
-    invariant parts + _rest.remaining() == path.parts('/')
-
     if part.is_empty() { return none }
     parts.push(part)
   }

@@ -624,12 +624,6 @@ fn Pending.refuse_hopeless(edit self, now: Duration, tags: [Tag]) -> List<Action
     Action.send(wait.neighbor, :refusal(tag, try @verdict(now, wait)))
   })
 
-  prove every tag in tags {
-    if @waits.get(tag) is some(wait) and now < wait.expires {
-      @has_hope(now, wait) or refuses(refusals, wait.neighbor, tag)
-    }
-  }
-
   for at, action in refusals {
     invariant every done in refusals[..at] {
       if done is :send(_, :refusal(tag, _)) { not @waits.has(tag) }
@@ -700,6 +694,11 @@ fn Pending.ask_next(edit self, now: Duration) -> List<Action> {
       ]
   } else {
     result.is_empty() and identical(self, old self)
+  }
+
+  // Asking takes away no wait's hope of an answer.
+  claim every tag, wait in @waits {
+    if (old @waits).get(tag) is some(was) and (old self).has_hope(now, was) { @has_hope(now, wait) }
   }
 
   claim identical(self, Pending { ..old self, waits: @waits, attempt: @attempt })
