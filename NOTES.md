@@ -30,6 +30,11 @@
   So a slow publisher hears a request from each neighbor about once per `patience`.
 - A tag that reaches a router twice counts as a loop, even if it came by two separate ways.
 - A refusal that involved no loop holds for everyone, until the request that it refused expires.
+  A later refusal never cuts that short. News that a publisher lacks the item lasts as long, unless
+  every request that the router has seen for the name expires first.
+- A router doesn't wake when a refusal lapses. A waiting request tries that direction after the next
+  request, refusal or timeout there, so a newcomer may be combined with it even at an idle router.
+- An expired request's reasons include each refusal that it met, even one from a router's memory.
 - Readers don't retry. To retry, write another `ask`.
 - An answer settles all of a reader's unexpired requests for that name.
 - Publishers don't forward or combine requests, and they refuse at once, whatever `takes` says.

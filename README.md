@@ -58,29 +58,48 @@ The last four are faults. Each lasts for the whole run, unless it ends with `fro
 
 ## What's proved, and what's tested
 
-The routers' rules are in src/pending.stet and src/routes.stet. These are proved for one router and
-one name, whatever it's sent and whenever:
+The routers' rules are in src/pending.stet, src/router.stet and src/routes.stet. These are proved
+for one router, for each name, whatever it's sent and whenever:
 
-- An answer goes only to neighbors with an unexpired request for it, and each of them gets it once.
-- A new, unexpired request is never ignored, and waits until it's answered, refused or expired.
-- The directions for a name are exactly the routes whose prefix is whole parts of it. One is tried
-  only when every longer match has been tried or has refused, leads to a publisher that has refused,
-  or is where the request came from.
+- An answer is sent only when one has arrived for that name, and has the same content. It goes only
+  to neighbors with an unexpired request for it, and each of them gets it once.
+- A new, unexpired request is refused, sent on, or noted as combined with the one that's out. It
+  then waits until it's answered, refused or expired.
+- A name is read as all that's between its slashes, and its directions are exactly the routes whose
+  prefix is whole parts of it. One is tried only when every longer match has been tried or has
+  refused, leads to a publisher that has refused, or is where the request came from.
 - A request whose tag is still remembered is refused, and changes nothing. As that refusal travels
   back, it ends no other request's wait.
 - Any other request is refused only when every way onward has refused, or leads to a publisher that
-  has.
+  has. When a refusal closes its last way, it's refused at once.
 - While a request is out, no other is sent until an answer, a refusal or a timeout.
+- When the request that's out is refused or times out, another is sent, unless no waiting request
+  has a direction left. Each sets an alarm for its timeout.
+- A request is never sent back where it came from, twice to one neighbor, or to a neighbor whose
+  refusal still holds. One that involved no loop holds until the request that it refused expires.
+- What's said about one name changes nothing for another. A name is forgotten only when all its
+  requests have expired, or in a crash, which reports each request that was waiting.
 
-All that involves more than one router is only tested: spreading routes, carrying messages, faults,
-the readers and the publishers. So are a router's keeping of a record for each name, reading
-scenarios and names, and writing the report. On generated networks with rings and bad routes, the
-tests check that:
+The proofs cover calls that return, so they don't rule out a panic. Overflows, indexes and the
+simulation's own assumptions are checked at run time, wherever the compiler can't show them safe.
+
+Within a router, three things are only tested: which waiting request has the next turn, the order of
+routes with equally long prefixes, and which tags an answer lists. So is all that's outside one:
+reading scenarios, spreading routes, carrying messages, ringing alarms, faults, the readers, the
+publishers and the report. On generated networks with rings and bad routes, the tests check that:
 
 - with no faults and enough time, every item that's advertised and connected arrives, and every
   other request is refused
-- with faults, answers go to everyone who's waiting and to nobody else, and every unanswered request
-  has a reason
+- with links and publishers broken for good, it still arrives if any way is left
+- when groups of 30 readers ask at once, with no faults and a patience longer than a round trip, no
+  publisher hears more requests than there are routers, which is at most 7
 
-That a publisher hears only a few of a crowd's requests is tested on examples, with up to 100,000
-readers.
+With faults that come and go, and with brief requests that arrive as refusals lapse, they check that:
+
+- answers go to everyone who's waiting and to nobody else
+- each router has one request out at a time for a name
+- only a loop gets a request refused for an item that can be had
+- the printed report shows each answer's true path, and a reason for each unanswered request. The
+  reasons' words and the list of combined requests are tested only on examples.
+
+test/run.sh runs the built program with up to 100,000 readers.
