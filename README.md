@@ -94,7 +94,7 @@ publishers and the report. On generated networks with rings and bad routes, the 
 - when groups of 30 readers ask at once, with no faults and a patience longer than a round trip, no
   publisher hears more requests than there are routers, which is at most 7
 
-With faults that come and go, and with brief requests that arrive as refusals lapse, they check that:
+With faults that come and go, and brief requests that arrive as refusals lapse, they check that:
 
 - answers go to everyone who's waiting and to nobody else
 - each router has one request out at a time for a name
