@@ -107,6 +107,17 @@ test "each way to expire is explained" {
   expect fate("{fault}\nask ann /news/today lifetime 100ms") == "ann expired at 100ms {reason}"
 }
 
+test "a fault that begins after a request has expired isn't its reason" {
+  (faults, reason) = each(
+    ("crash paper from 40ms", "paper still had no answer when it expired"),
+    (
+      "slow core paper 10s\ncut core paper from 9s",
+      "the request would have reached paper too late",
+    ),
+  )
+  expect fate("{faults}\nask ann /news/today lifetime 20ms") == "ann expired at 20ms {reason}"
+}
+
 // The lines of one section of the report on a name, without the section's indent.
 fn section_lines(text: Str, name: Name, title: Str) -> List<Text> {
   var lines = List<Text>(), is_in_topic = false, is_in_section = false
