@@ -1,7 +1,7 @@
 import random
 import ./parser
 import ./simulation
-import ./tangles { lapsing_tangle, tangle }
+import ./tangles { collapsing_tangle, lapsing_tangle, tangle }
 
 // The reasons that are given for each request that went unanswered.
 fn explanations(text: Str) -> List<List<Text>> {
@@ -26,6 +26,22 @@ test "each unanswered request has a reason, as refusals lapse" (seed: Int) {
   var rng = random.new(seed)
   for _ in 0..5 {
     expect not explanations(lapsing_tangle(edit rng).text).has([])
+  }
+}
+
+test "no fault is blamed for a request that had expired before it began" (seed: Int) {
+  var rng = random.new(seed)
+  for _ in 0..5 {
+    start = 1 + rng.below(60)
+    plan = parser.parse(collapsing_tangle(edit rng, start).text)
+    past = simulation.run(plan)
+    why = Reasons(plan, past.events, past.outcomes)
+    for outcome in past.outcomes {
+      if outcome.ending is not :expired or outcome.ask.expires > 1ms * start { continue }
+      reasons = why.of(outcome)
+      expect not reasons.is_empty()
+      expect not reasons.any(reason => reason.contains("lost") or reason.contains("crashed"))
+    }
   }
 }
 

@@ -49,6 +49,23 @@ pub fn severed_tangle(edit rng: random.Rng) -> Tangle {
   made
 }
 
+// A network with brief requests, where nothing is wrong until `start` ms, and then much fails.
+pub fn collapsing_tangle(edit rng: random.Rng, start: Int) -> Tangle {
+  var made = tangle(edit rng, is_troubled: false)
+  for reader in 0..made.readers.size {
+    timing = "at {rng.below(20)}ms lifetime {1 + rng.below(30)}ms"
+    made.add_ask(reader, pick(edit rng, items), timing)
+  }
+
+  faults = made.links.flat_map(((a, b)) => ["cut r{a} r{b}", "lose r{a} r{b} 50%", "crash r{a}"])
+    + List.filled_by(made.sources.size, index => "crash p{index}")
+  for fault in faults {
+    if rng.chance(0.5) { made.text.add("{fault} from {start}ms\n") }
+  }
+
+  made
+}
+
 // A network where what routers remember of refusals lapses while requests are still waiting. A few
 // readers keep asking for one name, some briefly and some patiently. Most publishers lack it, and
 // some never reply.
