@@ -35,6 +35,7 @@
 - A router doesn't wake when a refusal lapses. A waiting request tries that direction after the next
   request, refusal or timeout there, so a newcomer may be combined with it even at an idle router.
 - An expired request's reasons include each refusal that it met, even one from a router's memory.
+- A fault isn't given as a reason if the request had run out of time anyway.
 - Readers don't retry. To retry, write another `ask`.
 - An answer settles all of a reader's unexpired requests for that name.
 - Publishers don't forward or combine requests, and they refuse at once, whatever `takes` says.

@@ -72,15 +72,18 @@ fn relays_refusal(events: [Event], event: Event, tag: Tag) -> Bool {
     and received == tag
 }
 
-// A timeout isn't a setback in itself, since whatever caused it further on is one.
+// A timeout isn't a setback in itself, since whatever caused it further on is one. Nor is a fault
+// that strikes when the request has expired, since by then it was lost anyway.
 fn Reasons.setback(self, event: Event, tag: Tag) -> Text? {
   here = @place(event.node)
+  is_late = event.at >= @asks[tag].expires
   match event.what {
     :sent(_, :refusal(_, refusal)) => refusal_text(@plan, refusal)
-    :received(_, message) if event.at >= @asks[tag].expires =>
-      "the {message.noun()} reached {here} too late"
+    :received(_, message) if is_late => "the {message.noun()} reached {here} too late"
+    :lost(_, message, _) if is_late => "the {message.noun()} would have reached {here} too late"
     :lost(from, message, loss) =>
       "the {message.noun()} from {@place(from)} to {here} was lost: {loss.text}"
+    :forgot(_) if is_late => "{here} still had no answer when it expired"
     :forgot(_) => "{here} crashed, and forgot it"
     :combined(_, behind) => "it waited at {here} behind {@request_text(behind)}"
     :finished_late(_) => "{here} had the answer ready too late"
