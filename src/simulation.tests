@@ -53,6 +53,29 @@ test "a ring doesn't send a crowd looking for other ways to publishers that have
   expect endings("{crowd}\n{mirror}") == "200 no_item at paper, 100 no_item at mirror; heard 2"
 }
 
+// Nothing is broken, and no route is set by hand. But each publisher is on a ring, so a request
+// that one of them refuses comes round to the hub again as it looks for the other.
+test "a crowd hears that an item is missing, even if the news comes back with a loop" {
+  expect endings("""
+    router hub a b c d
+    link hub a 10ms
+    link a b 10ms
+    link b hub 10ms
+    link hub c 1ms
+    link c d 1ms
+    link d hub 10ms
+    publisher paper
+    link paper a 1ms
+    advertise paper /news
+    publisher mirror
+    link mirror d 20ms
+    advertise mirror /
+    reader fans at hub count 300
+    ask fans /news/no
+    """)
+    == "300 no_item at mirror; heard 2"
+}
+
 test "half a name part matches nothing" {
   expect endings("{town}\nask ann /newsletter") == "1 no_route at east; heard 0"
 }
