@@ -208,14 +208,19 @@ pub fn Pending.handle(edit self, now: Duration, input: Input) -> List<Action> {
   }
 
   // A refusal that involved no loop is remembered until the request that it refused expires,
-  // whatever is heard later. So is news that a publisher lacks the item.
+  // whatever is heard later.
   claim if input is :message(from, :refusal(tag, refusal))
       and not refusal.involves_loop
       and (old @seen).get(tag) is some(expires)
       and now < expires {
-    @dead_ends.get(from) is some(dead_end)
-      and dead_end.until >= expires
-      and every lack in refusal.lacks { @remembers(now, lack) }
+    @dead_ends.get(from) is some(dead_end) and dead_end.until >= expires
+  }
+
+  // News that a publisher lacks the item is true for everyone, so it's kept however it came.
+  claim if input is :message(_, :refusal(tag, refusal))
+      and (old @seen).get(tag) is some(expires)
+      and now < expires {
+    every lack in refusal.lacks { @remembers(now, lack) }
   }
 
   claim if input is :message(_, :request(request))
