@@ -69,7 +69,8 @@ for one router, for each name, whatever it's sent and whenever:
   prefix is whole parts of it. One is tried only when every longer match has been tried or has
   refused, leads to a publisher that has refused, or is where the request came from.
 - A request whose tag is still remembered is refused, and changes nothing. As that refusal travels
-  back, it ends no other request's wait.
+  back, it ends no other request's wait. It may also bring news that a publisher lacks the item,
+  which ends only the waits that have no other way.
 - Any other request is refused only when every way onward has refused, or leads to a publisher that
   has. When a refusal closes its last way, it's refused at once.
 - While a request is out, no other is sent until an answer, a refusal or a timeout.

@@ -155,13 +155,20 @@ pub fn Pending.handle(edit self, now: Duration, input: Input) -> List<Action> {
   }
 
   // As that refusal travels back, it ends no other wait, and refuses nobody else.
+  claim if input is :message(_, :refusal(looping, refusal))
+      and refusal.involves_loop
+      and not (old self).is_news(now, refusal.lacks) {
+    (every tag, _ in old @waits { tag == looping or @waits.has(tag) }) and every action in result {
+      if action is :send(_, :refusal(tag, _)) { tag == looping }
+    }
+  }
+
+  // It may have picked up news that a publisher lacks the item. That ends only the waits that have
+  // no way left regardless of the loop.
   claim if input is :message(_, :refusal(looping, refusal)) and refusal.involves_loop {
-    (every tag, _ in old @waits { tag == looping or @waits.has(tag) })
-      and identical(@dead_ends, old @dead_ends)
-      and @lacks == old @lacks
-      and every action in result {
-        if action is :send(_, :refusal(tag, _)) { tag == looping }
-      }
+    identical(@dead_ends, old @dead_ends) and every tag, wait in old @waits {
+      tag == looping or @waits.has(tag) or not @has_hope(now, wait)
+    }
   }
 
   // Any other request is refused only when each way onward has refused, or leads to a publisher
@@ -280,6 +287,14 @@ pub fn Pending.handle(edit self, now: Duration, input: Input) -> List<Action> {
     }
   }
 
+  // Nor is one whose last way is closed by news, whichever message brings it.
+  claim every tag, wait in @waits {
+    if now < wait.expires
+        and not ((old @waits).get(tag) is some(was) and not (old self).has_hope(now, was)) {
+      @has_hope(now, wait)
+    }
+  }
+
   // A request counts as out only once it's sent, with an alarm so that silence can't hold it up.
   claim if @attempt is some(attempt) and @attempt != old @attempt {
     asks(result, attempt.neighbor, attempt.tag)
@@ -378,6 +393,14 @@ spec fn Pending.has_direction_left(self, now: Duration, wait: Wait) -> Bool {
     direction.neighbor != wait.neighbor
       and not wait.asked.has(direction.neighbor)
       and not @is_closed(now, wait, direction)
+  }
+}
+
+// Whether any of these names a publisher that isn't known to lack the item.
+spec fn Pending.is_news(self, now: Duration, lacks: [Lack]) -> Bool {
+  any lack in lacks {
+    now < lack.until
+      and every known in @lacks { known.publisher != lack.publisher or known.until <= now }
   }
 }
 
@@ -517,14 +540,16 @@ fn Pending.on_refusal(
   if not refusal.involves_loop {
     is_outlasted = @dead_ends.get(from) is some(known) and known.until > until
     if not is_outlasted { @dead_ends[from] = DeadEnd { refusal, until } }
-    _ = @learn(now, refusal.lacks)
   }
+
+  names_another = @learn(now, refusal.lacks)
 
   if @attempt is some(attempt) and attempt.neighbor == from {
     if attempt.tag == tag or not refusal.involves_loop { @attempt = none }
   }
 
-  affected: List<Tag> = if refusal.involves_loop { [tag] } else { @waits.keys() }
+  affects_all = names_another or not refusal.involves_loop
+  affected: List<Tag> = if affects_all { @waits.keys() } else { [tag] }
   refusals = @refuse_hopeless(now, affected)
   refusals + @ask_next(now)
 }

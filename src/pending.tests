@@ -200,3 +200,18 @@ test "news of a lack lasts as long as the longest that was heard, in either orde
   expect pending.sends(2s, request(2, 20)) == ["refuse 2 for 20: no_item at 5"]
   expect pending.sends(3s, request(2, 21)) == ["ask 7 with 21"]
 }
+
+test "news that comes back with a loop refuses only those with no other way" {
+  to_five = Direction { neighbor: Node(7), publisher: Node(5), matched: 1 }
+  to_six = Direction { neighbor: Node(8), publisher: Node(6), matched: 1 }
+  var pending = Pending(Node(0), 100ms, [to_five, to_six])
+  _ = pending.sends(0ms, request(1, 10))
+  _ = pending.sends(0ms, request(2, 20))
+  _ = pending.sends(0ms, request(8, 30))
+
+  lacks: List<Lack> = [Lack { publisher: Node(5), until: 4s }]
+  refusal = Refusal { reason: :no_item, by: Node(5), involves_loop: true, lacks }
+  expect pending.sends(1ms, :message(Node(7), :refusal(Tag(10), refusal)))
+    == ["refuse 8 for 30: no_item at 5", "ask 8 with 10"]
+  expect pending.sends(2ms, answer(8)) == ["answer 1 for [10]", "answer 2 for [20]"]
+}
