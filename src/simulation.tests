@@ -76,6 +76,30 @@ test "a crowd hears that an item is missing, even if the news comes back with a 
     == "300 no_item at mirror; heard 2"
 }
 
+// Each router asks the other: east for paper's longer prefix, and west once paper has refused. West
+// doesn't refuse east's request, since it still has mirror to try.
+test "a router stops waiting for a publisher once it hears that it has refused" {
+  expect endings("""
+    router east west
+    link east west 10ms
+    publisher paper
+    link paper west 1ms
+    advertise paper /news
+    publisher archive
+    link archive east 1ms
+    advertise archive /
+    item archive /news/old
+    publisher mirror
+    link mirror west 50ms
+    advertise mirror /
+    reader fans at east count 200
+    reader critics at west count 100
+    ask fans /news/old lifetime 400ms
+    ask critics /news/old lifetime 400ms
+    """)
+    == "200 answered at 16ms, 100 answered at 26ms; heard 2"
+}
+
 test "half a name part matches nothing" {
   expect endings("{town}\nask ann /newsletter") == "1 no_route at east; heard 0"
 }
