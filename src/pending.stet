@@ -22,8 +22,8 @@ data Wait {
   refusals: Map<Node, Refusal> = Map(),
 }
 
-// The request that's out, on behalf of everyone who's waiting.
-data Attempt { neighbor: Node, tag: Tag, deadline: Duration }
+// The request that's out, on behalf of everyone who's waiting, and whose route it took.
+data Attempt { neighbor: Node, publisher: Node?, tag: Tag, deadline: Duration }
 
 // A refusal that holds for everyone, until the request that it refused expires.
 data DeadEnd { refusal: Refusal, until: Duration }
@@ -267,6 +267,9 @@ pub fn Pending.handle(edit self, now: Duration, input: Input) -> List<Action> {
     @attempt == attempt and every action in result { action is not :send(_, :request(_)) }
   }
 
+  // Nobody is kept waiting for a publisher that's known to lack the item.
+  claim if not (old self).waits_in_vain(now) { not @waits_in_vain(now) }
+
   // After a refusal or a timeout another is sent, unless no wait has a direction left.
   claim if (old @attempt) is some(attempt) and (old self).gives_up(attempt, now, input) {
     if @attempt is some(next) {
@@ -328,7 +331,12 @@ pub fn Pending.handle(edit self, now: Duration, input: Input) -> List<Action> {
   claim result.count(action => action is :send(_, :request(_))) <= 1
   claim every action in result {
     if action is :send(neighbor, :request(Request { tag, expires, .. })) {
-      @attempt == Attempt { neighbor, tag, deadline: min(now + @patience, expires) }
+      @attempt is some(attempt)
+        and (attempt.neighbor, attempt.tag) == (neighbor, tag)
+        and attempt.deadline == min(now + @patience, expires)
+        and any direction in @directions {
+          (direction.neighbor, direction.publisher) == (neighbor, attempt.publisher)
+        }
     }
   }
 
@@ -402,6 +410,11 @@ spec fn Pending.is_news(self, now: Duration, lacks: [Lack]) -> Bool {
     now < lack.until
       and every known in @lacks { known.publisher != lack.publisher or known.until <= now }
   }
+}
+
+spec fn Pending.waits_in_vain(self, now: Duration) -> Bool {
+  @attempt is some(attempt)
+    and @lacks.any(lack => attempt.publisher == lack.publisher and now < lack.until)
 }
 
 spec fn Pending.remembers(self, now: Duration, lack: Lack) -> Bool {
@@ -666,19 +679,17 @@ fn Pending.refuse_hopeless(edit self, now: Duration, tags: [Tag]) -> List<Action
 }
 
 // The first direction that's still worth trying for a wait.
-fn Pending.next_direction(self, now: Duration, wait: Wait) -> Node? {
+fn Pending.next_direction(self, now: Duration, wait: Wait) -> Direction? {
   claim (result is not none) == @has_direction_left(now, wait)
-  claim if result is some(neighbor) {
-    not wait.asked.has(neighbor) and any chosen in @directions {
-      chosen.neighbor == neighbor and @is_open(now, wait, chosen) and every other in @directions {
-        other.matched <= chosen.matched or not @is_open(now, wait, other)
-      }
+  claim if result is some(chosen) {
+    @directions.has(chosen) and @is_open(now, wait, chosen) and every other in @directions {
+      other.matched <= chosen.matched or not @is_open(now, wait, other)
     }
   }
 
   if wait.expires <= now { return none }
 
-  @directions.first_where(direction => @is_open(now, wait, direction))?.neighbor
+  @directions.first_where(direction => @is_open(now, wait, direction))
 }
 
 fn Pending.is_open(self, now: Duration, wait: Wait, direction: Direction) -> Bool {
@@ -709,13 +720,15 @@ fn Pending.ask_next(edit self, now: Duration) -> List<Action> {
   }
 
   // It either does nothing, or sends one request and records that.
-  claim if old @attempt is none and @attempt is some(Attempt { neighbor, tag, deadline }) {
+  claim if old @attempt is none
+      and @attempt is some(Attempt { neighbor, publisher, tag, deadline }) {
     (old @waits).get(tag) is some(was)
       and now < was.expires
       and neighbor != was.neighbor
       and not was.asked.has(neighbor)
       and (any direction in @directions {
-        direction.neighbor == neighbor and not @is_closed(now, was, direction)
+        (direction.neighbor, direction.publisher) == (neighbor, publisher)
+          and not @is_closed(now, was, direction)
       })
       and deadline == min(now + @patience, was.expires)
       and result == [
@@ -749,19 +762,20 @@ fn Pending.ask_next(edit self, now: Duration) -> List<Action> {
   candidates = @waits.filter_map((tag, wait) => {
     Candidate {
       tag,
-      neighbor: try @next_direction(now, wait),
+      direction: try @next_direction(now, wait),
       expires: wait.expires,
       has_begun: not wait.asked.is_empty(),
     }
   })
 
   best = candidates.max_by(candidate => (candidate.has_begun, candidate.expires)) else return []
-  Candidate { tag, neighbor, expires, .. } = best
+  Candidate { tag, expires, .. } = best
+  Direction { neighbor, publisher, .. } = best.direction
   @waits[tag].asked.push(neighbor)
   deadline = min(now + @patience, expires)
-  @attempt = Attempt { neighbor, tag, deadline }
+  @attempt = Attempt { neighbor, publisher, tag, deadline }
   request = Request { tag, expires, lacks: @lacks }
   [:send(neighbor, :request(request)), :set_alarm(deadline, :patience)]
 }
 
-data Candidate { tag: Tag, neighbor: Node, expires: Duration, has_begun: Bool }
+data Candidate { tag: Tag, direction: Direction, expires: Duration, has_begun: Bool }
