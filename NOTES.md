@@ -15,7 +15,7 @@
 2. A prefix matches whole name parts, and the longest match is tried first.
 3. A looping request is refused without canceling anyone else's wait.
 4. However many readers want an item at once, a router asks for it once, and asks again only after
-   a refusal or a timeout.
+   a refusal or a timeout. News that the publisher it was asking has refused counts as a refusal.
 5. Unless it's looping, a request is refused only when every direction has refused, or leads to a
    publisher that has. So if nothing is broken, an advertised item arrives, given time.
 6. Every request is accounted for: the report shows its answer's path, or why it had none.

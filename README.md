@@ -73,7 +73,8 @@ for one router, for each name, whatever it's sent and whenever:
   which ends only the waits that have no other way.
 - Any other request is refused only when every way onward has refused, or leads to a publisher that
   has. When a refusal closes its last way, it's refused at once.
-- While a request is out, no other is sent until an answer, a refusal or a timeout.
+- While a request is out, no other is sent until an answer, a refusal or a timeout. News that its
+  publisher lacks the item counts as a refusal, whoever brings it.
 - When the request that's out is refused or times out, another is sent, unless no waiting request
   has a direction left. Each sets an alarm for its timeout.
 - A request is never sent back where it came from, twice to one neighbor, or to a neighbor whose

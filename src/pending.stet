@@ -125,7 +125,7 @@ pub fn Pending.handle(edit self, now: Duration, input: Input) -> List<Action> {
       and not (old @seen).has(request.tag)
       and @waits.has(request.tag) {
     @attempt is some(attempt)
-      and if old @attempt is none and attempt.tag == request.tag {
+      and if @attempt != old @attempt and attempt.tag == request.tag {
         asks(result, attempt.neighbor, request.tag)
       } else {
         result.has(:note_combined(request.tag, attempt.tag))
@@ -262,13 +262,23 @@ pub fn Pending.handle(edit self, now: Duration, input: Input) -> List<Action> {
     }
   }
 
-  // While a request is out, no other is sent until there's an answer, a refusal or a timeout.
-  claim if (old @attempt) is some(attempt) and not ends(attempt, now, input) {
+  // While a request is out, no other is sent until there's an answer, a refusal or a timeout. News
+  // that its publisher has refused counts as a refusal.
+  claim if (old @attempt) is some(attempt)
+      and not ends(attempt, now, input)
+      and not @is_in_vain(now, attempt) {
     @attempt == attempt and every action in result { action is not :send(_, :request(_)) }
   }
 
   // Nobody is kept waiting for a publisher that's known to lack the item.
-  claim if not (old self).waits_in_vain(now) { not @waits_in_vain(now) }
+  claim if @attempt is some(attempt) and @is_in_vain(now, attempt) {
+    old @attempt == attempt and (old self).is_in_vain(now, attempt)
+  }
+
+  // However the request that's out ends, the router goes idle only if no wait has a direction left.
+  claim if old @attempt is not none and @attempt is none {
+    every _, wait in @waits { not @has_direction_left(now, wait) }
+  }
 
   // After a refusal or a timeout another is sent, unless no wait has a direction left.
   claim if (old @attempt) is some(attempt) and (old self).gives_up(attempt, now, input) {
@@ -412,9 +422,8 @@ spec fn Pending.is_news(self, now: Duration, lacks: [Lack]) -> Bool {
   }
 }
 
-spec fn Pending.waits_in_vain(self, now: Duration) -> Bool {
-  @attempt is some(attempt)
-    and @lacks.any(lack => attempt.publisher == lack.publisher and now < lack.until)
+spec fn Pending.is_in_vain(self, now: Duration, attempt: Attempt) -> Bool {
+  @lacks.any(lack => attempt.publisher == lack.publisher and now < lack.until)
 }
 
 spec fn Pending.remembers(self, now: Duration, lack: Lack) -> Bool {
@@ -487,12 +496,11 @@ fn Pending.on_request(edit self, now: Duration, from: Node, request: Request) ->
   var actions: List<Action> = [:set_alarm(expires, :expiry(tag))]
   affected: List<Tag> = if @learn(now, request.lacks) { @waits.keys() } else { [tag] }
   actions.append(@refuse_hopeless(now, affected))
-  if not @waits.has(tag) { return actions }
 
   // Even at an idle router the turn may go to an older request, if a refusal has lapsed.
   was_idle = @attempt is none
   actions.append(@ask_next(now))
-  if @attempt is some(attempt) and not (was_idle and attempt.tag == tag) {
+  if @waits.has(tag) and @attempt is some(attempt) and not (was_idle and attempt.tag == tag) {
     actions.push(:note_combined(tag, attempt.tag))
   }
 
@@ -586,10 +594,14 @@ fn Pending.on_patience(edit self, now: Duration) -> List<Action> {
 
 // Takes in news of publishers that lack the item, and keeps the longest-lasting for each. Returns
 // whether it named any publisher that wasn't known to lack it.
+//
+// It gives up on a request that's out to one of them, since that neighbor may by now be waiting for
+// this router, and neither would move until a timeout.
 fn Pending.learn(edit self, now: Duration, lacks: [Lack]) -> Bool {
   news = lacks.filter(lack => now < lack.until and not covers(@lacks, lack))
   names_another = news.any(lack => not @is_lacking(now, lack.publisher))
   @lacks = @lacks.filter(lack => now < lack.until and not covers(news, lack)) + news
+  if @attempt?.publisher is some(publisher) and @is_lacking(now, publisher) { @attempt = none }
   names_another
 }
 

@@ -255,11 +255,27 @@ test "a crowd costs each publisher no more requests than there are routers" (see
   }
 }
 
-data Sending { to: Node, at: Duration, deadline: Duration }
+// `hopes` are the publishers that the neighbor leads to, apart from those known to lack the item.
+data Sending { to: Node, at: Duration, deadline: Duration, hopes: List<Node> }
+
+fn names_publisher(lacks: [Lack], now: Duration, publisher: Node) -> Bool {
+  lacks.any(lack => lack.publisher == publisher and now < lack.until)
+}
+
+// Whether it's refused by its neighbor, or by news from a publisher that it might have reached.
+fn Sending.is_refused_by(self, now: Duration, from: Node, message: Message) -> Bool {
+  match message {
+    :refusal(_, _) if from == @to => true
+    :refusal(_, Refusal { lacks, .. }) | :request(Request { lacks, .. }) =>
+      @hopes.any(publisher => names_publisher(lacks, now, publisher))
+    :answer(_) => false
+  }
+}
 
 // Checks that a router asks for a name again only after an answer, a refusal, a timeout or a crash.
 fn audit_combining(text: Str) {
   plan = parser.parse(text)
+  tables = adverts.routes_for(plan)
   var out = Map<(Node, Name), Sending>()
   for Event { at, node, name, what, .. } in run(plan).events {
     router = plan.member(node)
@@ -271,11 +287,21 @@ fn audit_combining(text: Str) {
           expect last.deadline <= at or router.outages.any(outage => last.at < outage.from <= at)
         }
 
-        out[(node, name)] = Sending { to, at, deadline: min(at + plan.patience, request.expires) }
+        hopes = tables[Int(node)].directions(name)
+          .filter_map(direction => if direction.neighbor == to {
+            direction.publisher
+          } else {
+            none
+          })
+          .filter(publisher => not names_publisher(request.lacks, at, publisher))
+        deadline = min(at + plan.patience, request.expires)
+        out[(node, name)] = Sending { to, at, deadline, hopes }
       }
       :received(_, :answer(_)) => out.swap_remove((node, name))
-      :received(from, :refusal(_, _)) if out.get((node, name))?.to == from =>
+      :received(from, message) => if out.get((node, name)) is some(last)
+          and last.is_refused_by(at, from, message) {
         out.swap_remove((node, name))
+      }
       else => {}
     }
   }

@@ -30,6 +30,14 @@ expect_line '9,000 requests, 0 answered; paper heard 1'
 expect_line 'paper has no such item'
 if grep -q expired out; then echo 'a request for a missing item expired'; exit 1; fi
 
+# So are they when three publishers lack it, and routers ask each other on behalf of different ones.
+{
+  grep -v '^item' grid
+  printf 'publisher %s\nlink %s %s 1ms\nadvertise %s /news\n' a a r0.9 a b b r12.25 b
+} | "$PROGRAM" > out
+expect_line 'paper, a, b have no such item'
+if grep -q expired out; then echo 'a request that three publishers refused expired'; exit 1; fi
+
 # A chain of 20,000 routers with 100,000 readers at its far end.
 awk 'BEGIN {
   print "patience 1m\nrouter r0"
