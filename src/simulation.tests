@@ -169,6 +169,14 @@ test "a timeout finds the way round a cut link" {
   expect with_fault("link east west 1ms\ncut east core") == "1 answered at 584ms; heard 1"
 }
 
+// The request that's out expires at or just after each timeout, so no one request gets round.
+test "a stream of brief requests finds the way round a cut link" {
+  lifetime = each("400ms", "500ms", "550ms")
+  stream = "ask fans /news/today every 20ms lifetime {lifetime}"
+  past = run(parser.parse("{town}\nlink east west 15ms\ncut east core\n{stream}"))
+  expect past.outcomes.count(outcome => outcome.ending is :answered(_)) >= 50
+}
+
 test "one lost message doesn't lose a whole crowd's answer" {
   expect endings("{town}\nask fans /news/today\ncut core paper until 100ms")
     == "200 answered at 562ms; heard 1"
