@@ -235,6 +235,26 @@ test "timeouts find any way that's left round broken links and publishers" (seed
   }
 }
 
+// The router has up to five ways, each to its own publisher, and all but one are cut. Each reader
+// has time for a round trip, but maybe not for even one timeout.
+test "however brief its requests, a busy router tries every way in turn" (seed: Int) {
+  var rng = random.new(seed)
+  (ways, patience, lifetime) = (2 + rng.below(4), 30 + rng.below(100), 50 + rng.below(200))
+  working = rng.below(ways)
+  var text = "patience {patience}ms\nrouter r\n"
+  for way in 0..ways {
+    prefix = if rng.chance(0.5) { "/" } else { "/x" }
+    text.add("publisher p{way}\nlink p{way} r {1 + rng.below(14)}ms\n")
+    text.add("advertise p{way} {prefix}\nitem p{way} /x\n")
+    if way != working { text.add("cut p{way} r\n") }
+  }
+
+  // A way is given up once its timeouts add up to the patience, which takes less than twice that.
+  readers = (ways * 2 * patience).ceil_div(10)
+  text.add("reader u at r count {readers}\nask u /x every 10ms lifetime {lifetime}ms")
+  expect run(parser.parse(text)).outcomes.any(outcome => outcome.ending is :answered(_))
+}
+
 // A reader that's refused stops hoping, so silence or a lapse must never pass for a refusal.
 test "whatever fails, only a loop gets a request refused for an item that can be had" (seed: Int) {
   var rng = random.new(seed)
