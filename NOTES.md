@@ -26,6 +26,9 @@
 - Among routes with equally long prefixes, the one with the least delay to its publisher is first.
 - A request is never sent back to the neighbor that it came from, or twice to the same one.
 - A timeout isn't a refusal. The router tries elsewhere, but still takes a late answer.
+- While a router stays busy with a name, a neighbor's timeouts add up across requests. Once they come
+  to `patience`, the next requests try their other directions first, even with a shorter prefix,
+  until one has no other left. A request that finds the router idle begins with the longest match.
 - When one request has tried every direction, the waiting one with the most time left has a turn.
   So a slow publisher hears a request from each neighbor about once per `patience`.
 - A tag that reaches a router twice counts as a loop, even if it came by two separate ways.

@@ -67,7 +67,9 @@ for one router, for each name, whatever it's sent and whenever:
   then waits until it's answered, refused or expired.
 - A name is read as all that's between its slashes, and its directions are exactly the routes whose
   prefix is whole parts of it. One is tried only when every longer match has been tried or has
-  refused, leads to a publisher that has refused, or is where the request came from.
+  refused, leads to a publisher that has refused, or is where the request came from. The trying may
+  have been done by earlier requests, if they met a whole `patience` of silence, and the router
+  hasn't been found idle since.
 - A request whose tag is still remembered is refused, and changes nothing. As that refusal travels
   back, it ends no other request's wait. It may also bring news that a publisher lacks the item,
   which ends only the waits that have no other way.

@@ -23,7 +23,7 @@ data Wait {
 }
 
 // The request that's out, on behalf of everyone who's waiting, and whose route it took.
-data Attempt { neighbor: Node, publisher: Node?, tag: Tag, deadline: Duration }
+data Attempt { neighbor: Node, publisher: Node?, tag: Tag, sent: Duration, deadline: Duration }
 
 // A refusal that holds for everyone, until the request that it refused expires.
 data DeadEnd { refusal: Refusal, until: Duration }
@@ -38,6 +38,9 @@ pub type Pending {
   dead_ends: Map<Node, DeadEnd> = Map(),
   lacks: List<Lack> = [],
   attempt: Attempt? = none,
+  // How long each neighbor has left requests unanswered, in this round of the directions. It adds
+  // up across requests, since each may expire before it could get round them all.
+  silences: Map<Node, Duration> = Map(),
 }
   claim is_longest_first(@directions)
   claim every tag, wait in @waits { @seen.get(tag) == wait.expires }
@@ -343,7 +346,7 @@ pub fn Pending.handle(edit self, now: Duration, input: Input) -> List<Action> {
     if action is :send(neighbor, :request(Request { tag, expires, .. })) {
       @attempt is some(attempt)
         and (attempt.neighbor, attempt.tag) == (neighbor, tag)
-        and attempt.deadline == min(now + @patience, expires)
+        and (attempt.sent, attempt.deadline) == (now, min(now + @patience, expires))
         and any direction in @directions {
           (direction.neighbor, direction.publisher) == (neighbor, attempt.publisher)
         }
@@ -351,8 +354,27 @@ pub fn Pending.handle(edit self, now: Duration, input: Input) -> List<Action> {
   }
 
   // It goes to a direction only if each one with a longer match has been tried, or is its source.
+  // Requests that it follows may have done the trying, if they met a whole patience of silence.
   claim every action in result {
     if action is :send(to, :request(request)) { @is_longest_left(now, request.tag, to) }
+  }
+
+  // A neighbor counts as silent only for the time that it left a request to time out, and a request
+  // that finds the router idle begins with a clean slate.
+  claim every neighbor, silence in @silences {
+    (old @silences).get(neighbor) == silence
+      or input is :alarm(:patience)
+        and (old @attempt) is some(attempt)
+        and attempt.neighbor == neighbor
+        and attempt.deadline <= now
+        and silence == ((old @silences).get(neighbor) else 0s) + (now - attempt.sent)
+  }
+
+  claim if input is :message(_, :request(request))
+      and now < request.expires
+      and not (old @seen).has(request.tag)
+      and old @attempt is none {
+    @silences.is_empty()
   }
 
   claim (@router, @patience, @directions) == old (@router, @patience, @directions)
@@ -459,6 +481,7 @@ spec fn Pending.is_longest_left(self, now: Duration, tag: Tag, neighbor: Node) -
       other.matched <= chosen.matched
         or other.neighbor == wait.neighbor
         or (other.neighbor != neighbor and wait.asked.has(other.neighbor))
+        or (@silences.get(other.neighbor) is some(silence) and silence >= @patience)
         or wait.refusals.has(other.neighbor)
         or (@dead_ends.get(other.neighbor) is some(dead_end) and now < dead_end.until)
         or @lacks.any(lack => other.publisher == lack.publisher and now < lack.until)
@@ -490,6 +513,8 @@ fn Pending.on_request(edit self, now: Duration, from: Node, request: Request) ->
   Request { tag, expires, .. } = request
   if expires <= now { return [] }
   if @seen.has(tag) { return [:send(from, :refusal(tag, loop_at(@router)))] }
+
+  if @attempt is none { @silences.clear() }
 
   @seen[tag] = expires
   @waits[tag] = Wait { neighbor: from, expires }
@@ -588,6 +613,7 @@ fn Pending.on_patience(edit self, now: Duration) -> List<Action> {
   if now < attempt.deadline { return [] }
 
   var actions: List<Action> = [:note_timeout(attempt.tag, attempt.neighbor)]
+  @silences.get_or_insert(attempt.neighbor, 0s) += now - attempt.sent
   @attempt = none
   actions + @ask_next(now)
 }
@@ -690,18 +716,28 @@ fn Pending.refuse_hopeless(edit self, now: Duration, tags: [Tag]) -> List<Action
   refusals
 }
 
-// The first direction that's still worth trying for a wait.
+// The first direction that's still worth trying for a wait. Those that have had their whole time in
+// this round come last.
 fn Pending.next_direction(self, now: Duration, wait: Wait) -> Direction? {
   claim (result is not none) == @has_direction_left(now, wait)
   claim if result is some(chosen) {
     @directions.has(chosen) and @is_open(now, wait, chosen) and every other in @directions {
-      other.matched <= chosen.matched or not @is_open(now, wait, other)
+      other.matched <= chosen.matched
+        or not @is_open(now, wait, other)
+        or (@is_overdue(other.neighbor) and not @is_overdue(chosen.neighbor))
     }
   }
 
   if wait.expires <= now { return none }
 
-  @directions.first_where(direction => @is_open(now, wait, direction))
+  first = try @directions.first_where(direction => @is_open(now, wait, direction))
+  @directions.first_where(direction => {
+    @is_open(now, wait, direction) and not @is_overdue(direction.neighbor)
+  }) else first
+}
+
+fn Pending.is_overdue(self, neighbor: Node) -> Bool {
+  @silences.get(neighbor) is some(silence) and silence >= @patience
 }
 
 fn Pending.is_open(self, now: Duration, wait: Wait, direction: Direction) -> Bool {
@@ -733,7 +769,7 @@ fn Pending.ask_next(edit self, now: Duration) -> List<Action> {
 
   // It either does nothing, or sends one request and records that.
   claim if old @attempt is none
-      and @attempt is some(Attempt { neighbor, publisher, tag, deadline }) {
+      and @attempt is some(Attempt { neighbor, publisher, tag, sent, deadline }) {
     (old @waits).get(tag) is some(was)
       and now < was.expires
       and neighbor != was.neighbor
@@ -742,7 +778,7 @@ fn Pending.ask_next(edit self, now: Duration) -> List<Action> {
         (direction.neighbor, direction.publisher) == (neighbor, publisher)
           and not @is_closed(now, was, direction)
       })
-      and deadline == min(now + @patience, was.expires)
+      and (sent, deadline) == (now, min(now + @patience, was.expires))
       and result == [
         :send(neighbor, :request(Request { tag, expires: was.expires, lacks: @lacks })),
         :set_alarm(deadline, :patience),
@@ -756,7 +792,14 @@ fn Pending.ask_next(edit self, now: Duration) -> List<Action> {
     if (old @waits).get(tag) is some(was) and (old self).has_hope(now, was) { @has_hope(now, wait) }
   }
 
-  claim identical(self, Pending { ..old self, waits: @waits, attempt: @attempt })
+  claim identical(self, Pending {
+    ..old self,
+    waits: @waits,
+    attempt: @attempt,
+    silences: @silences,
+  })
+
+  claim @silences.is_empty() or identical(@silences, old @silences)
   claim every tag, _ in old @waits { @waits.has(tag) }
   claim every tag, wait in @waits {
     (old @waits).get(tag) is some(was)
@@ -783,9 +826,11 @@ fn Pending.ask_next(edit self, now: Duration) -> List<Action> {
   best = candidates.max_by(candidate => (candidate.has_begun, candidate.expires)) else return []
   Candidate { tag, expires, .. } = best
   Direction { neighbor, publisher, .. } = best.direction
+  if @is_overdue(neighbor) { @silences.clear() }  // Nothing else was left, so a new round begins.
+
   @waits[tag].asked.push(neighbor)
   deadline = min(now + @patience, expires)
-  @attempt = Attempt { neighbor, publisher, tag, deadline }
+  @attempt = Attempt { neighbor, publisher, tag, sent: now, deadline }
   request = Request { tag, expires, lacks: @lacks }
   [:send(neighbor, :request(request)), :set_alarm(deadline, :patience)]
 }

@@ -126,6 +126,27 @@ test "newcomers don't keep a router on a silent direction" {
   expect pending.sends(100ms, :alarm(:patience)) == ["ask 8 with 10"]
 }
 
+test "a neighbor's silence adds up across requests that expire, until the next round" {
+  var pending = toward([7, 8])
+  expect pending.sends(0ms, request(1, 10, expires: 60ms)) == ["ask 7 with 10"]
+  _ = pending.sends(50ms, request(1, 11, expires: 110ms))
+  expect pending.sends(60ms, :alarm(:patience)) == ["ask 7 with 11"]
+  _ = pending.sends(100ms, request(1, 12, expires: 210ms))
+  expect pending.sends(110ms, :alarm(:patience)) == ["ask 8 with 12"]
+  _ = pending.sends(200ms, request(1, 13, expires: 310ms))
+  expect pending.sends(210ms, :alarm(:patience)) == ["ask 7 with 13"]
+  _ = pending.sends(300ms, request(1, 14))
+  expect pending.sends(310ms, :alarm(:patience)) == ["ask 8 with 14"]
+}
+
+test "a request that finds the router idle begins with the first direction" {
+  var pending = toward([7, 8])
+  _ = pending.sends(0ms, request(1, 10))
+  expect pending.sends(100ms, :alarm(:patience)) == ["ask 8 with 10"]
+  _ = pending.sends(110ms, answer(8))
+  expect pending.sends(120ms, request(1, 11)) == ["ask 7 with 11"]
+}
+
 test "a late refusal of an earlier tag's loop doesn't end the current attempt" {
   var pending = toward([7])
   _ = pending.sends(0ms, request(1, 10))
