@@ -107,6 +107,13 @@ test "each way to expire is explained" {
   expect fate("{fault}\nask ann /news/today lifetime 100ms") == "ann expired at 100ms {reason}"
 }
 
+// The answer is lost, so east tries the other way to core. The request never passes a router twice.
+test "a request that reaches a router by a second way isn't said to have looped" {
+  expect fate("link east west 15ms\ncut core east from 20ms\nask ann /news/today")
+    == "ann expired at 4s the answer from core to east was lost: the link was cut "
+      + "core had seen its tag before, and took it for a loop"
+}
+
 test "a fault that begins after a request has expired isn't its reason" {
   (faults, reason) = each(
     ("crash paper from 40ms", "paper still had no answer when it expired"),
