@@ -64,7 +64,9 @@ test "the examples' traces show a loop, a loss and a timeout" with scenarios {
   with_tool(() => {
     ring = run_command("--trace", input: loop_example).stdout
     expect ring.contains("26ms  /maps/paris  c combines #47364cea with #0fc710c5\n")
-    expect ring.contains("a sends refusal #0fc710c5 to c: it looped: a had seen its tag before\n")
+    expect ring.contains(
+      "a sends refusal #0fc710c5 to c: a had seen its tag before, and took it for a loop\n"
+    )
     crowd = run_command("--trace", input: crowd_example).stdout
     expect crowd.contains("core misses request #0fc710c5 from east: the link was cut\n")
     expect crowd.contains("501ms  /news/today  east times out on core for #0fc710c5\n")

@@ -42,15 +42,21 @@ pub fn Reasons.request_text(self, tag: Tag) -> Text {
   "{@plan.label(ask.reader)}'s request of {ask.at}"
 }
 
+// A router can't tell a loop from a second way to it, so these say only what it concluded.
 pub fn refusal_text(plan: Scenario, refusal: Refusal) -> Text {
   by = plan.label(refusal.by)
   match refusal.reason {
     :no_route => "{by} has no route onward"
-    :looped => "it looped: {by} had seen its tag before"
+    :looped => "{by} had seen its tag before, and took it for a loop"
     :no_item => {
       publishers = refusal.lacks.map(lack => lack.publisher) + [refusal.by]
       verb = if publishers.all(publisher => publisher == refusal.by) { "has" } else { "have" }
-      loop_note = if refusal.involves_loop { ", and another direction looped" } else { "" }
+      loop_note = if refusal.involves_loop {
+        ", and another direction took it for a loop"
+      } else {
+        ""
+      }
+
       "{plan.labels(publishers)} {verb} no such item{loop_note}"
     }
   }

@@ -90,9 +90,10 @@ test "each way to be refused is explained" {
   expect fate("{mirror}\nask ann /news/no") == "ann refused at 36ms paper, mirror have no such item"
   ring =
     "link hill east 1ms\nroute east / core\nroute core / west\nroute west / hill\nroute hill / east"
-  expect fate("{ring}\nask ann /x") == "ann refused at 68ms it looped: east had seen its tag before"
+  expect fate("{ring}\nask ann /x")
+    == "ann refused at 68ms east had seen its tag before, and took it for a loop"
   expect fate("{ring}\nask ann /news/no")
-    .ends_with("paper has no such item, and another direction looped")
+    .ends_with("paper has no such item, and another direction took it for a loop")
 }
 
 test "each way to expire is explained" {
