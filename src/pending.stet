@@ -544,6 +544,8 @@ fn Pending.on_answer(edit self, now: Duration, content: Str) -> List<Action> {
     result.count(action => action is :send(to, _) and to == neighbor) <= 1
   }
 
+  claim @waits.is_empty() and identical(self, Pending { ..old self, waits: @waits, attempt: none })
+
   var actions = List<Action>()
   for neighbor, tags in @unexpired_tags(now) {
     actions.push(:send(neighbor, :answer(Answer { content, tags })))
@@ -624,6 +626,23 @@ fn Pending.on_patience(edit self, now: Duration) -> List<Action> {
 // It gives up on a request that's out to one of them, since that neighbor may by now be waiting for
 // this router, and neither would move until a timeout.
 fn Pending.learn(edit self, now: Duration, lacks: [Lack]) -> Bool {
+  claim result == (old self).is_news(now, lacks)
+  claim every lack in @lacks { (old @lacks).has(lack) or lacks.has(lack) }
+  claim every lack in lacks { @remembers(now, lack) }
+  claim every lack in old @lacks { @remembers(now, lack) }
+  claim if not result {
+    every _, wait in @waits {
+      if (old self).has_hope(now, wait) { @has_hope(now, wait) }
+    }
+  }
+
+  claim identical(self, Pending { ..old self, lacks: @lacks, attempt: @attempt })
+  claim if old @attempt is some(attempt) and @is_in_vain(now, attempt) {
+    @attempt is none
+  } else {
+    @attempt == old @attempt
+  }
+
   news = lacks.filter(lack => now < lack.until and not covers(@lacks, lack))
   names_another = news.any(lack => not @is_lacking(now, lack.publisher))
   @lacks = @lacks.filter(lack => now < lack.until and not covers(news, lack)) + news
@@ -694,6 +713,10 @@ fn Pending.refuse_hopeless(edit self, now: Duration, tags: [Tag]) -> List<Action
   claim every tag, wait in old @waits { @waits.has(tag) or refuses(result, wait.neighbor, tag) }
   claim every tag in tags {
     if @waits.get(tag) is some(wait) and now < wait.expires { @has_hope(now, wait) }
+  }
+
+  claim every _, wait in @waits {
+    if (old self).has_hope(now, wait) { @has_hope(now, wait) }
   }
 
   claim identical(self, Pending { ..old self, waits: @waits })
@@ -810,6 +833,16 @@ fn Pending.ask_next(edit self, now: Duration) -> List<Action> {
       } else {
         wait.asked == was.asked
       }
+  }
+
+  claim every tag, was in old @waits {
+    @waits.get(tag) is some(wait) and every neighbor in was.asked { wait.asked.has(neighbor) }
+  }
+
+  claim every tag, wait in @waits {
+    every neighbor in wait.asked {
+      asks(result, neighbor, tag) or (old @waits).get(tag) is some(was) and was.asked.has(neighbor)
+    }
   }
 
   if @attempt is not none { return [] }
