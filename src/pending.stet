@@ -93,9 +93,10 @@ pub fn Pending.handle(edit self, now: Duration, input: Input) -> List<Action> {
     }
   }
 
-  // Each of them gets it, just once, and then nobody is waiting.
+  // Each of them gets it, just once. Then nobody is waiting, and no request is out for a newcomer
+  // to be held up behind.
   claim if input is :message(_, :answer(answer)) {
-    @waits.is_empty() and every _, wait in old @waits {
+    @waits.is_empty() and @attempt is none and every _, wait in old @waits {
       if now < wait.expires { answers(result, wait.neighbor, answer.content) }
     }
   }
@@ -148,6 +149,13 @@ pub fn Pending.handle(edit self, now: Duration, input: Input) -> List<Action> {
 
   claim every tag, expires in old @seen {
     if now < expires { @seen.get(tag) == expires }
+  }
+
+  // A tag is remembered only if it has been here, so no request is taken for a loop on first sight.
+  claim every tag, expires in @seen {
+    (old @seen).get(tag) == expires
+      or input is :message(_, :request(request))
+        and (request.tag, request.expires) == (tag, expires)
   }
 
   // A request whose tag has been here before is refused, and nothing else happens.
@@ -268,7 +276,8 @@ pub fn Pending.handle(edit self, now: Duration, input: Input) -> List<Action> {
   // While a request is out, no other is sent until there's an answer, a refusal or a timeout. News
   // that its publisher has refused counts as a refusal.
   claim if (old @attempt) is some(attempt)
-      and not ends(attempt, now, input)
+      and input is not :message(_, :answer(_))
+      and not (old self).gives_up(attempt, now, input)
       and not @is_in_vain(now, attempt) {
     @attempt == attempt and every action in result { action is not :send(_, :request(_)) }
   }
@@ -297,17 +306,23 @@ pub fn Pending.handle(edit self, now: Duration, input: Input) -> List<Action> {
       and (old @seen).get(refused) is some(expires)
       and now < expires {
     every tag, wait in @waits {
-      if now < wait.expires and (tag == refused or not refusal.involves_loop) {
+      if now < wait.expires
+          and (tag == refused
+            or not refusal.involves_loop
+            or (old self).is_news(now, refusal.lacks)) {
         @has_hope(now, wait)
       }
     }
   }
 
-  // Nor is one whose last way is closed by news, whichever message brings it.
-  claim every tag, wait in @waits {
-    if now < wait.expires
-        and not ((old @waits).get(tag) is some(was) and not (old self).has_hope(now, was)) {
-      @has_hope(now, wait)
+  // Nor is a new one that has no way, or one whose last way is closed by the news that it brings.
+  claim if input is :message(_, :request(request))
+      and now < request.expires
+      and not (old @seen).has(request.tag) {
+    every tag, wait in @waits {
+      if now < wait.expires and (tag == request.tag or (old self).is_news(now, request.lacks)) {
+        @has_hope(now, wait)
+      }
     }
   }
 
@@ -451,15 +466,6 @@ spec fn Pending.is_in_vain(self, now: Duration, attempt: Attempt) -> Bool {
 spec fn Pending.remembers(self, now: Duration, lack: Lack) -> Bool {
   lack.until <= now or any known in @lacks {
     known.publisher == lack.publisher and known.until >= lack.until
-  }
-}
-
-spec fn ends(attempt: Attempt, now: Duration, input: Input) -> Bool {
-  match input {
-    :message(_, :request(_)) | :alarm(:expiry(_)) => false
-    :message(_, :answer(_)) => true
-    :message(from, :refusal(_, _)) => from == attempt.neighbor
-    :alarm(:patience) => attempt.deadline <= now
   }
 }
 
@@ -630,12 +636,6 @@ fn Pending.learn(edit self, now: Duration, lacks: [Lack]) -> Bool {
   claim every lack in @lacks { (old @lacks).has(lack) or lacks.has(lack) }
   claim every lack in lacks { @remembers(now, lack) }
   claim every lack in old @lacks { @remembers(now, lack) }
-  claim if not result {
-    every _, wait in @waits {
-      if (old self).has_hope(now, wait) { @has_hope(now, wait) }
-    }
-  }
-
   claim identical(self, Pending { ..old self, lacks: @lacks, attempt: @attempt })
   claim if old @attempt is some(attempt) and @is_in_vain(now, attempt) {
     @attempt is none
@@ -713,10 +713,6 @@ fn Pending.refuse_hopeless(edit self, now: Duration, tags: [Tag]) -> List<Action
   claim every tag, wait in old @waits { @waits.has(tag) or refuses(result, wait.neighbor, tag) }
   claim every tag in tags {
     if @waits.get(tag) is some(wait) and now < wait.expires { @has_hope(now, wait) }
-  }
-
-  claim every _, wait in @waits {
-    if (old self).has_hope(now, wait) { @has_hope(now, wait) }
   }
 
   claim identical(self, Pending { ..old self, waits: @waits })
