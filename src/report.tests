@@ -1,4 +1,5 @@
 import random
+import ./messages { Request }
 import ./parser
 import ./simulation
 import ./tangles { lapsing_tangle, tangle }
@@ -208,6 +209,46 @@ test "whatever fails, the report shows each request's true path, or a reason" (s
       expect drawn_paths(section_lines(text, name, "Return paths")) == paths
       expect explained(section_lines(text, name, "Unanswered")) == unanswered
       expect paths.all(path => path.starts_with("p"))
+    }
+  }
+}
+
+// The lines on combined requests, going only by the messages. A request was combined if a router
+// got it in time, and neither refused it nor sent it on. It joined the last that the router sent.
+fn true_combinations(plan: Scenario, past: History, name: Name) -> List<Text> {
+  asks = Map.of(past.outcomes, outcome => (outcome.tag, outcome.ask))
+  var last_sent = Map<Node, Tag>(), groups = Map<(Node, Tag), List<Node>>()
+  for id, event in past.events {
+    if event.name != name or plan.member(event.node).role is not :router { continue }
+    if event.what is :sent(_, :request(request)) { last_sent[event.node] = request.tag }
+    :received(_, :request(Request { tag, expires, .. })) = event.what else continue
+    if expires <= event.at { continue }
+
+    sent = past.events[id..].filter_map(later => {
+      :sent(_, message) = later.what else return none
+      if later.cause == id { message } else { none }
+    })
+
+    if sent.any(message => message.tags() == [tag]) { continue }
+    behind = sent.first_where(message => message is :request(_))?.tags().first()
+    groups.get_or_insert((event.node, behind else last_sent[event.node]), []).push(asks[tag].reader)
+  }
+
+  groups.map((key, readers) => {
+    (router, leader) = (plan.label(key.0), asks[key.1])
+    request = "{plan.label(leader.reader)}'s request of {leader.at}"
+    "at {router}, {readers.size} joined {request}: {plan.labels(readers)}"
+  })
+}
+
+test "whatever fails, the report lists just the requests that were combined" (seed: Int) {
+  var rng = random.new(seed)
+  for network in [tangle(edit rng, is_troubled: true), lapsing_tangle(edit rng)] {
+    plan = parser.parse(network.text)
+    past = simulation.run(plan)
+    text = write(plan, past)
+    for name in Set.of(past.outcomes.map(outcome => outcome.ask.name)) {
+      expect section_lines(text, name, "Combined") == true_combinations(plan, past, name)
     }
   }
 }
