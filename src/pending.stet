@@ -750,8 +750,10 @@ fn Pending.next_direction(self, now: Duration, wait: Wait) -> Direction? {
   if wait.expires <= now { return none }
 
   first = try @directions.first_where(direction => @is_open(now, wait, direction))
+  if not @is_overdue(first.neighbor) { return first }
+
   @directions.first_where(direction => {
-    @is_open(now, wait, direction) and not @is_overdue(direction.neighbor)
+    not @is_overdue(direction.neighbor) and @is_open(now, wait, direction)
   }) else first
 }
 
