@@ -28,8 +28,12 @@ In the first example, 300 readers want one story, and the link that 200 of them 
           west has no route onward
 
 With no file, it reads standard input. It exits with 0 whatever became of the requests, 1 for a
-mistake in the scenario, and 2 for a wrong option or a file that can't be read. The same scenario
-always gives the same output. A million readers take several seconds and 2.4 GB.
+mistake in the scenario, 2 for a wrong option or a file that can't be read, and 3 if the output
+can't be written. The same scenario always gives the same output.
+
+A million readers who share an answer take several seconds and 2.4 GB. Time grows with the square of
+the requests where each needs its own turn or its own refusal to one reader: 20,000 that go round a
+loop one by one take several seconds too. So do 400 publishers that all refuse one name.
 
 ## Scenarios
 
@@ -70,11 +74,11 @@ for one router, for each name, whatever it's sent and whenever:
   refused, leads to a publisher that has refused, or is where the request came from. The trying may
   have been done by earlier requests, if they met a whole `patience` of silence, and the router
   hasn't been found idle since.
-- A request whose tag is still remembered is refused, and changes nothing. As that refusal travels
-  back, it ends no other request's wait. It may also bring news that a publisher lacks the item,
-  which ends only the waits that have no other way.
+- A tag is remembered only if it has arrived. A request whose tag is still remembered is refused,
+  and changes nothing. As that refusal travels back, it ends no other request's wait. It may also
+  bring news that a publisher lacks the item, which ends only the waits that have no other way.
 - Any other request is refused only when every way onward has refused, or leads to a publisher that
-  has. When a refusal closes its last way, it's refused at once.
+  has. When a refusal or news of one closes its last way, it's refused at once.
 - While a request is out, no other is sent until an answer, a refusal or a timeout. News that its
   publisher lacks the item counts as a refusal, whoever brings it.
 - When the request that's out is refused or times out, another is sent, unless no waiting request
@@ -87,14 +91,17 @@ for one router, for each name, whatever it's sent and whenever:
 The proofs cover calls that return, so they don't rule out a panic. Overflows, indexes and the
 simulation's own assumptions are checked at run time, wherever the compiler can't show them safe.
 
-Within a router, three things are only tested: which waiting request has the next turn, the order of
-routes with equally long prefixes, and which tags an answer lists. So is all that's outside one:
-reading scenarios, spreading routes, carrying messages, ringing alarms, faults, the readers, the
-publishers and the report. On generated networks with rings and bad routes, the tests check that:
+Within a router, these are only tested: which waiting request has the next turn, that a silent
+neighbor is passed over, the order of routes with equally long prefixes, which tags an answer lists,
+which reason a refusal gives, and that it mentions a loop only if it met one. So is all that's
+outside a router: reading scenarios, spreading routes, carrying messages, ringing alarms, faults,
+the readers, the publishers and the report. On generated networks with rings and bad routes, the
+tests check that:
 
 - with no faults and enough time, every item that's advertised and connected arrives, and every
   other request is refused
-- with links and publishers broken for good, it still arrives if any way is left
+- with links and publishers broken from the start, it still arrives if any way is left. After a
+  later break it may not, as the first question in NOTES.md explains.
 - when groups of 30 readers ask at once, with no faults and a patience longer than a round trip, no
   publisher hears more requests than there are routers, which is at most 7
 
@@ -103,7 +110,10 @@ With faults that come and go, and brief requests that arrive as refusals lapse, 
 - answers go to everyone who's waiting and to nobody else
 - each router has one request out at a time for a name
 - only a loop gets a request refused for an item that can be had
-- the printed report shows each answer's true path, and a reason for each unanswered request. The
-  reasons' words and the list of combined requests are tested only on examples.
+- the printed report shows each answer's true path, just the requests that were combined, and a
+  reason for each unanswered request, which is never a fault that began after it expired. Otherwise
+  the reasons' words are tested only on examples.
+
+On generated single routers, they check that a stream of brief requests finds the way that works.
 
 test/run.sh runs the built program with up to 100,000 readers.
