@@ -2,7 +2,7 @@
 import ./fields { Problem, problem }
 import ./messages { Node }
 import ./scenario {
-  Ask, Link, LinkFault, Member, Publisher, Role, Scenario, SetRoute, Window, link_key,
+  Ask, Capacity, Link, LinkFault, Member, Publisher, Role, Scenario, SetRoute, Window, link_key,
 }
 
 pub data Mistake { line: Int, message: Text }
@@ -17,6 +17,8 @@ table Keyword | usage: Str {
   advertise   | "PUBLISHER /PREFIX..."
   item        | "PUBLISHER /NAME [TEXT...]"
   route       | "ROUTER /PREFIX NEIGHBOR"
+  cache       | "NUMBER ROUTER..."
+  fresh       | "PUBLISHER /PREFIX TIME"
   ask         | "READER /NAME [at TIME] [every TIME] [lifetime TIME]"
   crash       | "NODE [from TIME] [until TIME]"
   cut         | "NODE NODE [from TIME] [until TIME]"
@@ -55,6 +57,8 @@ fn Parser.read(edit self, words: [Str]) {
     (:advertise, [name, _, ..]) => for prefix in rest[1..] { @advertise(name, prefix) }
     (:item, [publisher, name, ..]) => @add_item(publisher, name, rest[2..].join(" "))
     (:route, [router, prefix, neighbor]) => @set_route(router, prefix, neighbor)
+    (:cache, [number, _, ..]) => @add_caches(fields.number(number, least: 1), rest[1..])
+    (:fresh, [publisher, prefix, span]) => @set_fresh_time(publisher, prefix, fields.duration(span))
     (:ask, [reader, name, ..]) => @add_asks(reader, name, rest[2..])
     (:crash, [node, ..]) => @add_outage(node, fields.window(rest[1..]))
     (:cut, [a, b, ..]) => @add_fault(a, b, :cut, rest[2..])
@@ -149,6 +153,24 @@ fn Parser.set_route(edit self, router_name: Str, prefix: Str, neighbor_name: Str
   }
 
   @built.set_routes.push(SetRoute { router, prefix: fields.name(prefix), neighbor })
+}
+
+fn Parser.add_caches(edit self, capacity: Capacity, router_names: [Str]) {
+  for name in router_names {
+    router = @router(name)
+    if @built.caches.has(router) { fail problem("{name} has a cache already") }
+    @built.caches[router] = capacity
+  }
+}
+
+fn Parser.set_fresh_time(edit self, publisher: Str, word: Str, span: Duration) {
+  prefix = fields.name(word)
+  edit times = @publisher(publisher).fresh_times
+  if times.has(prefix) {
+    fail problem("{publisher} has a fresh time for {word} already")
+  }
+
+  times[prefix] = span
 }
 
 fn Parser.add_asks(edit self, reader_name: Str, word: Str, words: [Str]) {

@@ -41,6 +41,24 @@ test "each reader in a group asks, in turn" {
     == [(4, 0s, 4s), (5, 10ms, 1010ms), (6, 12ms, 1012ms), (7, 14ms, 1014ms)]
 }
 
+test "caches and fresh times are read" {
+  read = parse("{network}\ncache 5 c a\nfresh paper / 1s\nfresh paper /news 0s")
+  expect read.caches == Map.of_pairs([(Node(0), 5), (Node(2), 5)])
+  expect read.member(Node(3)).role is :publisher(paper)
+    and paper.fresh_times == Map.of_pairs([(fields.name("/"), 1s), (fields.name("/news"), 0s)])
+}
+
+test "a router has one cache, and a publisher's prefix one fresh time" {
+  expect parse("router a b\ncache 5 a\ncache 2 b a") fails Mistake {
+    line: 3,
+    message: "a has a cache already",
+  }
+
+  expect parse(
+    "publisher p\npublisher q\nfresh p /x 0s\nfresh q /x 1s\nfresh p /x 0s"
+  ) fails Mistake { line: 5, message: "p has a fresh time for /x already" }
+}
+
 test complaint {
   "fly a"                    => "a line can't begin with fly"
   "link a c"                 => "expected link NODE NODE TIME"
@@ -58,6 +76,15 @@ test complaint {
   "advertise a /x"           => "a isn't a publisher"
   "item paper /news/today"   => "paper has /news/today already"
   "route a /x c"             => "a and c aren't linked"
+  "cache 5"                  => "expected cache NUMBER ROUTER..."
+  "cache 0 a"                => "expected a whole number from 1 up, but found 0"
+  "cache 5 a paper"          => "paper isn't a router"
+  "cache 5 fans"             => "fans isn't a router"
+  "cache 5 a b a"            => "a has a cache already"
+  "fresh paper /news"        => "expected fresh PUBLISHER /PREFIX TIME"
+  "fresh paper /news -1s"    => "expected a time such as 10ms or 2s, but found -1s"
+  "fresh paper news 1s"      => "expected a name such as /news/today, but found news"
+  "fresh a /news 1s"         => "a isn't a publisher"
   "cut a c"                  => "a and c aren't linked"
   "cut a b from 2s until 2s" => "a fault has to end after it begins"
   "lose a b 101%"            => "expected a whole percentage from 0% to 100%, but found 101%"

@@ -8,6 +8,7 @@ pub data Scenario {
   members: List<Member> = [],              // A Node is a position in this list.
   links: Map<(Node, Node), Link> = Map(),  // The lower Node is first.
   set_routes: List<SetRoute> = [],
+  caches: Map<Node, Capacity> = Map(),
   asks: List<Ask> = [],
 }
 
@@ -16,7 +17,15 @@ pub data Member { name: Text, number: Int? = none, role: Role, outages: List<Win
 
 pub type Role = router | publisher(Publisher) | reader(router: Node)
 
-pub data Publisher { takes: Duration, prefixes: Set<Name> = Set(), items: Map<Name, Text> = Map() }
+pub data Publisher {
+  takes: Duration,
+  prefixes: Set<Name> = Set(),
+  items: Map<Name, Text> = Map(),
+  fresh_times: Map<Name, Duration> = Map(),  // How long answers under each prefix stay fresh.
+}
+
+// How many copies a router may hold.
+pub type Capacity = Int where it >= 1
 
 pub data Link { delay: Duration, faults: List<(Window, LinkFault)> = [] }
 
