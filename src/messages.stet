@@ -17,7 +17,8 @@ pub data Request { tag: Tag, expires: Duration, lacks: List<Lack> = [] }
 pub data Lack { publisher: Node, until: Duration }
 
 // One answer settles all that a neighbor has asked for, and `tags` says which requests those were.
-pub data Answer { content: Text, tags: List<Tag> }
+// Only its publisher sets `stale_at`, from which time no router may answer from a copy of it.
+pub data Answer { content: Text, stale_at: Duration, tags: List<Tag> }
 
 pub fn Message.noun(self) -> Str {
   match self {

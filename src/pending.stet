@@ -86,10 +86,11 @@ pub fn Pending.handle(edit self, now: Duration, input: Input) -> List<Action> {
     }
   }
 
-  // It's sent only when one has arrived, and says what that one said.
+  // It's sent only when one has arrived. It says what that one said, and goes stale when that does.
   claim every action in result {
     if action is :send(_, :answer(sent)) {
-      input is :message(_, :answer(arrived)) and sent.content == arrived.content
+      input is :message(_, :answer(arrived))
+        and (sent.content, sent.stale_at) == (arrived.content, arrived.stale_at)
     }
   }
 
@@ -396,7 +397,7 @@ pub fn Pending.handle(edit self, now: Duration, input: Input) -> List<Action> {
 
   match input {
     :message(from, :request(request)) => @on_request(now, from, request)
-    :message(_, :answer(answer)) => @on_answer(now, answer.content)
+    :message(_, :answer(answer)) => @on_answer(now, answer.content, answer.stale_at)
     :message(from, :refusal(tag, refusal)) => @on_refusal(now, from, tag, refusal)
     :alarm(:expiry(tag)) => @on_expiry(now, tag)
     :alarm(:patience) => @on_patience(now)
@@ -538,11 +539,11 @@ fn Pending.on_request(edit self, now: Duration, from: Node, request: Request) ->
   actions
 }
 
-fn Pending.on_answer(edit self, now: Duration, content: Str) -> List<Action> {
+fn Pending.on_answer(edit self, now: Duration, content: Str, stale_at: Duration) -> List<Action> {
   claim every action in result {
     action is :send(to, :answer(answer))
       and (old self).unexpired_tags(now).has(to)
-      and answer.content == content
+      and (answer.content, answer.stale_at) == (content, stale_at)
   }
 
   claim every neighbor, _ in (old self).unexpired_tags(now) { answers(result, neighbor, content) }
@@ -554,7 +555,7 @@ fn Pending.on_answer(edit self, now: Duration, content: Str) -> List<Action> {
 
   var actions = List<Action>()
   for neighbor, tags in @unexpired_tags(now) {
-    actions.push(:send(neighbor, :answer(Answer { content, tags })))
+    actions.push(:send(neighbor, :answer(Answer { content, stale_at, tags })))
   }
 
   @waits.clear()

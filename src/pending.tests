@@ -27,7 +27,7 @@ fn request(from: Int, tag: u32, expires: Duration = 4s) -> Input {
 }
 
 fn answer(from: Int) -> Input {
-  :message(Node(from), :answer(Answer { content: "hi", tags: [] }))
+  :message(Node(from), :answer(Answer { content: "hi", stale_at: 1s, tags: [] }))
 }
 
 fn refused(from: Int, tag: u32, reason: messages.Reason) -> Input {

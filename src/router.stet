@@ -44,7 +44,7 @@ pub fn Router.handle(edit self, now: Duration, name: Name, input: Input) -> List
   claim every action in result {
     if action is :send(to, :answer(sent)) {
       input is :message(_, :answer(arrived))
-        and sent.content == arrived.content
+        and (sent.content, sent.stale_at) == (arrived.content, arrived.stale_at)
         and (old @by_name).get(name) is some(entry)
         and entry.is_awaited_by(now, to)
     }

@@ -24,7 +24,7 @@ fn request(from: Int, tag: u32) -> Input {
 }
 
 fn answer() -> Input {
-  :message(Node(7), :answer(Answer { content: "hi", tags: [] }))
+  :message(Node(7), :answer(Answer { content: "hi", stale_at: 1s, tags: [] }))
 }
 
 test "different names are neither combined nor answered together" {

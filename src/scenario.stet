@@ -24,6 +24,34 @@ pub data Publisher {
   fresh_times: Map<Name, Duration> = Map(),  // How long answers under each prefix stay fresh.
 }
 
+// How long an answer for the name stays fresh. The longest prefix decides.
+pub fn Publisher.fresh_time(self, name: Name) -> Duration {
+  claim every size in 0..=name.parts.size {
+    if every longer in size + 1..=name.parts.size { @time_for(name, longer) is none } {
+      if @time_for(name, size) is some(span) { result == span } else { size > 0 or result == 0s }
+    }
+  }
+
+  for size in reverse 0..name.parts.size + 1 {
+    invariant every longer in size..=name.parts.size { @time_for(name, longer) is none }
+
+    found = @fresh_times.get(name.prefix(size))
+    prove @time_for(name, size) == found
+    if found is some(span) { return span }
+  }
+
+  0s
+}
+
+// The time that was given for just the name's first `size` parts.
+spec fn Publisher.time_for(self, name: Name, size: Int) -> Duration? {
+  if 0 <= size <= name.parts.size {
+    @fresh_times.get(Name { parts: name.parts[..size] })
+  } else {
+    none
+  }
+}
+
 // How many copies a router may hold.
 pub type Capacity = Int where it >= 1
 

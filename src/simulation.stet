@@ -17,7 +17,7 @@ type Job =
   | deliver(from: Node, Message)
   | lose(from: Node, Message, Loss)
   | ring(Alarm)
-  | publish(to: Node, Request, content: Text)
+  | publish(to: Node, Request, Answer)
   | forget(Tag)
   | crash
 
@@ -121,7 +121,7 @@ fn Simulation.perform(edit self, task: Task) {
     :deliver(from, message) => @deliver(task, from, message)
     :lose(from, message, loss) => @record(task, :lost(from, message, loss))
     :ring(alarm) => @tell_router(task, :alarm(alarm))
-    :publish(to, request, content) => @publish(task, to, request, content)
+    :publish(to, request, answer) => @publish(task, to, request, answer)
     :forget(tag) => @record(task, :forgot(tag))
     :crash => for (name, tag) in @routers[task.node].crash() {
       @record(Task { ..task, name }, :forgot(tag))
@@ -165,7 +165,9 @@ fn Simulation.tell_publisher(
     if @plan.member(task.node).first_crash(task.at, ready) is some(crash) {
       @schedule(crash, task.node, task.name, none, :forget(request.tag))
     } else {
-      @schedule(ready, task.node, task.name, task.cause, :publish(from, request, content))
+      stale_at = ready + publisher.fresh_time(task.name)
+      answer = Answer { content, stale_at, tags: [request.tag] }
+      @schedule(ready, task.node, task.name, task.cause, :publish(from, request, answer))
     }
   } else {
     lack = Lack { publisher: task.node, until: request.expires }
@@ -174,9 +176,9 @@ fn Simulation.tell_publisher(
   }
 }
 
-fn Simulation.publish(edit self, task: Task, to: Node, request: Request, content: Str) {
+fn Simulation.publish(edit self, task: Task, to: Node, request: Request, answer: Answer) {
   if task.at < request.expires {
-    @send(task, to, :answer(Answer { content, tags: [request.tag] }))
+    @send(task, to, :answer(answer))
   } else {
     @record(task, :finished_late(request.tag))
   }

@@ -109,6 +109,24 @@ test "an answer has to arrive before the request expires" {
   expect endings("{town}\nask ann /news/today lifetime 62ms") == "1 expired; heard 1"
 }
 
+// When the answer that ann gets goes stale. Paper sends it at 46ms.
+fn stale_at(lines: Str) -> Duration {
+  past = run(parser.parse("{town}\nask ann /news/today\n{lines}"))
+  :answered(arrival) = past.outcomes[0].ending else panic("nothing is broken")
+  :received(_, :answer(answer)) = past.events[arrival].what else panic("an answer settled it")
+  answer.stale_at
+}
+
+test stale_at {
+  ""                                       => 46ms
+  "fresh paper / 1s"                       => 1046ms
+  "fresh paper /news/to 1s"                => 46ms
+  "fresh paper /news/today/noon 1s"        => 46ms
+  "fresh paper /news 2s\nfresh paper / 1s" => 2046ms
+  "fresh paper /news 2s\nfresh paper /news/today 0s" => 46ms
+  "publisher other\nfresh other / 1s"      => 46ms
+}
+
 test "those behind a request that expires are asked for again" {
   expect endings("{town}\nask ann /news/today lifetime 20ms\nask fans /news/today at 1ms")
     == "1 expired, 200 answered at 81ms; heard 2"
