@@ -1,8 +1,9 @@
 // Reads a scenario. README.md describes its lines.
+import ./cache { Capacity }
 import ./fields { Problem, problem }
 import ./messages { Node }
 import ./scenario {
-  Ask, Capacity, Link, LinkFault, Member, Publisher, Role, Scenario, SetRoute, Window, link_key,
+  Ask, Link, LinkFault, Member, Publisher, Role, Scenario, SetRoute, Window, link_key,
 }
 
 pub data Mistake { line: Int, message: Text }

@@ -1,4 +1,5 @@
 // What's to be simulated. parser.stet reads it from a file.
+import ./cache { Capacity }
 import ./messages { Node }
 import ./names { Name }
 
@@ -51,9 +52,6 @@ spec fn Publisher.time_for(self, name: Name, size: Int) -> Duration? {
     none
   }
 }
-
-// How many copies a router may hold.
-pub type Capacity = Int where it >= 1
 
 pub data Link { delay: Duration, faults: List<(Window, LinkFault)> = [] }
 
