@@ -1,5 +1,6 @@
 // What one router remembers about one name, and the rules that it follows for it. Nothing here
 // sends a message or reads a clock: `handle` is told the time, and returns what to do.
+import ./cache { Cached }
 import ./messages { Answer, Lack, Message, Node, Refusal, Request, Tag }
 import ./routes { Direction, is_longest_first }
 
@@ -64,10 +65,25 @@ pub spec fn Pending.is_awaited_by(self, now: Duration, neighbor: Node) -> Bool {
   any _, wait in @waits { wait.neighbor == neighbor and now < wait.expires }
 }
 
+// Whether any neighbor has.
+pub fn Pending.is_awaited(self, now: Duration) -> Bool {
+  @waits.any((_, wait) => now < wait.expires)
+}
+
+// Whether a request is unexpired, and its tag hasn't been here before.
+pub fn Pending.is_new(self, now: Duration, request: Request) -> Bool {
+  now < request.expires and not @seen.has(request.tag)
+}
+
 // What `handle` would leave and return, so that a caller can claim to follow it.
-pub fn Pending.after(self, now: Duration, input: Input) -> (Pending, List<Action>) {
+pub fn Pending.after(
+  self,
+  now: Duration,
+  input: Input,
+  cached: Cached?,
+) -> (Pending, List<Action>) {
   var next = copy self
-  actions = next.handle(now, input)
+  actions = next.handle(now, input, cached)
   (next, actions)
 }
 
@@ -78,24 +94,34 @@ pub fn Pending.is_spent(self) -> Bool {
   @seen.is_empty()
 }
 
-pub fn Pending.handle(edit self, now: Duration, input: Input) -> List<Action> {
-  // An answer goes only to neighbors with an unexpired wait.
+// `cached` is the router's fresh copy of the answer, if it has one.
+pub fn Pending.handle(
+  edit self,
+  now: Duration,
+  input: Input,
+  cached: Cached? = none,
+) -> List<Action> {
+  // An answer that arrives goes only to neighbors with an unexpired wait, and one from a copy only
+  // to the neighbor whose new, unexpired request has just come. Each says what its source said, and
+  // goes stale when that does. No other is sent.
   claim every action in result {
-    if action is :send(to, :answer(_)) {
-      any _, wait in old @waits { wait.neighbor == to and now < wait.expires }
+    if action is :send(to, :answer(sent)) {
+      match input {
+        :message(_, :answer(arrived)) => (sent.content, sent.stale_at)
+            == (arrived.content, arrived.stale_at)
+          and any _, wait in old @waits { wait.neighbor == to and now < wait.expires }
+        :message(from, :request(request)) => cached
+            == Cached { content: sent.content, stale_at: sent.stale_at }
+          and to == from
+          and now < request.expires
+          and not (old @seen).has(request.tag)
+        else => false
+      }
     }
   }
 
-  // It's sent only when one has arrived. It says what that one said, and goes stale when that does.
-  claim every action in result {
-    if action is :send(_, :answer(sent)) {
-      input is :message(_, :answer(arrived))
-        and (sent.content, sent.stale_at) == (arrived.content, arrived.stale_at)
-    }
-  }
-
-  // Each of them gets it, just once. Then nobody is waiting, and no request is out for a newcomer
-  // to be held up behind.
+  // Everyone who's waiting gets an answer that arrives, just once. Then nobody is waiting, and no
+  // request is out for a newcomer to be held up behind.
   claim if input is :message(_, :answer(answer)) {
     @waits.is_empty() and @attempt is none and every _, wait in old @waits {
       if now < wait.expires { answers(result, wait.neighbor, answer.content) }
@@ -122,7 +148,18 @@ pub fn Pending.handle(edit self, now: Duration, input: Input) -> List<Action> {
       and now < request.expires
       and not (old @seen).has(request.tag) {
     @seen.get(request.tag) == request.expires
-      and (@waits.has(request.tag) or refuses(result, from, request.tag))
+      and if cached is some(held) {
+        // It doesn't wait, so it's never sent on.
+        answers(result, from, held.content)
+          and not @waits.has(request.tag)
+          and not refuses(result, from, request.tag)
+      } else {
+        @waits.has(request.tag) or refuses(result, from, request.tag)
+      }
+  }
+
+  claim if input is :message(_, :request(_)) {
+    result.count(action => action is :send(_, :answer(_))) <= 1
   }
 
   // If it waits, it's either sent on or noted as combined with the one that's out, and not both.
@@ -396,7 +433,7 @@ pub fn Pending.handle(edit self, now: Duration, input: Input) -> List<Action> {
   claim (@router, @patience, @directions) == old (@router, @patience, @directions)
 
   match input {
-    :message(from, :request(request)) => @on_request(now, from, request)
+    :message(from, :request(request)) => @on_request(now, from, request, cached)
     :message(_, :answer(answer)) => @on_answer(now, answer.content, answer.stale_at)
     :message(from, :refusal(tag, refusal)) => @on_refusal(now, from, tag, refusal)
     :alarm(:expiry(tag)) => @on_expiry(now, tag)
@@ -516,7 +553,13 @@ spec fn Pending.has_refused(
 
 fn loop_at(router: Node) -> Refusal { Refusal { reason: :looped, by: router, involves_loop: true } }
 
-fn Pending.on_request(edit self, now: Duration, from: Node, request: Request) -> List<Action> {
+fn Pending.on_request(
+  edit self,
+  now: Duration,
+  from: Node,
+  request: Request,
+  cached: Cached?,
+) -> List<Action> {
   Request { tag, expires, .. } = request
   if expires <= now { return [] }
   if @seen.has(tag) { return [:send(from, :refusal(tag, loop_at(@router)))] }
@@ -524,8 +567,13 @@ fn Pending.on_request(edit self, now: Duration, from: Node, request: Request) ->
   if @attempt is none { @silences.clear() }
 
   @seen[tag] = expires
-  @waits[tag] = Wait { neighbor: from, expires }
   var actions: List<Action> = [:set_alarm(expires, :expiry(tag))]
+  if cached is some(Cached { content, stale_at }) {
+    actions.push(:send(from, :answer(Answer { content, stale_at, tags: [tag] })))
+  } else {
+    @waits[tag] = Wait { neighbor: from, expires }
+  }
+
   affected: List<Tag> = if @learn(now, request.lacks) { @waits.keys() } else { [tag] }
   actions.append(@refuse_hopeless(now, affected))
 

@@ -236,3 +236,28 @@ test "news that comes back with a loop refuses only those with no other way" {
     == ["refuse 8 for 30: no_item at 5", "ask 8 with 10"]
   expect pending.sends(2ms, answer(8)) == ["answer 1 for [10]", "answer 2 for [20]"]
 }
+
+const hello = Cached { content: "hello", stale_at: 2s }
+
+test "a new request is answered from a copy, whatever the routes say, and goes no further" {
+  var pending = toward(each([], [1], [7]))
+  expect pending.handle(0ms, request(1, 10), hello) == [
+    :set_alarm(4s, :expiry(Tag(10))),
+    :send(Node(1), :answer(Answer { content: "hello", stale_at: 2s, tags: [Tag(10)] })),
+  ]
+  expect pending.sends(1ms, answer(7)) == []
+}
+
+test "a copy answers no request that has expired, and no tag that it has answered before" {
+  var pending = toward([7])
+  expect pending.handle(10ms, request(1, 10, expires: 10ms), hello) == []
+  _ = pending.handle(10ms, request(1, 11), hello)
+  expect pending.handle(11ms, request(2, 11), hello)
+    == [:send(Node(2), :refusal(Tag(11), loop_at(Node(0))))]
+}
+
+test "news of a lack is kept, even from a request that a copy answers" {
+  var pending = toward_publisher()
+  _ = pending.handle(0ms, informed_request(1, 10, 3s), hello)
+  expect pending.sends(2s, request(2, 20)) == ["refuse 2 for 20: no_item at 5"]
+}

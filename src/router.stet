@@ -31,7 +31,7 @@ pub fn Router.handle(edit self, now: Duration, name: Name, input: Input) -> List
 
   // It does just what the name's record says, so all of Pending.handle's claims hold here too. The
   // record is kept until it's spent.
-  claim if (old self).record(name).after(now, input) returns (entry, actions) {
+  claim if (old self).record(name).after(now, input, none) returns (entry, actions) {
     identical(result, actions)
       and if entry.is_spent() {
         not @by_name.has(name)
