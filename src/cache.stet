@@ -1,5 +1,6 @@
 // The copies of answers that one router holds.
 import lru
+import ./messages { Tag }
 import ./names { Name }
 
 // How many copies a router may hold.
@@ -7,6 +8,9 @@ pub type Capacity = Int where it >= 1
 
 // What a router keeps of an answer.
 pub data Cached { content: Text, stale_at: Duration }
+
+// What a router did with its cache, for whoever is watching.
+pub type CacheNote = hit(Tag) | miss(Tag) | kept(until: Duration) | evicted(Name)
 
 // When a copy that was kept goes stale.
 data Deadline { at: Duration, name: Name }
@@ -22,6 +26,9 @@ pub type Cache {
 pub fn Cache.new(capacity: Capacity) -> Cache {
   Cache { capacity, copies: lru.Lru.new(max_entries: capacity, max_weight: 0) }
 }
+
+// The copy for a name, whether or not it's fresh.
+pub spec fn Cache.held(self, name: Name) -> Cached? { lru.value_of(@copies, name) }
 
 // The copy to answer a request from, if there's a fresh one. That counts as a use of it.
 pub fn Cache.use(edit self, now: Duration, name: Name) -> Cached? {

@@ -70,6 +70,8 @@ pub fn Pending.is_awaited(self, now: Duration) -> Bool {
   @waits.any((_, wait) => now < wait.expires)
 }
 
+pub spec fn Pending.has_seen(self, tag: Tag) -> Bool { @seen.has(tag) }
+
 // Whether a request is unexpired, and its tag hasn't been here before.
 pub fn Pending.is_new(self, now: Duration, request: Request) -> Bool {
   now < request.expires and not @seen.has(request.tag)

@@ -1,5 +1,7 @@
-// A router: its routes, and what's pending for each name. The rules are in pending.stet.
-import ./messages { Node, Tag }
+// A router: its routes, its cache, and what's pending for each name. The rules for what's pending
+// are in pending.stet.
+import ./cache { Cache, CacheNote, Cached, Capacity }
+import ./messages { Answer, Node, Tag }
 import ./names { Name }
 import ./pending { Action, Input, Pending, answers }
 import ./routes { Direction, Routes }
@@ -8,6 +10,7 @@ pub type Router {
   node: Node,
   patience: Duration,
   routes: Routes,
+  cache: Cache?,
   by_name: Map<Name, Pending> = Map(),
 }
   // Each name's record has that name's own directions.
@@ -16,23 +19,31 @@ pub type Router {
       and @routes.has_directions(name, entry.directions)
   }
 
-pub fn Router.new(node: Node, patience: Duration, take routes: Routes) -> Router {
-  Router { node, patience, routes }
+// The actions are all about the same name as the input.
+pub data Response { notes: List<CacheNote>, actions: List<Action> }
+
+pub fn Router.new(
+  node: Node,
+  patience: Duration,
+  take routes: Routes,
+  capacity: Capacity? = none,
+) -> Router {
+  Router { node, patience, routes, cache: capacity.map(most => Cache(most)) }
 }
 
-// The actions are all about the same name as the input.
-pub fn Router.handle(edit self, now: Duration, name: Name, input: Input) -> List<Action> {
+pub fn Router.handle(edit self, now: Duration, name: Name, input: Input) -> Response {
   // Nothing that's said about one name touches the waits for another.
   claim every other: Name {
     other == name or identical(@by_name.get(other), (old @by_name).get(other))
   }
 
-  claim identical(self, Router { ..old self, by_name: @by_name })
+  claim identical(self, Router { ..old self, by_name: @by_name, cache: @cache })
 
   // It does just what the name's record says, so all of Pending.handle's claims hold here too. The
   // record is kept until it's spent.
-  claim if (old self).record(name).after(now, input, none) returns (entry, actions) {
-    identical(result, actions)
+  claim if (old self).record(name)
+      .after(now, input, (old self).copy_for(now, name, input)) returns (entry, actions) {
+    identical(result.actions, actions)
       and if entry.is_spent() {
         not @by_name.has(name)
       } else {
@@ -40,24 +51,33 @@ pub fn Router.handle(edit self, now: Duration, name: Name, input: Input) -> List
       }
   }
 
-  // An answer is sent only when one has arrived for this name, to a neighbor that's waiting for it.
-  claim every action in result {
+  // An answer is sent only when one has arrived for this name, to a neighbor that's waiting for it,
+  // or else from a fresh copy for this name, to a neighbor that has just asked in good time.
+  claim every action in result.actions {
     if action is :send(to, :answer(sent)) {
-      input is :message(_, :answer(arrived))
-        and (sent.content, sent.stale_at) == (arrived.content, arrived.stale_at)
-        and (old @by_name).get(name) is some(entry)
-        and entry.is_awaited_by(now, to)
+      match input {
+        :message(_, :answer(arrived)) => (sent.content, sent.stale_at)
+            == (arrived.content, arrived.stale_at)
+          and (old @by_name).get(name) is some(entry)
+          and entry.is_awaited_by(now, to)
+        :message(from, :request(request)) => (old self).held(name)
+            == Cached { content: sent.content, stale_at: sent.stale_at }
+          and now < sent.stale_at
+          and to == from
+          and now < request.expires
+        else => false
+      }
     }
   }
 
   claim if input is :message(_, :answer(arrived)) and (old @by_name).get(name) is some(entry) {
     every neighbor: Node {
-      if entry.is_awaited_by(now, neighbor) { answers(result, neighbor, arrived.content) }
+      if entry.is_awaited_by(now, neighbor) { answers(result.actions, neighbor, arrived.content) }
     }
   }
 
   // A request goes only along a route whose prefix is whole parts of the name.
-  claim every action in result {
+  claim every action in result.actions {
     if action is :send(to, :request(_)) {
       any direction: Direction { direction.neighbor == to and @routes.leads(name, direction) }
     }
@@ -65,9 +85,48 @@ pub fn Router.handle(edit self, now: Duration, name: Name, input: Input) -> List
 
   if not @by_name.has(name) { @by_name[name] = @record(name) }
 
-  actions = @by_name[name].handle(now, input)
+  (cached, notes) = consult(edit @cache, @by_name[name], now, name, input)
+  actions = @by_name[name].handle(now, input, cached)
   if @by_name[name].is_spent() { @by_name.swap_remove(name) }
-  actions
+  Response { notes, actions }
+}
+
+spec fn Router.held(self, name: Name) -> Cached? { @cache?.held(name) }
+
+// The copy that should answer this input, if any should.
+spec fn Router.copy_for(self, now: Duration, name: Name, input: Input) -> Cached? {
+  :message(_, :request(request)) = input else return none
+  cached = try @held(name)
+  is_seen = @by_name.get(name) is some(entry) and entry.has_seen(request.tag)
+  if now < cached.stale_at and now < request.expires and not is_seen { cached } else { none }
+}
+
+// Finds a copy for a new request, or keeps one of a fresh answer that somebody is waiting for.
+fn consult(
+  edit slot: Cache?,
+  entry: Pending,
+  now: Duration,
+  name: Name,
+  input: Input,
+) -> (Cached?, List<CacheNote>) {
+  edit cache = slot else return (none, [])
+  match input {
+    :message(_, :request(request)) if entry.is_new(now, request) => {
+      cached = cache.use(now, name)
+      (cached, [if cached is none { :miss(request.tag) } else { :hit(request.tag) }])
+    }
+    :message(_, :answer(Answer { content, stale_at, .. }))
+        if now < stale_at and entry.is_awaited(now) => {
+      var notes = List<CacheNote>()
+      if cache.keep(now, name, Cached { content, stale_at }) is some(other) {
+        notes.push(:evicted(other))
+      }
+
+      notes.push(:kept(stale_at))
+      (none, notes)
+    }
+    else => (none, [])
+  }
 }
 
 // What's pending for a name, which is nothing if it has no record yet.
@@ -77,7 +136,8 @@ fn Router.record(self, name: Name) -> Pending {
 
 // Forgets everything but the routes, and returns the requests that were waiting.
 pub fn Router.crash(edit self) -> List<(Name, Tag)> {
-  claim @by_name.is_empty() and identical(self, Router { ..old self, by_name: @by_name })
+  claim @by_name.is_empty() and every name: Name { @held(name) is none }
+  claim identical(self, Router { ..old self, by_name: @by_name, cache: @cache })
   claim every name, entry in old @by_name {
     every tag in entry.waiting_tags() { result.has((name, tag)) }
   }
@@ -88,5 +148,6 @@ pub fn Router.crash(edit self) -> List<(Name, Tag)> {
   }
 
   @by_name.clear()
+  if edit @cache is some(cache) { cache.wipe() }
   forgotten
 }

@@ -140,7 +140,7 @@ fn Simulation.deliver(edit self, task: Task, from: Node, message: Message) {
 }
 
 fn Simulation.tell_router(edit self, task: Task, input: Input) {
-  for action in @routers[task.node].handle(task.at, task.name, input) {
+  for action in @routers[task.node].handle(task.at, task.name, input).actions {
     match action {
       :send(to, message) => @send(task, to, message)
       :set_alarm(at, alarm) => @schedule(at, task.node, task.name, none, :ring(alarm))
