@@ -1,4 +1,5 @@
 // What happened in a simulation.
+import ./cache { CacheNote }
 import ./faults { Loss }
 import ./messages { Message, Node, Refusal, Tag }
 import ./names { Name }
@@ -21,7 +22,15 @@ pub type What =
   | combined(Tag, behind: Tag)
   | timed_out(Tag, neighbor: Node)
   | finished_late(Tag)  // A publisher had the answer ready only after the request expired.
+  | cache(CacheNote)
 
 pub data Outcome { ask: Ask, tag: Tag, ending: Ending }
 
 pub type Ending = answered(arrival: EventId) | refused(at: Duration, Refusal) | expired
+
+// Says when some things happened, by the first and the last.
+pub fn span(times: [Duration]) -> Text {
+  ordered = times.sorted()
+  (first, last) = (ordered[0], ordered[ordered.size - 1])
+  if first == last { "at {first}" } else { "from {first} to {last}" }
+}

@@ -57,6 +57,29 @@ test "--trace lists each event before the report" with scenarios {
   })
 }
 
+test "--trace shows each copy that's kept, used and evicted" with scenarios {
+  more = "fresh p / 1s\ncache 1 r\nitem p /bye\nask ann /hello at 20ms\nask ann /bye at 30ms"
+  with_tool(() => {
+    trace = run_command("--trace", input: "{hello}\n{more}").stdout
+    expect trace.lines().filter(line => line.contains("  r ") and line.contains(" copy")) == [
+      "     1ms  /hello  r has no fresh copy for #0fc710c5",
+      "    11ms  /hello  r keeps a copy, which goes stale at 1.006s",
+      "    21ms  /hello  r uses its copy for #47364cea",
+      "    31ms  /bye  r has no fresh copy for #082a4514",
+      "    41ms  /bye  r evicts its copy of /hello",
+      "    41ms  /bye  r keeps a copy, which goes stale at 1.036s",
+    ]
+  })
+}
+
+test "without a cache, a fresh line changes nothing" with scenarios {
+  with_tool(() => {
+    again = "{hello}\nask ann /hello at 20ms"
+    expect run_command("--trace", input: "{again}\nfresh p / 1s")
+      == run_command("--trace", input: again)
+  })
+}
+
 const loop_example: [u8] = embed "../examples/loop.txt"
 const crowd_example: [u8] = embed "../examples/crowd.txt"
 

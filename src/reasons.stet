@@ -66,6 +66,7 @@ fn tags_in(event: Event) -> List<Tag> {
   match event.what {
     :sent(_, message) | :received(_, message) | :lost(_, message, _) => message.tags()
     :forgot(tag) | :combined(tag, _) | :timed_out(tag, _) | :finished_late(tag) => [tag]
+    :cache(_) => []
   }
 }
 
@@ -93,7 +94,7 @@ fn Reasons.setback(self, event: Event, tag: Tag) -> Text? {
     :forgot(_) => "{here} crashed, and forgot it"
     :combined(_, behind) => "it waited at {here} behind {@request_text(behind)}"
     :finished_late(_) => "{here} had the answer ready too late"
-    :sent(_, _) | :received(_, _) | :timed_out(_, _) => none
+    :sent(_, _) | :received(_, _) | :timed_out(_, _) | :cache(_) => none
   }
 }
 

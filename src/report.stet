@@ -1,5 +1,5 @@
 // Says what became of the requests for each name.
-import ./history { EventId, History, Outcome }
+import ./history { EventId, History, Outcome, span }
 import ./messages { Node, Tag }
 import ./names { Name }
 import ./reasons { Reasons }
@@ -23,7 +23,10 @@ pub fn write(plan: Scenario, past: History) -> Text {
   topics
     .map((name, topic) => {
       "{name.text()}: {summary(plan, past, topic)}\n"
-        + section("Return paths", return_paths.draw(plan, past.events, topic.outcomes))
+        + section(
+          "Return paths",
+          return_paths.draw(plan, past.events, topic.events, topic.outcomes),
+        )
         + section("Combined", combined(plan, past, topic, why))
         + section("Unanswered", unanswered(plan, topic, why))
     })
@@ -91,10 +94,4 @@ fn unanswered(plan: Scenario, topic: Topic, why: Reasons) -> List<Text> {
   }
 
   lines
-}
-
-fn span(times: [Duration]) -> Text {
-  ordered = times.sorted()
-  (first, last) = (ordered[0], ordered[ordered.size - 1])
-  if first == last { "at {first}" } else { "from {first} to {last}" }
 }

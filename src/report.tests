@@ -56,6 +56,52 @@ test "each name has its own report, and each answer its own path" {
     """
 }
 
+// The return paths of /news/today, which stays fresh for a minute.
+fn paths_with(lines: Str) -> List<Text> {
+  text = report("fresh paper /news 1m\n{lines}")
+  section_lines(text, Name { parts: ["news", "today"] }, "Return paths")
+}
+
+// The request from west reaches core first, but east is the first to get its answer.
+test "a copy's branches come last: its own readers, and then routers in order of arrival" {
+  expect paths_with("""
+    cache 1 core
+    reader cy at core count 3
+    ask ann /news/today
+    ask bo /news/today at 100ms
+    ask fans /news/today at 115ms
+    ask cy /news/today at 200ms every 100ms
+    ask bo /news/today at 500ms
+    """)
+    == [
+      "paper sent \"Rain\" at 47ms → core",
+      "├→ east → ann at 64ms",
+      "├→ its copy → cy[1-3] from 202ms to 402ms",
+      "├→ its copy → east → fans[1-200] at 137ms",
+      "├→ its copy → west → hill → bo at 144ms",
+      "└→ its copy → west → hill → bo at 544ms",
+    ]
+}
+
+test "a path runs through copies whose own arrivals reached no reader" {
+  expect paths_with("""
+    cache 1 core hill
+    cut ann east from 10ms
+    cut bo hill from 110ms until 200ms
+    ask ann /news/today
+    ask bo /news/today at 100ms lifetime 100ms
+    ask bo /news/today at 300ms
+    """)
+    == ["paper sent \"Rain\" at 47ms → core → its copy → west → hill → its copy → bo at 302ms"]
+}
+
+// The answer to ann's second request settles her third too.
+test "an answer from a copy that settled nothing is left out" {
+  asks = "ask ann /news/today\nask ann /news/today at 100ms\nask ann /news/today at 101ms"
+  expect paths_with("cache 1 east\n{asks}")
+    == ["paper sent \"Rain\" at 47ms → core → east", "├→ ann at 64ms", "└→ its copy → ann at 104ms"]
+}
+
 test "readers are named in ranges" {
   nodes = [12, 7, 6, 5, 8, 8, 206].map(index => Node(index))
   expect parser.parse(town).labels(nodes) == "ann, fans[1-3,7], bo"

@@ -6,7 +6,7 @@ import ./history { Ending, Event, EventId, History, Outcome, What }
 import ./messages { Answer, Lack, Message, Node, Refusal, Request, Tag }
 import ./names { Name }
 import ./pending { Alarm, Input }
-import ./router { Router }
+import ./router { Response, Router }
 import ./scenario { Publisher, Scenario, link_key }
 
 // Something that's due to happen at a node. `order` settles ties, so that runs repeat.
@@ -56,7 +56,9 @@ fn start_routers(plan: Scenario) -> Map<Node, Router> {
   var routers = Map<Node, Router>()
   for index, routes in take adverts.routes_for(plan) {
     node = Node(index)
-    if plan.member(node).role is :router { routers[node] = Router(node, plan.patience, routes) }
+    if plan.member(node).role is :router {
+      routers[node] = Router(node, plan.patience, routes, plan.caches.get(node))
+    }
   }
 
   routers
@@ -140,7 +142,10 @@ fn Simulation.deliver(edit self, task: Task, from: Node, message: Message) {
 }
 
 fn Simulation.tell_router(edit self, task: Task, input: Input) {
-  for action in @routers[task.node].handle(task.at, task.name, input).actions {
+  Response { notes, actions } = @routers[task.node].handle(task.at, task.name, input)
+  for note in notes { @record(task, :cache(note)) }
+
+  for action in actions {
     match action {
       :send(to, message) => @send(task, to, message)
       :set_alarm(at, alarm) => @schedule(at, task.node, task.name, none, :ring(alarm))

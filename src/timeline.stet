@@ -15,6 +15,10 @@ pub fn line(plan: Scenario, event: Event) -> Text {
     :combined(tag, behind) => "combines {tag_text(tag)} with {tag_text(behind)}"
     :timed_out(tag, neighbor) => "times out on {plan.label(neighbor)} for {tag_text(tag)}"
     :finished_late(tag) => "is too late for {tag_text(tag)}"
+    :cache(:hit(tag)) => "uses its copy for {tag_text(tag)}"
+    :cache(:miss(tag)) => "has no fresh copy for {tag_text(tag)}"
+    :cache(:kept(until)) => "keeps a copy, which goes stale at {until}"
+    :cache(:evicted(name)) => "evicts its copy of {name.text()}"
   }
 
   at = "{event.at}"
