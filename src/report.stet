@@ -9,6 +9,8 @@ import ./scenario { Scenario }
 // The part of a history that's about one name.
 data Topic { outcomes: List<Outcome> = [], events: List<EventId> = [] }
 
+data Counts { hits: Int = 0, misses: Int = 0, evictions: Int = 0 }
+
 pub fn write(plan: Scenario, past: History) -> Text {
   if past.outcomes.is_empty() { return "Nobody asked for anything.\n" }
 
@@ -20,17 +22,16 @@ pub fn write(plan: Scenario, past: History) -> Text {
   for id, event in past.events { topics[event.name].events.push(id) }
 
   why = Reasons(plan, past.events, past.outcomes)
-  topics
-    .map((name, topic) => {
-      "{name.text()}: {summary(plan, past, topic)}\n"
-        + section(
-          "Return paths",
-          return_paths.draw(plan, past.events, topic.events, topic.outcomes),
-        )
-        + section("Combined", combined(plan, past, topic, why))
-        + section("Unanswered", unanswered(plan, topic, why))
-    })
-    .join("\n")
+  var reports = topics.map((name, topic) => {
+    "{name.text()}: {summary(plan, past, topic)}\n"
+      + section("Return paths", return_paths.draw(plan, past.events, topic.events, topic.outcomes))
+      + section("Combined", combined(plan, past, topic, why))
+      + section("Unanswered", unanswered(plan, topic, why))
+  })
+
+  if not plan.caches.is_empty() { reports.push(cache_counts(plan, past)) }
+
+  reports.join("\n")
 }
 
 fn section(title: Str, lines: [Text]) -> Text {
@@ -94,4 +95,28 @@ fn unanswered(plan: Scenario, topic: Topic, why: Reasons) -> List<Text> {
   }
 
   lines
+}
+
+// A line for each router that has a cache, in the order that the routers were declared.
+fn cache_counts(plan: Scenario, past: History) -> Text {
+  routers = plan.caches.keys().sorted_by(router => Int(router))
+  var by_router = Map.of(routers, router => (router, Counts {}))
+  for event in past.events {
+    :cache(note) = event.what else continue
+    edit counts = by_router[event.node]
+    match note {
+      :hit(_) => counts.hits += 1
+      :miss(_) => counts.misses += 1
+      :evicted(_) => counts.evictions += 1
+      :kept(_) => {}
+    }
+  }
+
+  var text = "Caches\n"
+  for router, Counts { hits, misses, evictions } in by_router {
+    text.add("  {plan.label(router)}: hits {hits.with_commas()}, misses {misses.with_commas()}, ")
+    text.add("evictions {evictions.with_commas()}\n")
+  }
+
+  text
 }
