@@ -1,7 +1,7 @@
 import random
 import ./parser
 import ./simulation
-import ./tangles { collapsing_tangle, lapsing_tangle, tangle }
+import ./tangles { cached_tangle, collapsing_tangle, lapsing_tangle, tangle }
 
 // The reasons that are given for each request that went unanswered.
 fn explanations(text: Str) -> List<List<Text>> {
@@ -26,6 +26,13 @@ test "each unanswered request has a reason, as refusals lapse" (seed: Int) {
   var rng = random.new(seed)
   for _ in 0..5 {
     expect not explanations(lapsing_tangle(edit rng).text).has([])
+  }
+}
+
+test "each unanswered request has a reason, with caches" (seed: Int) {
+  var rng = random.new(seed)
+  for _ in 0..3 {
+    expect not explanations(cached_tangle(edit rng, is_troubled: true).text).has([])
   }
 }
 

@@ -2,7 +2,7 @@ import random
 import ./messages { Request }
 import ./parser
 import ./simulation
-import ./tangles { lapsing_tangle, tangle }
+import ./tangles { Tangle, cached_tangle, lapsing_tangle, tangle }
 
 const town = """
   router core east west hill
@@ -192,6 +192,7 @@ fn section_lines(text: Str, name: Name, title: Str) -> List<Text> {
 }
 
 // Reads the trees of return paths back, as a line such as "p0 r2 r1 u3 at 9ms" for each reader.
+// A hop through a copy reads "its".
 fn drawn_paths(lines: [Text]) -> Set<Text> {
   var paths = Set<Text>(), trunks = List<Text>()
   for line in lines {
@@ -200,8 +201,9 @@ fn drawn_paths(lines: [Text]) -> Set<Text> {
     trunks.truncate(if lead.1 is none { 0 } else { lead.0.char_count() / 3 + 1 })
     var path: Text = trunks.last() else ""
     for hop in (lead.1 else line).split_text(" → ") {
-      if hop.starts_with("u") and hop.cut_text(" at ") is (readers, some(time)) {
-        for reader in readers.split_text(", ") { _ = paths.add("{path}{reader} at {time}") }
+      word = if hop.contains(" from ") { " from " } else { " at " }
+      if hop.starts_with("u") and hop.cut_text(word) is (readers, some(times)) {
+        for reader in readers.split_text(", ") { _ = paths.add("{path}{reader}{word}{times}") }
       } else {
         path.add("{hop.cut(' ').0} ")
       }
@@ -213,16 +215,53 @@ fn drawn_paths(lines: [Text]) -> Set<Text> {
   paths
 }
 
-// The way that an answer came, in the same form.
+// The arrival that a router's copy came from, if that's where this answer came from. It's the last
+// answer that the router passed on, since nobody waits at a router while it has a fresh copy.
+fn kept_arrival(past: History, arrival: EventId) -> EventId? {
+  sending = past.events[arrival].cause else panic("it was sent")
+  history.Event { node, name, cause, .. } = past.events[sending]
+  if past.events[try cause].what is :received(_, :answer(_)) { return none }
+
+  past.events[..sending].last_where(event => {
+    (event.node, event.name) == (node, name)
+      and event.what is :sent(_, :answer(_))
+      and event.cause is some(prompt)
+      and past.events[prompt].what is :received(_, :answer(_))
+  })?.cause
+}
+
+// The way that an answer came, in the same form. A copy's readers all have its first and last
+// times.
 fn true_path(plan: Scenario, past: History, arrival: EventId) -> Text {
-  last = past.events[arrival]
-  var path = "{plan.label(last.node)} at {last.at}", id = arrival
+  var times: List<Duration> = [past.events[arrival].at]
+  if kept_arrival(past, arrival) is some(kept) {
+    for outcome in past.outcomes {
+      if outcome.ending is :answered(other) and kept_arrival(past, other) == kept {
+        times.push(past.events[other].at)
+      }
+    }
+  }
+
+  var path = "{plan.label(past.events[arrival].node)} {span(times)}", id = arrival
   while past.events[id].what is :received(from, :answer(_)) {
-    path = "{plan.label(from)} {path}"
-    id = past.events[past.events[id].cause else panic("it was sent")].cause else break
+    if kept_arrival(past, id) is some(kept) {
+      path = "{plan.label(from)} its {path}"
+      id = kept
+    } else {
+      path = "{plan.label(from)} {path}"
+      id = past.events[past.events[id].cause else panic("it was sent")].cause else break
+    }
   }
 
   path
+}
+
+fn troubled_tangles(edit rng: random.Rng) -> List<Tangle> {
+  [
+    tangle(edit rng, is_troubled: true),
+    lapsing_tangle(edit rng),
+    cached_tangle(edit rng, is_troubled: true),
+  ]
 }
 
 // Reads back who is listed as unanswered with at least one reason, as in "u3 expired".
@@ -240,7 +279,7 @@ fn explained(lines: [Text]) -> Set<Text> {
 
 test "whatever fails, the report shows each request's true path, or a reason" (seed: Int) {
   var rng = random.new(seed)
-  for network in [tangle(edit rng, is_troubled: true), lapsing_tangle(edit rng)] {
+  for network in troubled_tangles(edit rng) {
     plan = parser.parse(network.text)
     past = simulation.run(plan)
     text = write(plan, past)
@@ -291,7 +330,7 @@ fn true_combinations(plan: Scenario, past: History, name: Name) -> List<Text> {
 
 test "whatever fails, the report lists just the requests that were combined" (seed: Int) {
   var rng = random.new(seed)
-  for network in [tangle(edit rng, is_troubled: true), lapsing_tangle(edit rng)] {
+  for network in troubled_tangles(edit rng) {
     plan = parser.parse(network.text)
     past = simulation.run(plan)
     text = write(plan, past)

@@ -1,5 +1,6 @@
+import ./cache { CacheNote }
 import ./parser
-import ./tangles { Tangle, crowded_tangle, lapsing_tangle, severed_tangle, tangle }
+import ./tangles { Tangle, cached_tangle, crowded_tangle, lapsing_tangle, severed_tangle, tangle }
 
 // How each request ended, with repeats counted, and how many requests the publishers heard.
 fn endings(text: Str) -> Text {
@@ -424,5 +425,106 @@ test "when readers ask again and again, each request ends with its first reply" 
     past = run(parser.parse(lapsing_tangle(edit rng).text))
     audit_answers(past)
     for outcome in past.outcomes { expect outcome.ending == first_reply(past, outcome) }
+  }
+}
+
+test "with caches and no faults, what can be had arrives, and the rest is refused" (seed: Int) {
+  var rng = random.new(seed)
+  network = cached_tangle(edit rng, is_troubled: false)
+  expect_what_can_be_had(network, run(parser.parse(network.text)))
+}
+
+test "with caches and faults, requests are still combined, and answers reach just who's waiting" (
+  seed: Int,
+) {
+  var rng = random.new(seed)
+  network = cached_tangle(edit rng, is_troubled: true)
+  past = run(parser.parse(network.text))
+  audit_combining(network.text)
+  audit_answers(past)
+  for outcome in past.outcomes { expect outcome.ending == first_reply(past, outcome) }
+}
+
+test "whatever fails, a router sends only what a publisher sent for that name" (seed: Int) {
+  var rng = random.new(seed), published = Set<(Name, Text, Duration)>()
+  plan = parser.parse(cached_tangle(edit rng, is_troubled: true).text)
+  for Event { at, node, name, what, .. } in run(plan).events {
+    :sent(_, :answer(Answer { content, stale_at, .. })) = what else continue
+    if plan.member(node).role is :publisher(publisher) {
+      expect content == publisher.items[name] and stale_at == at + publisher.fresh_time(name)
+      _ = published.add((name, content, stale_at))
+    } else {
+      expect published.has((name, content, stale_at))
+    }
+  }
+}
+
+// Checks one router's cache against a plain list of its fresh copies, in order of use. It goes only
+// by what crossed the links and the crashes.
+fn audit_cache(plan: Scenario, past: History, router: Node) {
+  capacity = plan.caches.get(router)
+  var copies = List<(Name, Answer)>(), seen = Set<Tag>(), last = 0s
+  for id, Event { at, node, name, what, .. } in past.events {
+    :received(from, message) = what else continue
+    if node != router { continue }
+    if plan.member(router).outages.any(outage => last < outage.from <= at) {
+      copies.clear()
+      seen.clear()
+    }
+
+    last = at
+    copies.retain(held => at < held.1.stale_at)
+    (answers, notes, is_forwarded) = reactions(past, id)
+    var expected = List<CacheNote>()
+    match message {
+      :request(Request { tag, expires, .. }) => if expires <= at or not seen.add(tag) {
+        expect answers.is_empty()
+      } else if copies.find_where(held => held.0 == name) is some(index) {
+        held = copies.remove(index)
+        expect answers == [(from, Answer { ..held.1, tags: [tag] })] and not is_forwarded
+        copies.push(held)
+        expected.push(:hit(tag))
+      } else {
+        expect answers.is_empty()
+        if capacity is not none { expected.push(:miss(tag)) }
+      }
+      // It's passed on just if somebody is waiting, as audit_answers checks.
+      :answer(answer) => if capacity is not none
+          and at < answer.stale_at
+          and not answers.is_empty() {
+        if copies.size == capacity { expected.push(:evicted(copies.remove(0).0)) }
+        copies.push((name, answer))
+        expected.push(:kept(answer.stale_at))
+      }
+      :refusal(_, _) => expect answers.is_empty()
+    }
+
+    expect notes == expected
+  }
+}
+
+// The answers and notes that an arrival prompted, and whether it prompted a request.
+fn reactions(past: History, arrival: EventId) -> (List<(Node, Answer)>, List<CacheNote>, Bool) {
+  var answers = List<(Node, Answer)>(), notes = List<CacheNote>(), is_forwarded = false
+  for event in past.events[arrival + 1..] {
+    if event.cause != arrival { break }
+    match event.what {
+      :sent(to, :answer(answer)) => answers.push((to, answer))
+      :sent(_, :request(_)) => is_forwarded = true
+      :cache(note) => notes.push(note)
+      else => {}
+    }
+  }
+
+  (answers, notes, is_forwarded)
+}
+
+test "whatever fails, each router keeps, uses and evicts copies as a plain list would" (seed: Int) {
+  var rng = random.new(seed)
+  for _ in 0..3 {
+    network = cached_tangle(edit rng, is_troubled: true)
+    plan = parser.parse(network.text)
+    past = run(plan)
+    for router in 0..network.routers { audit_cache(plan, past, Node(router)) }
   }
 }

@@ -105,6 +105,37 @@ pub fn crowded_tangle(edit rng: random.Rng, group_size: Int) -> Tangle {
   made
 }
 
+// A network where most routers have a small cache, and a few readers keep asking while copies go
+// stale and are evicted. With `is_troubled`, there are faults, and requests have little time.
+pub fn cached_tangle(edit rng: random.Rng, is_troubled: Bool) -> Tangle {
+  var made = linked_routers(edit rng, most: 5)
+  for router in 0..made.routers {
+    if rng.chance(0.7) { made.text.add("cache {1 + rng.below(2)} r{router}\n") }
+  }
+
+  for index in 0..3 + rng.below(4) {
+    made.add_source(edit rng, if rng.chance(0.7) { "/" } else { pick(edit rng, prefixes) })
+    for prefix in prefixes {
+      if rng.chance(0.7) {
+        made.text.add("fresh p{index} {prefix} {rng.below(150)}ms\n")
+      }
+    }
+  }
+
+  for _ in 0..1 + rng.below(5) { _ = made.add_reader(edit rng) }
+  for _ in 0..10 + rng.below(30) {
+    lifetime = if is_troubled { "{1 + rng.below(150)}ms" } else { "1h" }
+    timing = "at {rng.below(200)}ms lifetime {lifetime}"
+    made.add_ask(rng.below(made.readers.size), pick(edit rng, items), timing)
+  }
+
+  if is_troubled {
+    for _ in 0..rng.below(6) { made.add_fault(edit rng) }
+  }
+
+  made
+}
+
 fn linked_routers(edit rng: random.Rng, most: Int) -> Tangle {
   text = "seed {rng.below(1000)}\npatience {1 + rng.below(60)}ms\n"
   var made = Tangle { text, routers: 1 + rng.below(most) }
