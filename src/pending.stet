@@ -67,6 +67,12 @@ pub spec fn Pending.is_awaited_by(self, now: Duration, neighbor: Node) -> Bool {
 
 // Whether any neighbor has.
 pub fn Pending.is_awaited(self, now: Duration) -> Bool {
+  claim result == any neighbor: Node { @is_awaited_by(now, neighbor) }
+
+  prove every _, wait in @waits {
+    if now < wait.expires { @is_awaited_by(now, wait.neighbor) }
+  }
+
   @waits.any((_, wait) => now < wait.expires)
 }
 
@@ -638,6 +644,13 @@ fn Pending.on_refusal(
   tag: Tag,
   refusal: Refusal,
 ) -> List<Action> {
+  claim every other, was in old @waits {
+    if @waits.get(other) is some(wait) {
+      (every neighbor, _ in was.refusals { wait.refusals.has(neighbor) })
+        and every neighbor in was.asked { wait.asked.has(neighbor) }
+    }
+  }
+
   until = @seen.get(tag) else return []
   if until <= now { return [] }
 
@@ -656,6 +669,10 @@ fn Pending.on_refusal(
   affects_all = names_another or not refusal.involves_loop
   affected: List<Tag> = if affects_all { @waits.keys() } else { [tag] }
   refusals = @refuse_hopeless(now, affected)
+  prove every other, wait in @waits {
+    if now < wait.expires and (other == tag or affects_all) { @has_hope(now, wait) }
+  }
+
   refusals + @ask_next(now)
 }
 

@@ -28,6 +28,8 @@ pub fn Router.new(
   take routes: Routes,
   capacity: Capacity? = none,
 ) -> Router {
+  claim result.cache?.capacity == capacity and every name: Name { result.held(name) is none }
+
   Router { node, patience, routes, cache: capacity.map(most => Cache(most)) }
 }
 
@@ -76,6 +78,20 @@ pub fn Router.handle(edit self, now: Duration, name: Name, input: Input) -> Resp
     }
   }
 
+  // A copy is never changed, or filed under another name. It's just what arrived for its name, at a
+  // time when that was fresh and somebody was waiting for it.
+  claim every other: Name {
+    if @held(other) is some(cached) and (old self).held(other) != cached {
+      other == name and (old self).copy_to_keep(now, name, input) == cached
+    }
+  }
+
+  // A router with a cache keeps every such answer, and its cache stays the size that it was.
+  claim @cache?.capacity == (old @cache)?.capacity
+  claim if @cache is not none and (old self).copy_to_keep(now, name, input) is some(cached) {
+    @held(name) == cached
+  }
+
   // A request goes only along a route whose prefix is whole parts of the name.
   claim every action in result.actions {
     if action is :send(to, :request(_)) {
@@ -99,6 +115,14 @@ spec fn Router.copy_for(self, now: Duration, name: Name, input: Input) -> Cached
   cached = try @held(name)
   is_seen = @by_name.get(name) is some(entry) and entry.has_seen(request.tag)
   if now < cached.stale_at and now < request.expires and not is_seen { cached } else { none }
+}
+
+// The copy that this input should leave, if it should leave any.
+spec fn Router.copy_to_keep(self, now: Duration, name: Name, input: Input) -> Cached? {
+  :message(_, :answer(Answer { content, stale_at, .. })) = input else return none
+  entry = try @by_name.get(name)
+  is_awaited = any neighbor: Node { entry.is_awaited_by(now, neighbor) }
+  if now < stale_at and is_awaited { Cached { content, stale_at } } else { none }
 }
 
 // Finds a copy for a new request, or keeps one of a fresh answer that somebody is waiting for.
@@ -136,6 +160,7 @@ fn Router.record(self, name: Name) -> Pending {
 
 // Forgets everything but the routes, and returns the requests that were waiting.
 pub fn Router.crash(edit self) -> List<(Name, Tag)> {
+  claim @cache?.capacity == (old @cache)?.capacity
   claim @by_name.is_empty() and every name: Name { @held(name) is none }
   claim identical(self, Router { ..old self, by_name: @by_name, cache: @cache })
   claim every name, entry in old @by_name {
