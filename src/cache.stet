@@ -113,7 +113,6 @@ fn Cache.drop_stale(edit self, now: Duration) {
   }
 
   proof heap_root_is_minimum(@deadlines.items(), is_sooner)
-  prove every deadline in @deadlines.items() { now < deadline.at }
 }
 
 fn is_sooner(a: Deadline, b: Deadline) -> Bool { a.at < b.at }

@@ -115,12 +115,11 @@ pub fn Pending.handle(
   claim every action in result {
     if action is :send(to, :answer(sent)) {
       match input {
-        :message(_, :answer(arrived)) => (sent.content, sent.stale_at)
-            == (arrived.content, arrived.stale_at)
+        :message(_, :answer(arrived)) => sent.content == arrived.content
+          and sent.stale_at == arrived.stale_at
           and any _, wait in old @waits { wait.neighbor == to and now < wait.expires }
-        :message(from, :request(request)) => cached
-            == Cached { content: sent.content, stale_at: sent.stale_at }
-          and to == from
+        :message(from, :request(request)) => to == from
+          and cached == Cached { content: sent.content, stale_at: sent.stale_at }
           and now < request.expires
           and not (old @seen).has(request.tag)
         else => false

@@ -58,15 +58,13 @@ pub fn Router.handle(edit self, now: Duration, name: Name, input: Input) -> Resp
   claim every action in result.actions {
     if action is :send(to, :answer(sent)) {
       match input {
-        :message(_, :answer(arrived)) => (sent.content, sent.stale_at)
-            == (arrived.content, arrived.stale_at)
-          and (old @by_name).get(name) is some(entry)
+        :message(_, :answer(arrived)) => (old @by_name).get(name) is some(entry)
           and entry.is_awaited_by(now, to)
-        :message(from, :request(request)) => (old self).held(name)
-            == Cached { content: sent.content, stale_at: sent.stale_at }
-          and now < sent.stale_at
-          and to == from
+          and (sent.content, sent.stale_at) == (arrived.content, arrived.stale_at)
+        :message(from, :request(request)) => to == from
           and now < request.expires
+          and now < sent.stale_at
+          and (old self).held(name) == Cached { content: sent.content, stale_at: sent.stale_at }
         else => false
       }
     }
