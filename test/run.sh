@@ -48,3 +48,18 @@ awk 'BEGIN {
 "$PROGRAM" < chain > out
 expect_line '100,000 requests, 100,000 answered; paper heard 1'
 expect_line 'r19999 → fans[1-100000] at 2.0039s'
+
+# 100,000 names pass through a cache of 10,000. Then the last 10,000 are asked for again, and so is
+# the one before them. The copies are either evicted, or go stale just in time to make room.
+many_names() {
+  awk -v fresh="$1" 'BEGIN {
+    print "router a\npublisher paper\nlink paper a 0s\nadvertise paper /\nreader ann at a delay 0s"
+    print "cache 10000 a\nfresh paper / " fresh
+    for (i = 0; i < 100000; i++) print "item paper /n/" i "\nask ann /n/" i " at " i "ms"
+    for (i = 99999; i >= 89999; i--) print "ask ann /n/" i " at 99999500us"
+  }' | "$PROGRAM" > out
+}
+many_names 1h
+expect_line 'a: hits 10,000, misses 100,001, evictions 90,001'
+many_names 10s
+expect_line 'a: hits 10,000, misses 100,001, evictions 1'
