@@ -33,7 +33,8 @@ None.
 - While a router stays busy with a name, a neighbor's timeouts add up across requests. Once they
   come to `patience`, the next requests try their other directions first, even with a shorter
   prefix, until one has no other left. A request that finds the router idle starts afresh. So
-  if no request outlives `patience`, a router that's fed one at a time never leaves a dead direction.
+  if no request outlives `patience`, a router that's fed one at a time never leaves a dead
+  direction.
 - When one request has tried every direction, the waiting one with the most time left has a turn.
   So a slow publisher hears a request from each neighbor about once per `patience`.
 - A refusal that involved no loop holds for everyone, until the request that it refused expires.
@@ -51,13 +52,13 @@ None.
 - A group's `count` has no limit.
 
 ### Caches
-- An answer is stale from exactly its `fresh` time after its publisher sent it. Nothing that a router
-  does extends that. A stale answer still goes to those waiting for it.
+- An answer is stale from exactly its `fresh` time after its publisher sent it. Nothing that a
+  router does extends that. A stale answer still goes to those waiting for it.
 - A router keeps an answer only if it's fresh on arrival, and an unexpired request is waiting there.
   It never keeps a refusal as a copy.
-- A new, unexpired request for exactly the name of a fresh copy is answered from it at once, whatever
-  the routes say, and goes no further. Its tag counts as seen, and the router still takes in any
-  news that it brings of a publisher that lacks the item.
+- A new, unexpired request for exactly the name of a fresh copy is answered from it at once,
+  whatever the routes say, and goes no further. Its tag counts as seen, and the router still takes
+  in any news that it brings of a publisher that lacks the item.
 - A tag that's been seen is refused, copy or no copy. That request is neither a hit nor a miss, and
   nor is one that arrives expired. Neither counts as a use of the copy.
 - An answer from a copy travels like any other, so it can be lost, late or kept again.
@@ -66,4 +67,5 @@ None.
 - A crash wipes a router's copies. They don't count as evictions, and its counts go on.
 - Under Return paths, answers from a copy branch from the arrival that was kept, after its other
   branches: one for all of the router's own readers, and then one for each answer to a router, in
-  order of arrival. An answer that settled no reader's request is left out, but still counts as a hit.
+  order of arrival. An answer that settled no reader's request is left out, but still counts as a
+  hit.

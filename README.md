@@ -1,8 +1,9 @@
 # byname
 
 Simulates routers that forward requests by name, combine those for the same item, and send one
-answer back along their trail. Given a network, publishers, requests and faults, it shows the return
-paths, the requests that were combined, and why any went unanswered.
+answer back along their trail. They may also keep copies of answers for those who ask later. Given a
+network, publishers, requests and faults, it shows the return paths, the requests that were
+combined, and why any went unanswered.
 
     stet build
     tmp/main examples/crowd.txt
@@ -33,7 +34,8 @@ can't be written. The same scenario always gives the same output.
 
 A million readers who share an answer take several seconds and 2.4 GB. Time grows with the square of
 the requests where each needs its own turn or its own refusal to one reader: 20,000 that go round a
-loop one by one take several seconds too. So do 400 publishers that all refuse one name.
+loop one by one take several seconds too. So do 400 publishers that all refuse one name, and
+100,000 names through a cache of 10,000.
 
 ## Scenarios
 
@@ -49,6 +51,8 @@ using it. A time is written as `250us`, `10ms` or `1.5s`.
 | `advertise PUBLISHER /PREFIX...` | Gives routers routes to the publisher. `/` matches every name. |
 | `item PUBLISHER /NAME [TEXT...]` | Gives the publisher an item. It refuses any other name. |
 | `route ROUTER /PREFIX NEIGHBOR` | Sets a route by hand, ahead of those advertised for that prefix. Use it to make a loop. |
+| `cache NUMBER ROUTER...` | Lets each router hold that many copies of answers, from 1 up, one for each name. Other routers keep none. |
+| `fresh PUBLISHER /PREFIX TIME` | How long its answers under that prefix stay fresh, from when it sends them. The longest prefix decides (0s). |
 | `ask READER /NAME [at TIME] [every TIME] [lifetime TIME]` | Makes a request (at 0s) that expires after its lifetime (4s). In a group, each reader asks, `every` apart (0s). |
 | `patience TIME` | How long a router waits before it tries another direction (500ms). |
 | `seed NUMBER` | Decides the tags, and what lossy links drop (1). |
@@ -58,17 +62,55 @@ using it. A time is written as `250us`, `10ms` or `1.5s`.
 | `slow NODE NODE TIME` | The link takes that much longer. |
 
 The last four are faults. Each lasts for the whole run, unless it ends with `from TIME`,
-`until TIME` or both.
+`until TIME` or both. It's a mistake to give a router two caches, or a publisher one `fresh` prefix
+twice.
+
+**Choose a `patience` that's longer than an answer takes, and shorter than a request's lifetime.**
+If it's shorter than an answer takes, routers keep asking again: with 300 readers at one router and
+the usual 500ms, a publisher that takes 3s hears 6 requests. If it's as long as the lifetime, a
+request expires before it can try another direction.
+
+**Tags have a limit: they can't tell a loop from a second way to the same router.** A router refuses
+any tag that it has seen, even if it has a copy of the answer. So if a link is cut after a lone
+request has crossed it, and the way round meets the first way further on, the request is refused
+there and expires. Another request has another tag, and gets through.
+
+## Caches
+
+A router with a `cache` answers new requests from its copy until that goes stale. Answers are stale
+at once unless a `fresh` line says otherwise, so a cache needs both lines. NOTES.md has the exact
+rules. In examples/cache.txt, 500 readers arrive over one second:
+
+    /news/today: 500 requests, 500 answered; paper heard 1
+      Return paths
+        paper sent "Rain, then sun" at 46ms → core → east
+        ├→ fans[1-30] at 62ms
+        └→ its copy → fans[31-500] from 62ms to 1s
+      Combined
+        at east, 29 joined fans[1]'s request of 0s: fans[2-30]
+
+    Caches
+      east: hits 470, misses 30, evictions 0
+
+A hit is a request answered from a copy, a miss is any other new, unexpired request, and an eviction
+is a fresh copy dropped for room. `--trace` shows each of those, and each copy that's kept.
 
 ## What's proved, and what's tested
 
-The routers' rules are in src/pending.stet, src/router.stet and src/routes.stet. These are proved
-for one router, for each name, whatever it's sent and whenever:
+The routers' rules are in src/pending.stet, src/router.stet, src/routes.stet and src/cache.stet.
+These are proved for one router, for each name, whatever it's sent and whenever:
 
-- An answer is sent only when one has arrived for that name, and has the same content. It goes only
-  to neighbors with an unexpired request for it, and each of them gets it once.
-- A new, unexpired request is refused, sent on, or noted as combined with the one that's out. It
-  then waits until it's answered, refused or expired.
+- An answer is sent only when one has arrived for that name, or from a fresh copy for that name. It
+  has the same content, and goes stale at the same time. One that arrives goes only to neighbors
+  with an unexpired request for it, and each of them gets it once.
+- A new, unexpired request is answered once from a fresh copy, if there is one, and goes no further.
+  No other request is answered from a copy.
+- If there's none, it's refused, sent on, or noted as combined with the one that's out. It then
+  waits until it's answered, refused or expired.
+- A router with a cache keeps just the answers that arrive fresh while an unexpired request is
+  waiting. A copy is never altered or filed under another name, and a crash leaves none.
+- A cache never holds more copies than its number. Keeping a copy costs it at most one other fresh
+  one, and only if it's full of fresh ones.
 - A name is read as all that's between its slashes, and its directions are exactly the routes whose
   prefix is whole parts of it. One is tried only when every longer match has been tried or has
   refused, leads to a publisher that has refused, or is where the request came from. The trying may
@@ -85,23 +127,27 @@ for one router, for each name, whatever it's sent and whenever:
   has a direction left. Each sets an alarm for its timeout.
 - A request is never sent back where it came from, twice to one neighbor, or to a neighbor whose
   refusal still holds. One that involved no loop holds until the request that it refused expires.
-- What's said about one name changes nothing for another. A name is forgotten only when all its
-  requests have expired, or in a crash, which reports each request that was waiting.
+- What's said about one name changes nothing for another, apart from the cache that they share. A
+  name's requests are forgotten only when they have all expired, or in a crash, which reports each
+  one that was waiting.
+
+It's also proved that a name's `fresh` time is that of its longest prefix of whole parts, or else
+0s.
 
 The proofs cover calls that return, so they don't rule out a panic. Overflows, indexes and the
 simulation's own assumptions are checked at run time, wherever the compiler can't show them safe.
 
 Within a router, these are only tested: which waiting request has the next turn, that a silent
 neighbor is passed over, the order of routes with equally long prefixes, which tags an answer lists,
-which reason a refusal gives, and that it mentions a loop only if it met one. So is all that's
-outside a router: reading scenarios, spreading routes, carrying messages, ringing alarms, faults,
-the readers, the publishers and the report. On generated networks with rings and bad routes, the
-tests check that:
+which reason a refusal gives, that it mentions a loop only if it met one, which copy is evicted, and
+what counts as a hit or a miss. So is all that's outside a router: reading scenarios, spreading
+routes, carrying messages, ringing alarms, faults, the readers, the publishers and the report. On
+generated networks with rings and bad routes, the tests check that:
 
 - with no faults and enough time, every item that's advertised and connected arrives, and every
   other request is refused
 - with links and publishers broken from the start, it still arrives if any way is left. After a
-  later break it may not, as the first question in NOTES.md explains.
+  later break it may not, because of the limit of tags.
 - when groups of 30 readers ask at once, with no faults and a patience longer than a round trip, no
   publisher hears more requests than there are routers, which is at most 7
 
@@ -114,6 +160,14 @@ With faults that come and go, and brief requests that arrive as refusals lapse, 
   reason for each unanswered request, which is never a fault that began after it expired. Otherwise
   the reasons' words are tested only on examples.
 
+With small caches, they check again that items arrive when nothing is broken. With faults too, they
+check that last list again, apart from which requests are refused and that no later fault is blamed,
+and also that:
+
+- every answer that a router sends is one that a publisher sent for that name, and is stale at the
+  same time
+- each router keeps, uses and evicts copies just as a plain list in order of use would
+
 On generated single routers, they check that a stream of brief requests finds the way that works.
 
-test/run.sh runs the built program with up to 100,000 readers.
+test/run.sh runs the built program with up to 100,000 readers, and with 100,000 names.
