@@ -67,7 +67,7 @@ twice.
 
 **Choose a `patience` that's longer than an answer takes, and shorter than a request's lifetime.**
 If it's shorter than an answer takes, routers keep asking again: with 300 readers at one router and
-the usual 500ms, a publisher that takes 3s hears 6 requests. If it's as long as the lifetime, a
+the usual 500ms, a publisher that takes 3s hears 7 requests. If it's as long as the lifetime, a
 request expires before it can try another direction.
 
 **Tags have a limit: they can't tell a loop from a second way to the same router.** A router refuses
