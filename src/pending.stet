@@ -581,6 +581,7 @@ fn Pending.on_request(
     @waits[tag] = Wait { neighbor: from, expires }
   }
 
+  // Even a request that a copy has answered may bring news, which can outlast the copy.
   affected: List<Tag> = if @learn(now, request.lacks) { @waits.keys() } else { [tag] }
   actions.append(@refuse_hopeless(now, affected))
 
