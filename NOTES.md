@@ -1,7 +1,14 @@
 # Notes
 
 ## Open questions
-None.
+- Should a retry go ahead of a router's `patience`? The ticket on retries has routers send one on
+  even though they sent the last try, and rule 4 has them ask again only after a refusal or a
+  timeout. The two clash just when a retry reaches a router that still has a request out for that
+  name. The ticket doesn't name rule 4, so it stands, and the retry waits for its turn. Otherwise
+  300 readers who retry would cost a slow publisher 300 requests each time. The price is that even
+  a lone reader's retry can be held for a `patience`, and may expire there. Rule 4 could instead
+  let through just the retry of the request that's out, but then a publisher's load would be set
+  by the readers' `retry` time.
 
 ## Rules that must always hold
 1. An answer goes only to neighbors with an unexpired request for it, and each of them gets one.
@@ -16,6 +23,8 @@ None.
    name.
 8. A router never holds more copies than its `cache` line allows.
 9. Without a `cache` line, nothing about copies or freshness shows in the output, even in a trace.
+10. A reader never retries a request that has been answered, been refused or expired.
+11. Without `retry`, nothing about retries shows in the output, even in a trace.
 
 ## Other rules
 - The nodes share a clock, so a request expires everywhere at once, and an answer goes stale so too.
@@ -45,11 +54,27 @@ None.
   request, refusal or timeout there, so a newcomer may be combined with it even at an idle router.
 - An expired request's reasons include each refusal that it met, even one from a router's memory.
 - A fault isn't given as a reason if the request had run out of time anyway.
-- Readers don't retry. To retry, write another `ask`.
 - An answer settles all of a reader's unexpired requests for that name.
 - Publishers don't forward or combine requests, and they refuse at once, whatever `takes` says.
 - A request that's combined at two routers is listed at both.
 - A group's `count` has no limit.
+
+### Retries
+- A request with `retry TIME` is tried again whenever it's still open TIME after its last try, with
+  the same name and expiry and a new tag. Each reader of a group times its own.
+- An answer, or a refusal of any of its tries, ends a request. Routers aren't told of a refusal's
+  ending it, so its other tries go on waiting there.
+- A retry comes after all else that's due at the same time, so a reply that arrives just then
+  prevents it.
+- A router treats a retry as any new request. It sends it on at once if it has no request out for
+  the name, and otherwise combines it until its turn comes. It may also answer it from a fresh copy,
+  or refuse it because of a refusal that still holds.
+- The report counts a request once, however many tries it took. What publishers heard, and the
+  caches' hits and misses, count every try.
+- Under Combined, a request is counted once for each try of another request that it joined. It isn't
+  listed for waiting behind a try of its own, though that's given as a reason if it expires.
+- An expired request has the reasons of all its tries, each once, in the order that they arose. A
+  refused one has just the refusal that ended it.
 
 ### Caches
 - An answer is stale from exactly its `fresh` time after its publisher sent it. Nothing that a
