@@ -95,3 +95,21 @@ test "the examples' traces show a loop, a loss and a timeout" with scenarios {
     expect crowd.contains("501ms  /news/today  east times out on core for #0fc710c5\n")
   })
 }
+
+test "a retry time of 0s is a mistake in the scenario" with scenarios {
+  input = """
+    router a b
+    publisher paper
+    link a b 5ms
+    link b paper 5ms
+    advertise paper /news
+    item paper /news/today Rain
+    reader ann at a
+    ask ann /news/today retry 0s
+    """
+
+  with_tool(() => {
+    stderr = "byname: line 8: expected a time above zero, but found 0s\n"
+    expect run_command("", input) == CommandResult { exit_code: 1, stderr }
+  })
+}

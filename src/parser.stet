@@ -20,7 +20,7 @@ table Keyword | usage: Str {
   route       | "ROUTER /PREFIX NEIGHBOR"
   cache       | "NUMBER ROUTER..."
   fresh       | "PUBLISHER /PREFIX TIME"
-  ask         | "READER /NAME [at TIME] [every TIME] [lifetime TIME]"
+  ask         | "READER /NAME [at TIME] [every TIME] [lifetime TIME] [retry TIME]"
   crash       | "NODE [from TIME] [until TIME]"
   cut         | "NODE NODE [from TIME] [until TIME]"
   lose        | "NODE NODE PERCENT% [from TIME] [until TIME]"
@@ -177,10 +177,11 @@ fn Parser.set_fresh_time(edit self, publisher: Str, word: Str, span: Duration) {
 fn Parser.add_asks(edit self, reader_name: Str, word: Str, words: [Str]) {
   if @role(reader_name) is not :reader(_) { fail problem("{reader_name} isn't a reader") }
   name = fields.name(word)
-  options = fields.options(words, ["at", "every", "lifetime"])
+  options = fields.options(words, ["at", "every", "lifetime", "retry"])
   start = fields.duration(options.get("at") else "0s")
   gap = fields.duration(options.get("every") else "0s")
   lifetime = fields.positive_duration(options.get("lifetime") else "4s")
+  retry = options.get("retry").map(span => fields.positive_duration(span))
   readers = copy @nodes(reader_name)
   for index, reader in readers {
     at = start + gap * index
@@ -188,7 +189,7 @@ fn Parser.add_asks(edit self, reader_name: Str, word: Str, words: [Str]) {
       fail problem("the request would expire beyond the clock's range")
     }
 
-    @built.asks.push(Ask { reader, name, at, expires: at + lifetime })
+    @built.asks.push(Ask { reader, name, at, expires: at + lifetime, retry })
   }
 }
 

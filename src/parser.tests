@@ -41,6 +41,11 @@ test "each reader in a group asks, in turn" {
     == [(4, 0s, 4s), (5, 10ms, 1010ms), (6, 12ms, 1012ms), (7, 14ms, 1014ms)]
 }
 
+test "a retry time is read for each reader of a group" {
+  read = parse("{network}\nask ann /x\nask fans /x retry 600ms at 1s")
+  expect read.asks.map(ask => ask.retry) == [none, 600ms, 600ms, 600ms]
+}
+
 test "caches and fresh times are read" {
   read = parse("{network}\ncache 5 c a\nfresh paper / 1s\nfresh paper /news 0s")
   expect read.caches == Map.of_pairs([(Node(0), 5), (Node(2), 5)])
@@ -93,7 +98,10 @@ test complaint {
   "ask ann x"                => "expected a name such as /news/today, but found x"
   "ask ann /x at"            => "at needs a value"
   "ask ann /x at 1s at 2s"   => "at is given twice"
-  "ask ann /x by 1s"         => "expected at or every or lifetime, but found by"
+  "ask ann /x by 1s"         => "expected at or every or lifetime or retry, but found by"
+  "ask ann /x retry 0s"      => "expected a time above zero, but found 0s"
+  "ask ann /x retry 0.5us"   => "expected a time above zero, but found 0.5us"
+  "ask ann /x retry -1s"     => "expected a time such as 10ms or 2s, but found -1s"
   "ask fans /x every 20000y" => "the request would expire beyond the clock's range"
 }
 

@@ -77,7 +77,8 @@ pub fn Member.first_crash(self, first: Duration, last: Duration) -> Duration? {
 // A route that was set by hand, and not learned from an advertisement.
 pub data SetRoute { router: Node, prefix: Name, neighbor: Node }
 
-pub data Ask { reader: Node, name: Name, at: Duration, expires: Duration }
+// `retry` is how long the reader waits after each try, if it's to try again.
+pub data Ask { reader: Node, name: Name, at: Duration, expires: Duration, retry: Duration? }
 
 pub fn link_key(a: Node, b: Node) -> (Node, Node) {
   if a < b { (a, b) } else { (b, a) }
