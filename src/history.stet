@@ -6,7 +6,17 @@ import ./names { Name }
 import ./scenario { Ask }
 
 // The events are in order of time, and the outcomes in the order of the scenario's requests.
-pub data History { events: List<Event> = [], outcomes: List<Outcome> = [] }
+pub data History {
+  events: List<Event> = [],
+  outcomes: List<Outcome> = [],
+  tries: Map<Tag, Try> = Map(),
+}
+
+// One sending of a request by its reader. `outcome` is a position in `History.outcomes`.
+pub data Try { outcome: Int, at: Duration }
+
+// The request that a tag was drawn for.
+pub fn History.outcome_of(self, tag: Tag) -> read Outcome { @outcomes[@tries[tag].outcome] }
 
 // A position in `History.events`.
 pub type EventId = Int
@@ -24,6 +34,7 @@ pub type What =
   | finished_late(Tag)  // A publisher had the answer ready only after the request expired.
   | cache(CacheNote)
 
+// `tag` is that of the request's first try.
 pub data Outcome { ask: Ask, tag: Tag, ending: Ending }
 
 pub type Ending = answered(arrival: EventId) | refused(at: Duration, Refusal) | expired

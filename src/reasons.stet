@@ -1,26 +1,27 @@
 // Explains why requests went unanswered. It sees the whole history, so it knows more than any
 // router did, such as where a message was lost.
-import ./history { Event, Outcome }
+import ./history { Event, History, Outcome }
 import ./messages { Node, Refusal, Tag }
-import ./scenario { Ask, Scenario }
+import ./scenario { Scenario }
 
 pub type Reasons {
   plan: read Scenario,
-  asks: Map<Tag, Ask>,
-  // For each request that expired, what got in its way.
+  past: read History,
+  // For each request that expired, by its first tag, what got in the way of any of its tries.
   setbacks: Map<Tag, Set<Text>> = Map(),
 }
 
-pub fn Reasons.new(plan: Scenario, events: [Event], outcomes: [Outcome]) -> Reasons {
-  var reasons = Reasons { plan, asks: Map.of(outcomes, outcome => (outcome.tag, outcome.ask)) }
-  for outcome in outcomes {
+pub fn Reasons.new(plan: Scenario, past: History) -> Reasons {
+  var reasons = Reasons { plan, past }
+  for outcome in past.outcomes {
     if outcome.ending is :expired { reasons.setbacks[outcome.tag] = Set() }
   }
 
-  for event in events {
+  for event in past.events {
     for tag in tags_in(event) {
-      if not reasons.setbacks.has(tag) or relays_refusal(events, event, tag) { continue }
-      if reasons.setback(event, tag) is some(text) { _ = reasons.setbacks[tag].add(text) }
+      outcome = past.outcome_of(tag)
+      if outcome.ending is not :expired or relays_refusal(past.events, event, tag) { continue }
+      if reasons.setback(event, tag) is some(text) { _ = reasons.setbacks[outcome.tag].add(text) }
     }
   }
 
@@ -38,7 +39,7 @@ pub fn Reasons.of(self, outcome: Outcome) -> List<Text> {
 }
 
 pub fn Reasons.request_text(self, tag: Tag) -> Text {
-  ask = @asks[tag]
+  ask = @past.outcome_of(tag).ask
   "{@plan.label(ask.reader)}'s request of {ask.at}"
 }
 
@@ -83,7 +84,7 @@ fn relays_refusal(events: [Event], event: Event, tag: Tag) -> Bool {
 // that strikes when the request has expired, since by then it was lost anyway.
 fn Reasons.setback(self, event: Event, tag: Tag) -> Text? {
   here = @place(event.node)
-  is_late = event.at >= @asks[tag].expires
+  is_late = event.at >= @past.outcome_of(tag).ask.expires
   match event.what {
     :sent(_, :refusal(_, refusal)) => refusal_text(@plan, refusal)
     :received(_, message) if is_late => "the {message.noun()} reached {here} too late"

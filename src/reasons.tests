@@ -7,7 +7,7 @@ import ./tangles { cached_tangle, collapsing_tangle, lapsing_tangle, tangle }
 fn explanations(text: Str) -> List<List<Text>> {
   plan = parser.parse(text)
   past = simulation.run(plan)
-  why = Reasons(plan, past.events, past.outcomes)
+  why = Reasons(plan, past)
   past.outcomes.filter_map(outcome => {
     if outcome.ending is not :answered(_) { return why.of(outcome) }
     expect why.of(outcome).is_empty()
@@ -42,7 +42,7 @@ test "no fault is blamed for a request that had expired before it began" (seed: 
     start = 1 + rng.below(60)
     plan = parser.parse(collapsing_tangle(edit rng, start).text)
     past = simulation.run(plan)
-    why = Reasons(plan, past.events, past.outcomes)
+    why = Reasons(plan, past)
     for outcome in past.outcomes {
       if outcome.ending is not :expired or outcome.ask.expires > 1ms * start { continue }
       reasons = why.of(outcome)

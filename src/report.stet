@@ -21,7 +21,7 @@ pub fn write(plan: Scenario, past: History) -> Text {
 
   for id, event in past.events { topics[event.name].events.push(id) }
 
-  why = Reasons(plan, past.events, past.outcomes)
+  why = Reasons(plan, past)
   var reports = topics.map((name, topic) => {
     "{name.text()}: {summary(plan, past, topic)}\n"
       + section("Return paths", return_paths.draw(plan, past.events, topic.events, topic.outcomes))
@@ -57,12 +57,11 @@ fn summary(plan: Scenario, past: History, topic: Topic) -> Text {
 
 // A line for each request that others joined, at each router where they did.
 fn combined(plan: Scenario, past: History, topic: Topic, why: Reasons) -> List<Text> {
-  readers = Map.of(topic.outcomes, outcome => (outcome.tag, outcome.ask.reader))
   var groups = Map<(Node, Tag), List<Node>>()
   for id in topic.events {
     event = past.events[id]
     :combined(tag, behind) = event.what else continue
-    groups.get_or_insert((event.node, behind), []).push(readers[tag])
+    groups.get_or_insert((event.node, behind), []).push(past.outcome_of(tag).ask.reader)
   }
 
   var lines = List<Text>()

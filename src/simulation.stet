@@ -2,7 +2,7 @@
 import random
 import ./adverts
 import ./faults { Loss }
-import ./history { Ending, Event, EventId, History, Outcome, What }
+import ./history { Ending, Event, EventId, History, Outcome, Try, What }
 import ./messages { Answer, Lack, Message, Node, Refusal, Request, Tag }
 import ./names { Name }
 import ./pending { Alarm, Input }
@@ -25,6 +25,7 @@ type Simulation {
   plan: read Scenario,
   routers: Map<Node, Router>,
   history: History,
+  tags: random.Rng,
   luck: random.Rng,  // This decides which messages a lossy link drops.
   queue: Heap<Task> = Heap(),
   scheduled: Int = 0,
@@ -37,13 +38,16 @@ pub fn run(plan: Scenario) -> History {
   var simulation = Simulation {
     plan,
     routers: start_routers(plan),
-    history: History { outcomes: tag_requests(plan) },
+    history: History {},
+    tags: random.stream(plan.seed, 0),
     luck: random.stream(plan.seed, 1),
   }
 
   simulation.schedule_crashes()
 
   for index, ask in plan.asks {
+    tag = simulation.draw_tag(Try { outcome: index, at: ask.at })
+    simulation.history.outcomes.push(Outcome { ask, tag, ending: :expired })
     simulation.schedule(ask.at, ask.reader, ask.name, none, :ask(index))
   }
 
@@ -64,15 +68,15 @@ fn start_routers(plan: Scenario) -> Map<Node, Router> {
   routers
 }
 
-// A tag that's been drawn already is drawn again, so the history can tell requests apart by tag.
-fn tag_requests(plan: Scenario) -> List<Outcome> {
-  var rng = random.stream(plan.seed, 0), drawn = Set<Tag>()
-  plan.asks.map(ask => {
-    loop {
-      tag = Tag(u32.wrap(rng.next()))
-      if drawn.add(tag) { return Outcome { ask, tag, ending: :expired } }
+// A tag that's been drawn already is drawn again, so the history can tell tries apart by tag.
+fn Simulation.draw_tag(edit self, tried: Try) -> Tag {
+  loop {
+    tag = Tag(u32.wrap(@tags.next()))
+    if not @history.tries.has(tag) {
+      @history.tries[tag] = tried
+      return tag
     }
-  })
+  }
 }
 
 fn is_sooner(a: Task, b: Task) -> Bool { (a.at, a.order) < (b.at, b.order) }
@@ -205,7 +209,7 @@ fn Simulation.tell_reader(edit self, task: Task, arrival: EventId, message: Mess
 
     outcome.ending = match message {
       :answer(_) => Ending.answered(arrival)
-      :refusal(tag, refusal) if tag == outcome.tag => :refused(task.at, refusal)
+      :refusal(tag, refusal) if @history.tries[tag].outcome == index => :refused(task.at, refusal)
       :refusal(_, _) => return true
       :request(_) => panic("no route leads to a reader")
     }
