@@ -34,8 +34,8 @@ pub type What =
   | finished_late(Tag)  // A publisher had the answer ready only after the request expired.
   | cache(CacheNote)
 
-// `tag` is that of the request's first try.
-pub data Outcome { ask: Ask, tag: Tag, ending: Ending }
+// `tag` is that of the request's first try. Its ending is `expired` unless a reply comes in time.
+pub data Outcome { ask: Ask, tag: Tag, retries: Int = 0, ending: Ending }
 
 pub type Ending = answered(arrival: EventId) | refused(at: Duration, Refusal) | expired
 

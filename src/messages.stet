@@ -5,7 +5,7 @@
 // A router, a publisher or a reader.
 pub type Node = distinct Int
 
-// A reader draws a random tag for each request, and routers pass it on unchanged.
+// A reader draws a random tag for each try of a request, and routers pass it on unchanged.
 pub type Tag = distinct u32
 
 pub type Message = request(Request) | answer(Answer) | refusal(Tag, Refusal)

@@ -7,13 +7,14 @@ import ./messages { Answer, Lack, Message, Node, Refusal, Request, Tag }
 import ./names { Name }
 import ./pending { Alarm, Input }
 import ./router { Response, Router }
-import ./scenario { Publisher, Scenario, link_key }
+import ./scenario { Ask, Publisher, Scenario, link_key }
 
 // Something that's due to happen at a node. `order` settles ties, so that runs repeat.
 data Task { at: Duration, order: Int, node: Node, name: Name, cause: EventId?, job: Job }
 
 type Job =
   | ask(outcome: Int)
+  | retry(outcome: Int)
   | deliver(from: Node, Message)
   | lose(from: Node, Message, Loss)
   | ring(Alarm)
@@ -79,7 +80,10 @@ fn Simulation.draw_tag(edit self, tried: Try) -> Tag {
   }
 }
 
-fn is_sooner(a: Task, b: Task) -> Bool { (a.at, a.order) < (b.at, b.order) }
+// A retry comes after all else that's due at the same time, so that a reply can still prevent it.
+fn is_sooner(a: Task, b: Task) -> Bool {
+  (a.at, a.job is :retry(_), a.order) < (b.at, b.job is :retry(_), b.order)
+}
 
 fn Simulation.schedule(edit self, at: Duration, node: Node, name: Name, cause: EventId?, job: Job) {
   @queue.push(Task { at, order: @scheduled, node, name, cause, job }, is_sooner)
@@ -124,6 +128,7 @@ fn Simulation.send(edit self, task: Task, to: Node, message: Message) {
 fn Simulation.perform(edit self, task: Task) {
   match task.job {
     :ask(index) => @ask(task, index)
+    :retry(index) => @retry(task, index)
     :deliver(from, message) => @deliver(task, from, message)
     :lose(from, message, loss) => @record(task, :lost(from, message, loss))
     :ring(alarm) => @tell_router(task, :alarm(alarm))
@@ -194,13 +199,30 @@ fn Simulation.publish(edit self, task: Task, to: Node, request: Request, answer:
 }
 
 fn Simulation.ask(edit self, task: Task, index: Int) {
-  :reader(router) = @plan.member(task.node).role else panic("only a reader asks")
-  Outcome { ask, tag, .. } = @history.outcomes[index]
   @open_asks.get_or_insert((task.node, task.name), []).push(index)
-  @send(task, router, :request(Request { tag, expires: ask.expires }))
+  @send_try(task, index, @history.outcomes[index].tag)
 }
 
-// An answer settles all of the reader's unexpired requests for the name, and a refusal just one.
+fn Simulation.retry(edit self, task: Task, index: Int) {
+  edit outcome = @history.outcomes[index]
+  is_open = outcome.ending is :expired and task.at < outcome.ask.expires
+  if not is_open { return }
+
+  outcome.retries += 1
+  @send_try(task, index, @draw_tag(Try { outcome: index, at: task.at }))
+}
+
+fn Simulation.send_try(edit self, task: Task, index: Int, tag: Tag) {
+  :reader(router) = @plan.member(task.node).role else panic("only a reader asks")
+  Ask { expires, retry, .. } = @plan.asks[index]
+  @send(task, router, :request(Request { tag, expires }))
+  if retry is some(gap) {
+    @schedule(task.at + gap, task.node, task.name, none, :retry(index))
+  }
+}
+
+// An answer settles all of the reader's unexpired requests for the name, and a refusal just the one
+// that it's a try of.
 fn Simulation.tell_reader(edit self, task: Task, arrival: EventId, message: Message) {
   edit open = @open_asks[(task.node, task.name)]
   open.retain(index => {

@@ -207,6 +207,69 @@ test "the seed decides what a lossy link drops" {
   expect endings(lossy) != endings("{lossy}\nseed 2")
 }
 
+// When the readers sent retries, and then how their requests ended.
+fn retries(lines: Str) -> Text {
+  text = "{town}\n{lines}"
+  past = run(parser.parse(text))
+  times = past.tries.filter_map((tag, tried) => {
+    if tag == past.outcomes[tried.outcome].tag { return none }
+    tried.at
+  })
+
+  "{times} {endings(text)}"
+}
+
+test "a reader retries until it's answered, refused or out of time" {
+  cut = "cut east core until 1s"
+  expect retries("{cut}\nask ann /news/today retry 600ms")
+    == "[600ms, 1.2s] 1 answered at 1.262s; heard 1"
+  expect retries("{cut}\nask ann /news/no retry 600ms")
+    == "[600ms, 1.2s] 1 no_item at paper; heard 1"
+  expect retries("{cut}\nask ann /news/today retry 600ms lifetime 1.2s")
+    == "[600ms] 1 expired; heard 0"
+  expect retries("cut east core\nask ann /news/today at 20000y retry 20000y")
+    == "[] 1 expired; heard 0"
+}
+
+test "a reply that arrives just when a retry is due comes first" {
+  expect retries("ask ann /news/today retry 62ms") == "[] 1 answered at 62ms; heard 1"
+  expect retries("ask ann /news/today retry 61999us") == "[61.999ms] 1 answered at 62ms; heard 2"
+  expect retries("ask ann /sport retry 2ms") == "[] 1 no_route at east; heard 0"
+
+  // This answer isn't even sent until the retry is due.
+  expect retries("reader cy at east delay 0s\nask cy /news/today retry 60ms")
+    == "[] 1 answered at 60ms; heard 1"
+}
+
+test "a late reply to an earlier try ends the request" {
+  faults = "slow ann east 100ms until 1ms\nlose ann east 100% from 1ms until 100ms"
+  expect retries("{faults}\nask ann /sport retry 40ms")
+    == "[40ms, 80ms] 1 no_route at east; heard 0"
+  expect retries("{faults}\nask ann /news/today retry 60ms")
+    == "[60ms, 120ms] 1 answered at 162ms; heard 1"
+}
+
+test "an answer to a reader's other request stops its retries, and a refusal of that doesn't" {
+  lost = "lose ann east 100% until 1ms"
+  expect retries("{lost}\nask ann /news/today retry 1s\nask ann /news/today at 500ms")
+    == "[] 2 answered at 562ms; heard 1"
+  expect retries("{lost}\nask ann /news/no retry 1s\nask ann /news/no at 500ms")
+    == "[1s] 2 no_item at paper; heard 1"
+}
+
+test "a retry goes on at once if the router has no request out, and else after the timeout" {
+  expect retries("cut ann east from 50ms until 70ms\nask ann /news/today retry 200ms")
+    == "[200ms] 1 answered at 262ms; heard 2"
+  expect retries("cut core paper until 20ms\nask ann /news/today retry 200ms")
+    == "[200ms, 400ms] 1 answered at 562ms; heard 1"
+}
+
+test "hundreds of readers who retry cost a slow publisher no more than if they didn't" {
+  crowd = "{town}\nslow core paper 600ms\nask fans /news/today retry"
+  expect endings("{crowd} {each("50ms", "300ms", "600ms", "1h")}")
+    == "200 answered at 1.262s; heard 3"
+}
+
 // Whether a publisher that's connected to the router has the item, and advertises a prefix of it.
 fn can_be_had(network: Tangle, router: Int, name: Str) -> Bool {
   var connected = Set.of([router])
