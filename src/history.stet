@@ -18,6 +18,8 @@ pub data Try { outcome: Int, at: Duration }
 // The request that a tag was drawn for.
 pub fn History.outcome_of(self, tag: Tag) -> read Outcome { @outcomes[@tries[tag].outcome] }
 
+pub fn History.is_retry(self, tag: Tag) -> Bool { tag != @outcome_of(tag).tag }
+
 // A position in `History.events`.
 pub type EventId = Int
 

@@ -39,8 +39,8 @@ pub fn Reasons.of(self, outcome: Outcome) -> List<Text> {
 }
 
 pub fn Reasons.request_text(self, tag: Tag) -> Text {
-  ask = @past.outcome_of(tag).ask
-  "{@plan.label(ask.reader)}'s request of {ask.at}"
+  noun = if @past.is_retry(tag) { "retry" } else { "request" }
+  "{@plan.label(@past.outcome_of(tag).ask.reader)}'s {noun} of {@past.tries[tag].at}"
 }
 
 // A router can't tell a loop from a second way to it, so these say only what it concluded.

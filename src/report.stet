@@ -50,24 +50,31 @@ fn summary(plan: Scenario, past: History, topic: Topic) -> Text {
 
   asked = topic.outcomes.size.with_noun("request", "requests")
   answered = topic.outcomes.count(outcome => outcome.ending is :answered(_))
+  retries = topic.outcomes.sum(outcome => outcome.retries)
+  retried: Text = if retries == 0 { "" } else { ", {retries.with_noun("retry", "retries")}" }
   loads = heard.map((node, count) => "{plan.label(node)} heard {count.with_commas()}")
   load: Text = if loads.is_empty() { "no publisher heard any" } else { loads.join(", ") }
-  "{asked}, {answered.with_commas()} answered; {load}"
+  "{asked}, {answered.with_commas()} answered{retried}; {load}"
 }
 
-// A line for each request that others joined, at each router where they did.
+// A line for each try that other requests joined, at each router where they did. A request counts
+// once on a line, however many of its own tries joined.
 fn combined(plan: Scenario, past: History, topic: Topic, why: Reasons) -> List<Text> {
-  var groups = Map<(Node, Tag), List<Node>>()
+  var groups = Map<(Node, Tag), Set<Int>>()
   for id in topic.events {
     event = past.events[id]
     :combined(tag, behind) = event.what else continue
-    groups.get_or_insert((event.node, behind), []).push(past.outcome_of(tag).ask.reader)
+    joiner = past.tries[tag].outcome
+    if joiner != past.tries[behind].outcome {
+      _ = groups.get_or_insert((event.node, behind), Set()).add(joiner)
+    }
   }
 
   var lines = List<Text>()
   for (router, behind), joiners in groups {
     joined = "{joiners.size.with_commas()} joined {why.request_text(behind)}"
-    lines.push("at {plan.label(router)}, {joined}: {plan.labels(joiners)}")
+    readers = joiners.map(index => past.outcomes[index].ask.reader)
+    lines.push("at {plan.label(router)}, {joined}: {plan.labels(readers)}")
   }
 
   lines

@@ -640,3 +640,181 @@ test "a tag that's been seen is refused, even with a copy" {
 
     """
 }
+
+const chain = """
+  router a b
+  publisher paper
+  link a b 5ms
+  link b paper 5ms
+  advertise paper /news
+  item paper /news/today Rain
+  """
+
+test "a retry gets past the link that lost the first try" {
+  text = report_on("""
+    {chain}
+    reader ann at a
+    cut a b until 100ms
+    ask ann /news/today retry 600ms
+    """)
+
+  expect text == """
+    /news/today: 1 request, 1 answered, 1 retry; paper heard 1
+      Return paths
+        paper sent "Rain" at 611ms → b → a → ann at 622ms
+
+    """
+}
+
+test "each reader of a group times its own retries" {
+  text = report_on("""
+    {chain}
+    reader fans at a count 3
+    lose fans a 100% until 1s
+    ask fans /news/today every 100ms retry 700ms
+    """)
+
+  expect text == """
+    /news/today: 3 requests, 3 answered, 6 retries; paper heard 3
+      Return paths
+        paper sent "Rain" at 1.411s → b → a → fans[1] at 1.422s
+        paper sent "Rain" at 1.511s → b → a → fans[2] at 1.522s
+        paper sent "Rain" at 1.611s → b → a → fans[3] at 1.622s
+
+    """
+}
+
+test "a copy answers a retry, and the cache counts every try" {
+  text = report_on("""
+    {chain}
+    fresh paper /news 2s
+    cache 1 b
+    reader ann at a
+    cut a b from 10ms until 100ms
+    ask ann /news/today retry 600ms
+    """)
+
+  expect text == """
+    /news/today: 1 request, 1 answered, 1 retry; paper heard 1
+      Return paths
+        paper sent "Rain" at 11ms → b → its copy → a → ann at 612ms
+
+    Caches
+      b: hits 1, misses 1, evictions 0
+
+    """
+}
+
+test "an expired request is listed once, with the reasons of all its tries" {
+  text = report_on("""
+    {chain}
+    reader ann at a
+    crash b until 700ms
+    cut b paper
+    ask ann /news/today retry 600ms lifetime 1.8s
+    """)
+
+  expect text == """
+    /news/today: 1 request, 0 answered, 2 retries; no publisher heard any
+      Unanswered
+        ann expired at 1.8s
+          the request from a to b was lost: the receiver was down
+          the request from b to paper was lost: the link was cut
+
+    """
+}
+
+test "a request that joins a retry is said to have" {
+  text = report_on("""
+    router a b
+    publisher paper takes 700ms
+    link a b 5ms
+    link b paper 5ms
+    advertise paper /news
+    item paper /news/today Rain
+    reader ann at a
+    reader bob at a
+    ask ann /news/today retry 600ms
+    ask bob /news/today at 650ms
+    """)
+
+  expect text == """
+    /news/today: 2 requests, 2 answered, 1 retry; paper heard 2
+      Return paths
+        paper sent "Rain" at 711ms → b → a → ann, bob at 722ms
+      Combined
+        at a, 1 joined ann's retry of 600ms: bob
+
+    """
+}
+
+test "a refused request gives just that refusal" {
+  text = report_on("""
+    {chain}
+    reader ann at a
+    cut a b until 100ms
+    ask ann /news/never retry 600ms
+    """)
+
+  expect text == """
+    /news/never: 1 request, 0 answered, 1 retry; paper heard 1
+      Unanswered
+        ann refused at 622ms
+          paper has no such item
+
+    """
+}
+
+test "no retry is counted if the reply comes just when it's due" {
+  text = report_on("""
+    {chain}
+    reader ann at a
+    ask ann /news/today retry 22ms
+    ask ann /sport at 1s retry 2ms
+    """)
+
+  expect text == """
+    /news/today: 1 request, 1 answered; paper heard 1
+      Return paths
+        paper sent "Rain" at 11ms → b → a → ann at 22ms
+
+    /sport: 1 request, 0 answered; no publisher heard any
+      Unanswered
+        ann refused at 1.002s
+          a has no route onward
+
+    """
+}
+
+// Every retry before 500ms waits at east, behind the first request.
+test "a request is combined once, however many of its tries joined, and never with itself" {
+  expect report("cut east core until 100ms\nask fans /news/today retry 110ms") == """
+    /news/today: 200 requests, 200 answered, 1,000 retries; paper heard 1
+      Return paths
+        paper sent "Rain" at 546ms → core → east → fans[1-200] at 562ms
+      Combined
+        at east, 199 joined fans[1]'s request of 0s: fans[2-200]
+        at east, 199 joined fans[2]'s request of 0s: fans[1,3-200]
+
+    """
+}
+
+test "retries that waited behind their request's own tries give that as a reason" {
+  expect report("cut east core\nask ann /news/today retry 100ms lifetime 700ms") == """
+    /news/today: 1 request, 0 answered, 6 retries; no publisher heard any
+      Unanswered
+        ann expired at 700ms
+          the request from east to core was lost: the link was cut
+          it waited at east behind ann's request of 0s
+          it waited at east behind ann's retry of 100ms
+
+    """
+}
+
+// The first try is slow, so the retry's setback comes first.
+test "reasons are in the order that they arose, and not the order of the tries" {
+  faults = "slow ann east 1s until 1ms\nlose ann east 100% from 1ms\ncrash east"
+  expect fate("{faults}\nask ann /news/today retry 600ms")
+    == "ann expired at 4s the request from the reader to east was lost: the link dropped it "
+      + "the request from the reader to east was lost: the receiver was down"
+}
