@@ -34,7 +34,7 @@ fn main() -> u8 {
   past = simulation.run(plan)
   io.with_stdout(print => {
     if options.trace {
-      for event in past.events { print(timeline.line(plan, event)) }
+      for event in past.events { print(timeline.line(plan, past, event)) }
       print("\n")
     }
 

@@ -80,6 +80,22 @@ test "without a cache, a fresh line changes nothing" with scenarios {
   })
 }
 
+test "--trace shows each retry, with the tag of its request's first try" with scenarios {
+  with_tool(() => {
+    trace = run_command("--trace", input: "{hello} retry 600ms\ncut r p until 1s").stdout
+    expect trace.lines().filter(line => line.contains(" retry ")) == [
+      "   600ms  /hello  ann sends retry #47364cea of #0fc710c5 to r, which expires at 4s",
+      "   601ms  /hello  r gets retry #47364cea of #0fc710c5 from ann",
+      "   601ms  /hello  r sends retry #47364cea of #0fc710c5 to p, which expires at 4s",
+      "   606ms  /hello  p misses retry #47364cea of #0fc710c5 from r: the link was cut",
+      "    1.2s  /hello  ann sends retry #082a4514 of #0fc710c5 to r, which expires at 4s",
+      "  1.201s  /hello  r gets retry #082a4514 of #0fc710c5 from ann",
+      "  1.201s  /hello  r sends retry #082a4514 of #0fc710c5 to p, which expires at 4s",
+      "  1.206s  /hello  p gets retry #082a4514 of #0fc710c5 from r",
+    ]
+  })
+}
+
 const loop_example: [u8] = embed "../examples/loop.txt"
 const crowd_example: [u8] = embed "../examples/crowd.txt"
 

@@ -1,16 +1,16 @@
 // Lists every event of a simulation, for following one request through the network.
-import ./history { Event }
+import ./history { Event, History }
 import ./messages { Message, Tag }
 import ./reasons { refusal_text }
 import ./scenario { Scenario }
 
-pub fn line(plan: Scenario, event: Event) -> Text {
+pub fn line(plan: Scenario, past: History, event: Event) -> Text {
   what = match event.what {
     :sent(to, message) =>
-      "sends {message_text(message)} to {plan.label(to)}{details(plan, message)}"
-    :received(from, message) => "gets {message_text(message)} from {plan.label(from)}"
+      "sends {message_text(past, message)} to {plan.label(to)}{details(plan, message)}"
+    :received(from, message) => "gets {message_text(past, message)} from {plan.label(from)}"
     :lost(from, message, loss) =>
-      "misses {message_text(message)} from {plan.label(from)}: {loss.text}"
+      "misses {message_text(past, message)} from {plan.label(from)}: {loss.text}"
     :forgot(tag) => "crashes, and forgets {tag_text(tag)}"
     :combined(tag, behind) => "combines {tag_text(tag)} with {tag_text(behind)}"
     :timed_out(tag, neighbor) => "times out on {plan.label(neighbor)} for {tag_text(tag)}"
@@ -27,7 +27,11 @@ pub fn line(plan: Scenario, event: Event) -> Text {
 
 fn tag_text(tag: Tag) -> Text { "#{u32(tag).hex(8)}" }
 
-fn message_text(message: Message) -> Text {
+fn message_text(past: History, message: Message) -> Text {
+  if message is :request(request) and past.is_retry(request.tag) {
+    return "retry {tag_text(request.tag)} of {tag_text(past.outcome_of(request.tag).tag)}"
+  }
+
   "{message.noun()} {message.tags().map(tag_text).join(" ")}"
 }
 
