@@ -1,7 +1,7 @@
 import random
 import ./parser
 import ./simulation
-import ./tangles { cached_tangle, collapsing_tangle, lapsing_tangle, tangle }
+import ./tangles { cached_tangle, collapsing_tangle, lapsing_tangle, retrying_tangle, tangle }
 
 // The reasons that are given for each request that went unanswered.
 fn explanations(text: Str) -> List<List<Text>> {
@@ -33,6 +33,13 @@ test "each unanswered request has a reason, with caches" (seed: Int) {
   var rng = random.new(seed)
   for _ in 0..3 {
     expect not explanations(cached_tangle(edit rng, is_troubled: true).text).has([])
+  }
+}
+
+test "each unanswered request has a reason, with retries" (seed: Int) {
+  var rng = random.new(seed)
+  for _ in 0..3 {
+    expect not explanations(retrying_tangle(edit rng).text).has([])
   }
 }
 

@@ -2,7 +2,7 @@ import random
 import ./messages { Request }
 import ./parser
 import ./simulation
-import ./tangles { Tangle, cached_tangle, lapsing_tangle, tangle }
+import ./tangles { Tangle, cached_tangle, lapsing_tangle, retrying_tangle, tangle }
 
 const town = """
   router core east west hill
@@ -261,6 +261,7 @@ fn troubled_tangles(edit rng: random.Rng) -> List<Tangle> {
     tangle(edit rng, is_troubled: true),
     lapsing_tangle(edit rng),
     cached_tangle(edit rng, is_troubled: true),
+    retrying_tangle(edit rng),
   ]
 }
 
@@ -303,8 +304,7 @@ test "whatever fails, the report shows each request's true path, or a reason" (s
 // The lines on combined requests, going only by the messages. A request was combined if a router
 // got it in time, and neither refused it nor sent it on. It joined the last that the router sent.
 fn true_combinations(plan: Scenario, past: History, name: Name) -> List<Text> {
-  asks = Map.of(past.outcomes, outcome => (outcome.tag, outcome.ask))
-  var last_sent = Map<Node, Tag>(), groups = Map<(Node, Tag), List<Node>>()
+  var last_sent = Map<Node, Tag>(), groups = Map<(Node, Tag), List<Outcome>>()
   for id, event in past.events {
     if event.name != name or plan.member(event.node).role is not :router { continue }
     if event.what is :sent(_, :request(request)) { last_sent[event.node] = request.tag }
@@ -318,12 +318,19 @@ fn true_combinations(plan: Scenario, past: History, name: Name) -> List<Text> {
 
     if sent.any(message => message.tags() == [tag]) { continue }
     behind = sent.first_where(message => message is :request(_))?.tags().first()
-    groups.get_or_insert((event.node, behind else last_sent[event.node]), []).push(asks[tag].reader)
+    (joiner, leader) = (past.outcome_of(tag), behind else last_sent[event.node])
+    if joiner == past.outcome_of(leader) { continue }
+    _ = groups.get_or_insert((event.node, leader), []).push_unique(joiner)
   }
 
-  groups.map((key, readers) => {
-    (router, leader) = (plan.label(key.0), asks[key.1])
-    request = "{plan.label(leader.reader)}'s request of {leader.at}"
+  groups.map((key, joiners) => {
+    (router, readers) = (plan.label(key.0), joiners.map(joiner => joiner.ask.reader))
+    first = past.events.first_where(event => {
+      event.what is :sent(_, message) and message.tags() == [key.1]
+    }) else panic("its reader sent it")
+
+    noun = if first.at == past.outcome_of(key.1).ask.at { "request" } else { "retry" }
+    request = "{plan.label(first.node)}'s {noun} of {first.at}"
     "at {router}, {readers.size} joined {request}: {plan.labels(readers)}"
   })
 }

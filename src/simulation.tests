@@ -1,6 +1,9 @@
 import ./cache { CacheNote }
 import ./parser
-import ./tangles { Tangle, cached_tangle, crowded_tangle, lapsing_tangle, severed_tangle, tangle }
+import ./tangles {
+  Tangle, cached_tangle, crowded_tangle, healing_tangle, lapsing_tangle, retrying_tangle,
+  severed_tangle, tangle,
+}
 
 // How each request ended, with repeats counted, and how many requests the publishers heard.
 fn endings(text: Str) -> Text {
@@ -350,6 +353,14 @@ test "whatever fails, only a loop gets a request refused for an item that can be
   }
 }
 
+fn expect_heard_at_most(plan: Scenario, past: History, limit: Int) {
+  for index, member in plan.members {
+    if member.role is not :publisher(_) { continue }
+    heard = past.events.count(event => event.node == Node(index) and event.what is :received(_, _))
+    expect heard <= limit
+  }
+}
+
 // Requests from different routers may miss each other, so the limit isn't 1. The patience is longer
 // than any round trip here, since each timeout would cost another request.
 test "a crowd costs each publisher no more requests than there are routers" (seed: Int) {
@@ -358,11 +369,7 @@ test "a crowd costs each publisher no more requests than there are routers" (see
   plan = parser.parse("{network.text}patience 500ms")
   past = run(plan)
   expect_what_can_be_had(network, past)
-  for index, member in plan.members {
-    if member.role is not :publisher(_) { continue }
-    heard = past.events.count(event => event.node == Node(index) and event.what is :received(_, _))
-    expect heard <= network.routers
-  }
+  expect_heard_at_most(plan, past, network.routers)
 }
 
 // `hopes` are the publishers that the neighbor leads to, apart from those known to lack the item.
@@ -469,12 +476,13 @@ test "whatever fails, answers go to all who are waiting, and to nobody else" (se
 
 // How a request should have ended, going only by what reached its reader in its lifetime.
 fn first_reply(past: History, outcome: Outcome) -> Ending {
-  Outcome { ask, tag, .. } = outcome
+  ask = outcome.ask
   for id, Event { at, node, name, what, .. } in past.events {
     if (node, name) != (ask.reader, ask.name) or not (ask.at <= at < ask.expires) { continue }
     match what {
       :received(_, :answer(_)) => return :answered(id)
-      :received(_, :refusal(refused, refusal)) if refused == tag => return :refused(at, refusal)
+      :received(_, :refusal(tag, refusal)) if past.outcome_of(tag) == outcome =>
+        return :refused(at, refusal)
       else => {}
     }
   }
@@ -590,4 +598,103 @@ test "whatever fails, each router keeps, uses and evicts copies as a plain list 
     past = run(plan)
     for router in 0..network.routers { audit_cache(plan, past, Node(router)) }
   }
+}
+
+// Checks all that the readers sent against when each request's retries were due: from when it was
+// made until its first reply or its expiry, and not at that time.
+fn audit_retries(past: History) {
+  var sent = Map<Tag, List<Duration>>(), tags = Set<Tag>()
+  for Event { at, node, name, what, .. } in past.events {
+    :sent(_, :request(request)) = what else continue
+    Outcome { ask, tag, .. } = past.outcome_of(request.tag)
+    expect (name, request.expires) == (ask.name, ask.expires)
+    expect tags.add(request.tag) == (node == ask.reader)  // Each try has a new tag.
+    if node == ask.reader { sent.get_or_insert(tag, []).push(at) }
+  }
+
+  for outcome in past.outcomes {
+    expect outcome.ending == first_reply(past, outcome)
+    end = match outcome.ending {
+      :answered(arrival) => past.events[arrival].at
+      :refused(at, _) => at
+      :expired => outcome.ask.expires
+    }
+
+    var due: List<Duration> = [outcome.ask.at]
+    while outcome.ask.retry is some(gap) and outcome.ask.at + gap * due.size < end {
+      due.push(outcome.ask.at + gap * due.size)
+    }
+
+    expect sent[outcome.tag] == due and outcome.retries == due.size - 1
+  }
+}
+
+test "whatever fails, a reader retries on time, and only while its request is open" (seed: Int) {
+  var rng = random.new(seed)
+  audit_retries(run(parser.parse(retrying_tangle(edit rng).text)))
+  audit_retries(run(parser.parse(tangle(edit rng, is_troubled: true).text)))
+}
+
+test "with retries, the routers' rules for combining, answers and copies still hold" (seed: Int) {
+  var rng = random.new(seed)
+  network = retrying_tangle(edit rng)
+  plan = parser.parse(network.text)
+  past = run(plan)
+  audit_combining(network.text)
+  audit_answers(past)
+  for router in 0..network.routers { audit_cache(plan, past, Node(router)) }
+}
+
+// Each try goes round a loop for itself. So where routes are set by hand, retries for an item that
+// can't be had may come faster than they're refused.
+fn expect_retried_to_an_end(network: Tangle, past: History) {
+  for index, (router, name) in network.asks {
+    ending = past.outcomes[index].ending
+    expect (ending is :answered(_)) == can_be_had(network, router, name)
+    expect ending is not :expired or network.text.contains("\nroute ")
+  }
+}
+
+test "with retries and no faults, what can be had arrives" (seed: Int) {
+  var rng = random.new(seed)
+  network = tangle(edit rng, is_troubled: false).with_retries(edit rng, least: 1)
+  expect_retried_to_an_end(network, run(parser.parse(network.text)))
+}
+
+test "with retries, and neither faults nor routes set by hand, the rest is refused" (seed: Int) {
+  var rng = random.new(seed)
+  network = tangle(edit rng, is_troubled: false).with_retries(edit rng, least: 1)
+  text = network.text.lines().filter(line => not line.starts_with("route ")).join("\n")
+  expect_what_can_be_had(network, run(parser.parse(text)))
+}
+
+// Each turn round the ring takes 60ms, and some go to the tries of readers who have been refused.
+test "retries that go round a loop hold up other readers' refusals" {
+  circle = "{ring.replace("advertise paper /", "")}\nreader fans at a count 20\nask fans /x"
+  expect endings("{circle} lifetime 1.5s") == "20 looped at a; heard 0"
+  expect endings("{circle} lifetime 1.5s retry 20ms") == "13 looped at a, 7 expired; heard 0"
+}
+
+test "once faults pass, a reader who retries gets what can be had, but for a loop" (seed: Int) {
+  var rng = random.new(seed)
+  network = healing_tangle(edit rng)
+  past = run(parser.parse(network.text))
+  for index, (router, name) in network.asks {
+    is_there = can_be_had(network, router, name)
+    expect match past.outcomes[index].ending {
+      :answered(_) => is_there
+      :refused(_, refusal) => refusal.involves_loop or not is_there
+      :expired => network.text.contains("\nroute ") and not is_there
+    }
+  }
+}
+
+// Retries that cross the answer on its way to the readers find their router idle, and cost a round.
+test "a crowd that retries costs each publisher at most two requests for each router" (seed: Int) {
+  var rng = random.new(seed)
+  network = crowded_tangle(edit rng, group_size: 10).with_retries(edit rng, least: 20)
+  plan = parser.parse("{network.text}patience 500ms")
+  past = run(plan)
+  expect_retried_to_an_end(network, past)
+  expect_heard_at_most(plan, past, 2 * network.routers)
 }

@@ -136,6 +136,37 @@ pub fn cached_tangle(edit rng: random.Rng, is_troubled: Bool) -> Tangle {
   made
 }
 
+// The same network, where each request is retried after `least` ms, or up to 60ms more. Those that
+// had an hour have 10s, since one that gets no reply is retried for all of its lifetime.
+pub fn Tangle.with_retries(self, edit rng: random.Rng, least: Int) -> Tangle {
+  var text = ""
+  for line in @text.lines() {
+    text.add(line.replace("lifetime 1h", "lifetime 10s"))
+    if line.starts_with("ask ") { text.add(" retry {least + rng.below(61)}ms") }
+    text.add("\n")
+  }
+
+  Tangle { ..self, text }
+}
+
+// A network of any kind that has faults, where readers retry.
+pub fn retrying_tangle(edit rng: random.Rng) -> Tangle {
+  made = match rng.below(3) {
+    0 => tangle(edit rng, is_troubled: true)
+    1 => lapsing_tangle(edit rng)
+    else => cached_tangle(edit rng, is_troubled: true)
+  }
+
+  made.with_retries(edit rng, least: 1)
+}
+
+// A network whose faults all pass, and whose readers retry for long after that.
+pub fn healing_tangle(edit rng: random.Rng) -> Tangle {
+  var made = tangle(edit rng, is_troubled: false)
+  for _ in 0..1 + rng.below(8) { made.add_fault(edit rng) }
+  made.with_retries(edit rng, least: 5)
+}
+
 fn linked_routers(edit rng: random.Rng, most: Int) -> Tangle {
   text = "seed {rng.below(1000)}\npatience {1 + rng.below(60)}ms\n"
   var made = Tangle { text, routers: 1 + rng.below(most) }
