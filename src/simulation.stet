@@ -126,6 +126,13 @@ fn Simulation.send(edit self, task: Task, to: Node, message: Message) {
 }
 
 fn Simulation.perform(edit self, task: Task) {
+  // Nothing reopens a request, or changes its expiry.
+  claim every index, was in (old @history).outcomes {
+    @history.outcomes.get(index) is some(outcome)
+      and outcome.ask == was.ask
+      and (was.ending is :expired or outcome.ending is not :expired)
+  }
+
   match task.job {
     :ask(index) => @ask(task, index)
     :retry(index) => @retry(task, index)
@@ -204,6 +211,18 @@ fn Simulation.ask(edit self, task: Task, index: Int) {
 }
 
 fn Simulation.retry(edit self, task: Task, index: Int) {
+  require 0 <= index < @history.outcomes.size
+
+  // A request that has been answered, been refused or expired is never retried, and any other is.
+  claim if (old @history).outcomes[index].is_over(task.at) {
+    identical(self, old self)
+  } else {
+    @history.events.size == (old @history).events.size + 1
+      and @history.events.last()?.what is some(:sent(_, :request(request)))
+      and request.expires == (old @history).outcomes[index].ask.expires
+      and not (old @history).tries.has(request.tag)
+  }
+
   edit outcome = @history.outcomes[index]
   is_open = outcome.ending is :expired and task.at < outcome.ask.expires
   if not is_open { return }
@@ -214,7 +233,7 @@ fn Simulation.retry(edit self, task: Task, index: Int) {
 
 fn Simulation.send_try(edit self, task: Task, index: Int, tag: Tag) {
   :reader(router) = @plan.member(task.node).role else panic("only a reader asks")
-  Ask { expires, retry, .. } = @plan.asks[index]
+  Ask { expires, retry, .. } = @history.outcomes[index].ask
   @send(task, router, :request(Request { tag, expires }))
   if retry is some(gap) {
     @schedule(task.at + gap, task.node, task.name, none, :retry(index))
@@ -224,6 +243,14 @@ fn Simulation.send_try(edit self, task: Task, index: Int, tag: Tag) {
 // An answer settles all of the reader's unexpired requests for the name, and a refusal just the one
 // that it's a try of.
 fn Simulation.tell_reader(edit self, task: Task, arrival: EventId, message: Message) {
+  // An answer, or a refusal of any of its tries, ends a request that the reader has open.
+  claim every index in (old @open_asks).get((task.node, task.name)) else [] {
+    if message is :answer(_)
+        or message is :refusal(tag, _) and (old @history).tries.get(tag)?.outcome == index {
+      @history.outcomes.get(index) is some(outcome) and outcome.is_over(task.at)
+    }
+  }
+
   edit open = @open_asks[(task.node, task.name)]
   open.retain(index => {
     edit outcome = @history.outcomes[index]
