@@ -63,3 +63,24 @@ many_names 1h
 expect_line 'a: hits 10,000, misses 100,001, evictions 90,001'
 many_names 10s
 expect_line 'a: hits 10,000, misses 100,001, evictions 1'
+
+retrying() {
+  printf '%s\n' 'router a b' "publisher paper takes $1" 'link a b 5ms' 'link b paper 5ms' \
+    'advertise paper /news' 'item paper /news/today Rain' "$2" | "$PROGRAM" > out
+}
+
+# 100,000 readers who retry cost a slow publisher just one request for each timeout.
+retrying 3s 'reader fans at a count 100000
+ask fans /news/today retry 700ms'
+expect_line '100,000 requests, 100,000 answered, 400,000 retries; paper heard 7'
+
+# With 5% loss on each link, a quarter of lone readers go unanswered, unless they retry.
+lone='reader lone at a count 1000
+lose lone a 5%
+lose a b 5%
+lose b paper 5%
+ask lone /news/today every 5s'
+retrying 0s "$lone"
+expect_line '1,000 requests, 730 answered;'
+retrying 0s "$lone retry 600ms"
+expect_line '1,000 requests, 1,000 answered, 370 retries;'
