@@ -71,8 +71,9 @@
   or refuse it because of a refusal that still holds.
 - The report counts a request once, however many tries it took. What publishers heard, and the
   caches' hits and misses, count every try.
-- Under Combined, a request is counted once for each try of another request that it joined. It isn't
-  listed for waiting behind a try of its own, though that's given as a reason if it expires.
+- Under Combined, a request that was retried is counted once for each try of another request that it
+  joined. It isn't listed for waiting behind a try of its own, though that's given as a reason if it
+  expires.
 - An expired request has the reasons of all its tries, each once, in the order that they arose. A
   refused one has just the refusal that ended it.
 

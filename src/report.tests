@@ -320,7 +320,8 @@ fn true_combinations(plan: Scenario, past: History, name: Name) -> List<Text> {
     behind = sent.first_where(message => message is :request(_))?.tags().first()
     (joiner, leader) = (past.outcome_of(tag), behind else last_sent[event.node])
     if joiner == past.outcome_of(leader) { continue }
-    _ = groups.get_or_insert((event.node, leader), []).push_unique(joiner)
+    edit joiners = groups.get_or_insert((event.node, leader), [])
+    if joiner.retries == 0 or not joiners.has(joiner) { joiners.push(joiner) }
   }
 
   groups.map((key, joiners) => {
@@ -804,6 +805,30 @@ test "a request is combined once, however many of its tries joined, and never wi
         at east, 199 joined fans[2]'s request of 0s: fans[1,3-200]
 
     """
+}
+
+// Core forgets both tags, and after the timeouts they come to it again by other ways.
+test "without retries, a request that joins again after a crash is counted again" {
+  text = report_on("""
+    router core east west north south
+    link east core 1ms
+    link west core 2ms
+    link east north 5ms
+    link north core 4ms
+    link west south 5ms
+    link south core 5ms
+    publisher paper takes 30ms
+    link paper core 1ms
+    advertise paper /
+    item paper /x
+    reader ann at east
+    reader bo at west
+    crash core from 10ms until 20ms
+    ask ann /x
+    ask bo /x
+    """)
+
+  expect text.ends_with("  Combined\n    at core, 2 joined ann's request of 0s: bo\n")
 }
 
 test "retries that waited behind their request's own tries give that as a reason" {
