@@ -9,6 +9,9 @@
   a lone reader's retry can be held for a `patience`, and may expire there. Rule 4 could instead
   let through just the retry of the request that's out, but then a publisher's load would be set
   by the readers' `retry` time.
+- Should routers know which tries are of one request? They don't, so each try goes round a loop for
+  itself. Where routes that are set by hand loop, and the item can't be had, retries can come faster
+  than they're refused. Requests then expire that would have been refused without `retry`.
 
 ## Rules that must always hold
 1. An answer goes only to neighbors with an unexpired request for it, and each of them gets one.
@@ -62,8 +65,8 @@
 ### Retries
 - A request with `retry TIME` is tried again whenever it's still open TIME after its last try, with
   the same name and expiry and a new tag. Each reader of a group times its own.
-- An answer, or a refusal of any of its tries, ends a request. Routers aren't told of a refusal's
-  ending it, so its other tries go on waiting there.
+- An answer, or a refusal of any of its tries, ends a request. After a refusal, its other tries
+  still wait at the routers, and have their turns.
 - A retry comes after all else that's due at the same time, so a reply that arrives just then
   prevents it.
 - A router treats a retry as any new request. It sends it on at once if it has no request out for

@@ -35,7 +35,8 @@ can't be written. The same scenario always gives the same output.
 A million readers who share an answer take several seconds and 2.4 GB. Time grows with the square of
 the requests where each needs its own turn or its own refusal to one reader: 20,000 that go round a
 loop one by one take several seconds too. So do 400 publishers that all refuse one name, and
-100,000 names through a cache of 10,000.
+100,000 names through a cache of 10,000. Each retry costs about as much as another request, and
+24,000 of them that wait at one router, over four hours, take several seconds.
 
 ## Scenarios
 
@@ -53,7 +54,7 @@ using it. A time is written as `250us`, `10ms` or `1.5s`.
 | `route ROUTER /PREFIX NEIGHBOR` | Sets a route by hand, ahead of those advertised for that prefix. Use it to make a loop. |
 | `cache NUMBER ROUTER...` | Lets each router hold that many copies of answers, from 1 up, one for each name. Other routers keep none. |
 | `fresh PUBLISHER /PREFIX TIME` | How long its answers under that prefix stay fresh, from when it sends them. The longest prefix decides (0s). |
-| `ask READER /NAME [at TIME] [every TIME] [lifetime TIME]` | Makes a request (at 0s) that expires after its lifetime (4s). In a group, each reader asks, `every` apart (0s). |
+| `ask READER /NAME [at TIME] [every TIME] [lifetime TIME] [retry TIME]` | Makes a request (at 0s) that expires after its lifetime (4s). In a group, each reader asks, `every` apart (0s). With `retry`, which can't be 0s, it's tried again that long after each try, while it's open. |
 | `patience TIME` | How long a router waits before it tries another direction (500ms). |
 | `seed NUMBER` | Decides the tags, and what lossy links drop (1). |
 | `crash NODE` | A router or a publisher forgets its requests, and receives nothing. |
@@ -73,7 +74,25 @@ request expires before it can try another direction.
 **Tags have a limit: they can't tell a loop from a second way to the same router.** A router refuses
 any tag that it has seen, even if it has a copy of the answer. So if a link is cut after a lone
 request has crossed it, and the way round meets the first way further on, the request is refused
-there and expires. Another request has another tag, and gets through.
+there and expires. Another request has another tag, and gets through. So does a retry.
+
+## Retries
+
+A reader with `retry` sends its request again, with a new tag, until it's answered, refused or
+expired. With 5% loss on each of three links, 730 of 1,000 lone readers are answered, and with
+`retry 600ms` all of them are. The report counts a request once, and the retries apart:
+
+    /news/today: 3 requests, 3 answered, 6 retries; paper heard 3
+
+**A retry doesn't hurry a router.** One that has a request out for the name holds the retry until
+that's refused or times out, and then gives one waiting try a turn. So a crowd's retries don't swamp
+a publisher: the one above that takes 3s still hears 7 requests. But a `retry` shorter than
+`patience` helps sooner only if the router isn't waiting, as when the loss was on the reader's own
+link. Prefer a longer one, since each try also takes its own turn round a loop, which holds up other
+readers' refusals.
+
+`--trace` shows a retry as `retry #47364cea of #0fc710c5`, with its own tag and then the first
+try's. NOTES.md has the exact rules.
 
 ## Caches
 
@@ -134,13 +153,18 @@ These are proved for one router, for each name, whatever it's sent and whenever:
 It's also proved that a name's `fresh` time is that of its longest prefix of whole parts, or else
 0s.
 
+For readers, it's proved that an answer, or a refusal of any of its tries, ends a request that the
+reader has open, and that nothing reopens one. When a retry falls due, nothing is sent if the
+request has been answered, been refused or expired. Otherwise it's sent with a new tag and the same
+expiry. When retries fall due, and the reader's list of its open requests, are only tested.
+
 The proofs cover calls that return, so they don't rule out a panic. Overflows, indexes and the
 simulation's own assumptions are checked at run time, wherever the compiler can't show them safe.
 
 Within a router, these are only tested: which waiting request has the next turn, that a silent
 neighbor is passed over, the order of routes with equally long prefixes, which tags an answer lists,
 which reason a refusal gives, that it mentions a loop only if it met one, which copy is evicted, and
-what counts as a hit or a miss. So is all that's outside a router: reading scenarios, spreading
+what counts as a hit or a miss. So is all else that's outside a router: reading scenarios, spreading
 routes, carrying messages, ringing alarms, faults, the readers, the publishers and the report. On
 generated networks with rings and bad routes, the tests check that:
 
@@ -168,6 +192,17 @@ and also that:
   same time
 - each router keeps, uses and evicts copies just as a plain list in order of use would
 
+With retries, they check again that items arrive when nothing is broken, and that every other
+request is refused if no route is set by hand. With faults too, they check answers, combining,
+copies, and the report's paths and combined requests as above, and that each unanswered request has
+a reason. They also check that:
+
+- a reader retries just when that's due, and never once a reply has come or its time is up
+- once the faults have passed, an item that can be had arrives, unless a loop gets a try refused
+- when groups of 10 readers ask at once and retry, with no faults and a patience longer than a round
+  trip, no publisher hears more than twice as many requests as there are routers
+
 On generated single routers, they check that a stream of brief requests finds the way that works.
 
-test/run.sh runs the built program with up to 100,000 readers, and with 100,000 names.
+test/run.sh runs the built program with up to 100,000 readers, with and without retries, and with
+100,000 names.
