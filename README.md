@@ -124,28 +124,32 @@ These are proved for one router, for each name, whatever it's sent and whenever:
   with an unexpired request for it, and each of them gets it once.
 - A new, unexpired request is answered once from a fresh copy, if there is one, and goes no further.
   No other request is answered from a copy.
-- If there's none, it's refused, sent on, or noted as combined with the one that's out. It then
-  waits until it's answered, refused or expired.
+- With no fresh copy, a new, unexpired request is refused, sent on, or combined with the request
+  that's out, which is the one that the router last sent on and is still waiting for. It waits until
+  it's answered, refused or expired, or the router crashes.
 - A router with a cache keeps just the answers that arrive fresh while an unexpired request is
   waiting. A copy is never altered or filed under another name, and a crash leaves none.
-- A cache never holds more copies than its number. Keeping a copy costs it at most one other fresh
-  one, and only if it's full of fresh ones.
-- A name is read as all that's between its slashes, and its directions are exactly the routes whose
-  prefix is whole parts of it. One is tried only when every longer match has been tried or has
-  refused, leads to a publisher that has refused, or is where the request came from. The trying may
-  have been done by earlier requests, if they met a whole `patience` of silence, and the router
-  hasn't been found idle since.
-- A tag is remembered only if it has arrived. A request whose tag is still remembered is refused,
-  and changes nothing. As that refusal travels back, it ends no other request's wait. It may also
-  bring news that a publisher lacks the item, which ends only the waits that have no other way.
+- A cache never holds more copies than its number. To make room for a copy, it drops at most one
+  fresh one, and only if it's full of fresh ones. That a router loses no fresh copy in any other
+  way, short of a crash, is only tested.
+- A name is split at its slashes. Its directions are exactly the routes whose prefix matches whole
+  parts of it.
+- The longest match comes first. A request skips a longer one only if it came from there, has tried
+  it, or that neighbor or its publisher has refused. It may also skip one that has left earlier
+  requests unanswered for a whole `patience`, unless a request has found the router idle since.
+- A router remembers just the tags that have reached it, each until its request expires. A request
+  whose tag it remembers is refused as a loop, and nobody's wait there changes. As that refusal
+  travels back, it ends no other request's wait, unless it also brings news that a publisher lacks
+  the item, and that was the wait's last way.
 - Any other request is refused only when every way onward has refused, or leads to a publisher that
   has. When a refusal or news of one closes its last way, it's refused at once.
 - While a request is out, no other is sent until an answer, a refusal or a timeout. News that its
   publisher lacks the item counts as a refusal, whoever brings it.
 - When the request that's out is refused or times out, another is sent, unless no waiting request
-  has a direction left. Each sets an alarm for its timeout.
+  has a direction left. Each request that's sent on sets an alarm for its timeout.
 - A request is never sent back where it came from, twice to one neighbor, or to a neighbor whose
-  refusal still holds. One that involved no loop holds until the request that it refused expires.
+  refusal still holds. A refusal that involved no loop holds until the request that it refused
+  expires.
 - What's said about one name changes nothing for another, apart from the cache that they share. A
   name's requests are forgotten only when they have all expired, or in a crash, which reports each
   one that was waiting.
@@ -153,10 +157,15 @@ These are proved for one router, for each name, whatever it's sent and whenever:
 It's also proved that a name's `fresh` time is that of its longest prefix of whole parts, or else
 0s.
 
-For readers, it's proved that an answer, or a refusal of any of its tries, ends a request that the
-reader has open, and that nothing reopens one. When a retry falls due, nothing is sent if the
-request has been answered, been refused or expired. Otherwise it's sent with a new tag and the same
-expiry. When retries fall due, and the reader's list of its open requests, are only tested.
+These are proved for readers:
+
+- An answer, or a refusal of any of its tries, ends a reader's open request. Nothing reopens it.
+- When a retry is due, none is sent if the request has been answered, been refused or expired.
+  Otherwise one is sent, with a new tag and the same expiry.
+
+Both rest on bookkeeping that's only tested: which requests a reader has open, which request each
+try belongs to, and when a retry is due. It's also only tested that nothing else ends a request
+early, such as the refusal of another one.
 
 The proofs cover calls that return, so they don't rule out a panic. Overflows, indexes and the
 simulation's own assumptions are checked at run time, wherever the compiler can't show them safe.
@@ -164,9 +173,12 @@ simulation's own assumptions are checked at run time, wherever the compiler can'
 Within a router, these are only tested: which waiting request has the next turn, that a silent
 neighbor is passed over, the order of routes with equally long prefixes, which tags an answer lists,
 which reason a refusal gives, that it mentions a loop only if it met one, which copy is evicted, and
-what counts as a hit or a miss. So is all else that's outside a router: reading scenarios, spreading
-routes, carrying messages, ringing alarms, faults, the readers, the publishers and the report. On
-generated networks with rings and bad routes, the tests check that:
+what counts as a hit or a miss. So is the rest of the program: reading scenarios, spreading routes,
+carrying messages, ringing alarms, faults, all else that readers and publishers do, and the report.
+Nothing is proved about a whole network, such as that an item arrives, or that its publisher hears
+only a few requests.
+
+On generated networks with rings and bad routes, the tests check that:
 
 - with no faults and enough time, every item that's advertised and connected arrives, and every
   other request is refused
@@ -198,7 +210,8 @@ copies, and the report's paths and combined requests as above, and that each una
 a reason. They also check that:
 
 - a reader retries just when that's due, and never once a reply has come or its time is up
-- once the faults have passed, an item that can be had arrives, unless a loop gets a try refused
+- once the faults have passed, an item that can be had arrives, given enough time, unless a loop
+  gets a try refused
 - when groups of 10 readers ask at once and retry, with no faults and a patience longer than a round
   trip, no publisher hears more than twice as many requests as there are routers
 
