@@ -1,5 +1,7 @@
+import random
 import ./fields
 import ./parser
+import ./tangles { mesh }
 
 // Where a router would look for a name, in order.
 fn directions(text: Str, router: Str, name: Str) -> Text {
@@ -51,4 +53,42 @@ test "a route says which publisher it leads to" {
   from_leaf = routes_for(plan)[4].directions(fields.name("/news"))
   expect from_leaf.filter_map(direction => plan.label(try direction.publisher))
     == ["mirror", "paper"]
+}
+
+// Each link in both directions, where it leads to a router.
+fn hops(plan: Scenario) -> List<(Node, Node, Duration)> {
+  plan.links
+    .map(((a, b), link) => [(a, b, link.delay), (b, a, link.delay)])
+    .flat_map(both => both.filter(hop => plan.member(hop.1).role is :router))
+}
+
+// The publisher, and the routers that could still get to it if one router were taken away.
+fn connected_without(plan: Scenario, publisher: Node, router: Node) -> Set<Node> {
+  ways = hops(plan)
+  var connected = Set.of([publisher])
+  for _ in plan.members {
+    for (from, to, _) in ways {
+      if connected.has(from) and to != router { _ = connected.add(to) }
+    }
+  }
+
+  connected
+}
+
+test "a router has a route through just those neighbors that have a way without it" (seed: Int) {
+  var rng = random.new(seed)
+  plan = parser.parse(mesh(edit rng, routers: 1 + rng.below(9), publishers: 1 + rng.below(3)))
+  for index, routes in routes_for(plan) {
+    var expected = Set<(Node, Node?)>()
+    for publisher, member in plan.members {
+      if member.role is not :publisher(_) { continue }
+      connected = connected_without(plan, Node(publisher), Node(index))
+      for (from, to, _) in hops(plan) {
+        if to == Node(index) and connected.has(from) { _ = expected.add((from, Node(publisher))) }
+      }
+    }
+
+    found = routes.directions(fields.name("/x")).map(way => (way.neighbor, way.publisher))
+    expect Set.of(found) == expected and found.size == expected.size
+  }
 }

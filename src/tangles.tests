@@ -167,6 +167,34 @@ pub fn healing_tangle(edit rng: random.Rng) -> Tangle {
   made.with_retries(edit rng, least: 5)
 }
 
+// The text of a network with no faults or readers, whose nodes are declared in any order. Many ways
+// have equal delays, or none. Each publisher has /x, and may be linked to several routers.
+pub fn mesh(edit rng: random.Rng, routers: Int, publishers: Int) -> Text {
+  var nodes = List.filled_by(routers, router => "router r{router}\n")
+    + List.filled_by(publishers, publisher => "publisher p{publisher}\n")
+  rng.shuffle(edit nodes)
+
+  var text = nodes.join("")
+  (density, delays) = (0.2 + rng.float() / 2.0, 1 + rng.below(4))
+  for router in 0..routers {
+    for other in 0..router {
+      if rng.chance(density) { text.add("link r{router} r{other} {rng.below(delays)}ms\n") }
+    }
+  }
+
+  for publisher in 0..publishers {
+    text.add("advertise p{publisher} /\nitem p{publisher} /x\n")
+    home = rng.below(routers)
+    for router in 0..routers {
+      if router == home or rng.chance(0.1) {
+        text.add("link p{publisher} r{router} {rng.below(6)}ms\n")
+      }
+    }
+  }
+
+  text
+}
+
 fn linked_routers(edit rng: random.Rng, most: Int) -> Tangle {
   text = "seed {rng.below(1000)}\npatience {1 + rng.below(60)}ms\n"
   var made = Tangle { text, routers: 1 + rng.below(most) }
