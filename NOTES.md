@@ -28,6 +28,8 @@
 9. Without a `cache` line, nothing about copies or freshness shows in the output, even in a trace.
 10. A reader never retries a request that has been answered, been refused or expired.
 11. Without `retry`, nothing about retries shows in the output, even in a trace.
+12. A router never follows an advertised route that can only lead back through itself, and never
+    lacks one that leads to the publisher another way.
 
 ## Other rules
 - The nodes share a clock, so a request expires everywhere at once, and an answer goes stale so too.

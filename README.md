@@ -71,6 +71,10 @@ If it's shorter than an answer takes, routers keep asking again: with 300 reader
 the usual 500ms, a publisher that takes 3s hears 7 requests. If it's as long as the lifetime, a
 request expires before it can try another direction.
 
+**Where a way round is broken too, recovery may take a `patience` for each neighbor.** A router has
+an advertised route through every neighbor that can reach the publisher without it, and through no
+other. Faults don't change routes, so it may try all of those before it asks the first again.
+
 **Tags have a limit: they can't tell a loop from a second way to the same router.** A router refuses
 any tag that it has seen, even if it has a copy of the answer. So if a link is cut after a lone
 request has crossed it, and the way round meets the first way further on, the request is refused
@@ -214,6 +218,9 @@ a reason. They also check that:
   gets a try refused
 - when groups of 10 readers ask at once and retry, with no faults and a patience longer than a round
   trip, no publisher hears more than twice as many requests as there are routers
+
+On generated meshes, they check that a router has a route through just those neighbors that could
+reach the publisher without it.
 
 On generated single routers, they check that a stream of brief requests finds the way that works.
 

@@ -1,8 +1,10 @@
 // Spreads the publishers' prefixes through the network, before any request is made.
 //
 // A router tells each neighbor its best delay to a publisher, leaving out what it learned from that
-// neighbor. So every router learns every direction that leads to a publisher without doubling
-// back, including the long ways round that it will need when the short one fails.
+// neighbor. So every router learns every direction that leads to a publisher, including the long
+// ways round that it will need when the short one fails. It keeps those that needn't lead back
+// through itself.
+import graph
 import ./messages { Node }
 import ./names { Name }
 import ./routes { Route, Routes }
@@ -22,7 +24,8 @@ pub fn routes_for(plan: Scenario) -> List<Routes> {
 
   neighbors = router_neighbors(plan)
   for prefix, publishers in advertisers(plan) {
-    var offers = publishers.flat_map(publisher => spread(neighbors, publisher))
+    var offers =
+      publishers.flat_map(publisher => real_ways(publisher, spread(neighbors, publisher)))
     offers.sort_with(is_better)
     for Offer { from, to, publisher, .. } in offers {
       tables[Int(to)].add(prefix, Route { neighbor: from, publisher })
@@ -77,4 +80,24 @@ fn spread(neighbors: Neighbors, publisher: Node) -> List<Offer> {
   }
 
   made
+}
+
+// Leaves out each offer from a neighbor whose every way to the publisher is through the router that
+// hears it, as when a router's own offer has gone round a ring and come back.
+fn real_ways(publisher: Node, offers: [Offer]) -> List<Offer> {
+  // Only the nodes that the offers reach are numbered, since there may be a million readers.
+  var nodes = Map.of_pairs([(publisher, ())])
+  edges = offers.map(offer => {
+    (nodes.position_or_insert(offer.from, ()), nodes.position_or_insert(offer.to, ()))
+  })
+
+  network = graph.Graph.from_edges(nodes.size, edges) else panic("the network is too large")
+  dominators = network.dominators(0)
+
+  var kept = List<Offer>()
+  for index, (from, to) in edges {
+    if not dominators.dominates(to, from) { kept.push(offers[index]) }
+  }
+
+  kept
 }

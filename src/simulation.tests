@@ -54,7 +54,7 @@ test "a ring doesn't send a crowd looking for other ways to publishers that have
 
   // Each side hears from its own publisher first, and then asks the other side.
   mirror = "publisher mirror takes 30ms\nlink mirror west 1ms\nadvertise mirror /news"
-  expect endings("{crowd}\n{mirror}") == "200 no_item at paper, 100 no_item at mirror; heard 2"
+  expect endings("{crowd}\n{mirror}") == "300 no_item at paper; heard 2"
 }
 
 // Nothing is broken, and no route is set by hand. But each publisher is on a ring, so a request
@@ -202,6 +202,16 @@ test "a stream of brief requests finds the way round a cut link" {
 test "one lost message doesn't lose a whole crowd's answer" {
   expect endings("{town}\nask fans /news/today\ncut core paper until 100ms")
     == "200 answered at 562ms; heard 1"
+}
+
+test "where the real ways round are broken too, each costs a patience" {
+  neighbors = each(0..4)
+  var text = "{town}\nask fans /news/today\ncut core paper until 100ms\n"
+  for at in 0..neighbors {
+    text.add("router r{at}\nlink r{at} core 1ms\nlink r{at} paper 9ms\ncut r{at} paper\n")
+  }
+
+  expect endings(text) == "200 answered at {562ms + 500ms * neighbors}; heard 1"
 }
 
 test "the seed decides what a lossy link drops" {
