@@ -918,3 +918,56 @@ test "a hub still takes a real way round, through its ring" {
 
     """
 }
+
+test "a ring of links of 0s doesn't keep requests from the publisher" {
+  text = report_on("""
+    router c b a
+    link a b 0s
+    link b c 0s
+    link c a 0s
+    publisher paper
+    link paper a 5ms
+    advertise paper /
+    item paper /x X
+    reader ann at a
+    reader bo at b
+    reader cy at c
+    ask ann /x lifetime 1s
+    ask bo /x lifetime 1s
+    ask cy /x lifetime 1s
+    """)
+
+  expect text == """
+    /x: 3 requests, 3 answered; paper heard 1
+      Return paths
+        paper sent "X" at 6ms → a
+        ├→ ann at 12ms
+        ├→ b → bo at 12ms
+        └→ c → cy at 12ms
+      Combined
+        at a, 2 joined ann's request of 0s: bo, cy
+
+    """
+}
+
+test "of two routes with equal delays, the one with fewer links is first" {
+  text = report_on("""
+    router a b c
+    publisher paper
+    link a b 5ms
+    link b c 5ms
+    link a c 10ms
+    link c paper 5ms
+    advertise paper /
+    item paper /x X
+    reader ann at a
+    ask ann /x
+    """)
+
+  expect text == """
+    /x: 1 request, 1 answered; paper heard 1
+      Return paths
+        paper sent "X" at 16ms → c → a → ann at 32ms
+
+    """
+}
