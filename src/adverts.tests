@@ -92,3 +92,37 @@ test "a router has a route through just those neighbors that have a way without 
     expect Set.of(found) == expected and found.size == expected.size
   }
 }
+
+// The delay and the number of links that each neighbor would offer each router for a publisher: its
+// best, leaving out what it learned from that router.
+fn offered(plan: Scenario, publisher: Node) -> Map<(Node, Node), (Duration, Int)> {
+  ways = hops(plan)
+  var costs = Map<(Node, Node), (Duration, Int)>(), is_settled = false
+  while not is_settled {
+    is_settled = true
+    for (from, to, delay) in ways {
+      heard =
+        costs.filter_map((hop, cost) => if hop.1 == from and hop.0 != to { cost } else { none })
+      best = (if from == publisher { (0s, 0) } else { heard.min() }) else continue
+      cost = (best.0 + delay, best.1 + 1)
+      if costs.put((from, to), cost) != cost { is_settled = false }
+    }
+  }
+
+  costs
+}
+
+test "routes are in order of delay, then of links, and then as declared" (seed: Int) {
+  var rng = random.new(seed)
+  plan = parser.parse(mesh(edit rng, routers: 1 + rng.below(7), publishers: 1 + rng.below(3)))
+  var costs = Map<Node, Map<(Node, Node), (Duration, Int)>>()
+  for index, routes in routes_for(plan) {
+    ranks = routes.directions(fields.name("/x")).map(way => {
+      publisher = way.publisher else panic("no route is set by hand")
+      offers = costs.get_or_insert_by(publisher, () => offered(plan, publisher))
+      (offers[(way.neighbor, Node(index))], Int(way.neighbor), Int(publisher))
+    })
+
+    expect ranks.is_sorted()
+  }
+}

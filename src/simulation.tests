@@ -1,7 +1,7 @@
 import ./cache { CacheNote }
 import ./parser
 import ./tangles {
-  Tangle, cached_tangle, crowded_tangle, healing_tangle, lapsing_tangle, retrying_tangle,
+  Tangle, cached_tangle, crowded_tangle, healing_tangle, lapsing_tangle, mesh, retrying_tangle,
   severed_tangle, tangle,
 }
 
@@ -316,6 +316,45 @@ test "with no faults, what can be had arrives, and the rest is refused" (seed: I
   for _ in 0..5 {
     network = tangle(edit rng, is_troubled: false)
     expect_what_can_be_had(network, run(parser.parse(network.text)))
+  }
+}
+
+// The least delay from each node to a publisher, if it's connected to one.
+fn distances(plan: Scenario) -> Map<Node, Duration> {
+  var found = Map<Node, Duration>()
+  for index, member in plan.members {
+    if member.role is :publisher(_) { found[Node(index)] = 0s }
+  }
+
+  for _ in plan.members {
+    for (a, b), link in plan.links {
+      for (from, to) in [(a, b), (b, a)] {
+        delay = (found.get(from) else continue) + link.delay
+        found[to] = min(found.get(to) else delay, delay)
+      }
+    }
+  }
+
+  found
+}
+
+// It may be less, for a reader who joins a nearer one's request.
+test "with nothing broken, nobody waits over a round trip to the nearest publisher" (seed: Int) {
+  var rng = random.new(seed)
+  routers = 1 + rng.below(8)
+  var text = mesh(edit rng, routers, publishers: 1 + rng.below(2))
+  for router in 0..routers {
+    text.add("reader u{router} at r{router}\nask u{router} /x\n")
+  }
+
+  plan = parser.parse(text)
+  (past, delays) = (run(plan), distances(plan))
+  for Outcome { ask, ending, .. } in past.outcomes {
+    if delays.get(ask.reader) is some(delay) {
+      expect ending is :answered(arrival) and past.events[arrival].at <= delay * 2
+    } else {
+      expect ending is :refused(_, _)
+    }
   }
 }
 
