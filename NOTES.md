@@ -37,6 +37,10 @@
 - A request has expired at its expiry time, so an answer that arrives just then is too late.
 - Advertisements have spread before the run begins, and faults don't change routes.
 - Among routes with equally long prefixes, the one with the least delay to its publisher is first.
+  Ties go to the one with fewer links, and then to the neighbor that was declared first.
+- A route's delay and links are those of its neighbor's best way that doesn't go straight back to
+  the router. That way may pass the router further on, so a real way round can be longer than its
+  place in the order suggests.
 - A request is never sent back to the neighbor that it came from, or twice to the same one.
 - A crowd isn't told of a loop all at once. Each request goes round for itself, in turn, so where
   routes only ever loop, much of a large crowd expires first.

@@ -219,8 +219,11 @@ a reason. They also check that:
 - when groups of 10 readers ask at once and retry, with no faults and a patience longer than a round
   trip, no publisher hears more than twice as many requests as there are routers
 
-On generated meshes, they check that a router has a route through just those neighbors that could
-reach the publisher without it.
+On generated meshes with ties and links of 0s, declared in any order, they check that:
+
+- a router has a route through just those neighbors that could reach the publisher without it
+- its routes are in order of delay, and then of links
+- with nothing broken, no reader waits longer than a round trip to the nearest publisher
 
 On generated single routers, they check that a stream of brief requests finds the way that works.
 

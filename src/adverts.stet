@@ -10,7 +10,8 @@ import ./names { Name }
 import ./routes { Route, Routes }
 import ./scenario { Scenario }
 
-data Offer { delay: Duration, from: Node, to: Node, publisher: Node }
+// `delay` and `links` measure the whole way from `to` to the publisher.
+data Offer { delay: Duration, links: Int, from: Node, to: Node, publisher: Node }
 
 // For each node, the routers that it's linked to, and those links' delays.
 type Neighbors = List<List<(Node, Duration)>>
@@ -55,14 +56,17 @@ fn advertisers(plan: Scenario) -> Map<Name, List<Node>> {
   found
 }
 
-fn is_better(a: Offer, b: Offer) -> Bool { (a.delay, Int(a.from)) < (b.delay, Int(b.from)) }
+// Counting links makes each step take a request nearer to a publisher, even over links of 0s.
+fn is_better(a: Offer, b: Offer) -> Bool {
+  (a.delay, a.links, Int(a.from)) < (b.delay, b.links, Int(b.from))
+}
 
 // Every offer of a way to one publisher. This is Dijkstra's algorithm, except that a router also
 // passes its second-best offer to the neighbor that made its best.
 fn spread(neighbors: Neighbors, publisher: Node) -> List<Offer> {
   var queue = Heap<Offer>(), made = List<Offer>(), heard_from = Map<Node, List<Node>>()
   for (to, delay) in neighbors[Int(publisher)] {
-    queue.push(Offer { delay, from: publisher, to, publisher }, is_better)
+    queue.push(Offer { delay, links: 1, from: publisher, to, publisher }, is_better)
   }
 
   while queue.pop(is_better) is some(offer) {
@@ -73,9 +77,11 @@ fn spread(neighbors: Neighbors, publisher: Node) -> List<Offer> {
 
     for (to, delay) in neighbors[Int(offer.to)] {
       is_news = if sources.size == 1 { to != sources[0] } else { to == sources[0] }
-      if is_news {
-        queue.push(Offer { delay: offer.delay + delay, from: offer.to, to, publisher }, is_better)
-      }
+      if not is_news { continue }
+
+      links = offer.links + 1
+      onward = Offer { delay: offer.delay + delay, links, from: offer.to, to, publisher }
+      queue.push(onward, is_better)
     }
   }
 
