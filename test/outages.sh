@@ -1,0 +1,58 @@
+#!/bin/bash
+# Times the built program, $PROGRAM, on readers who retry through long outages.
+set -e
+
+# Runs the scenario on standard input, and prints how many milliseconds of processor time it took.
+cost() {
+  local TIMEFORMAT='%3U %3S'
+  { time "$PROGRAM" > out; } 2>&1 | awk '{ printf "%d", ($1 + $2) * 1000 }'
+}
+
+expect_line() {
+  grep -qF -- "$1" out || { echo "expected '$1', but got:"; head -c 2000 out; exit 1; }
+}
+
+# Readers ask once a second through an outage, in separate requests and then by retrying. Retrying
+# may take a few times as long, and a quarter of a second more is allowed for noise.
+compare() {
+  local title=$1 readers=$2 seconds=$3 network=$4 group='' separate retried
+  separate=$(cost <<END
+$network
+reader ann at a count $((readers * seconds + 1))
+ask ann /x every $((1000000 / readers))us
+END
+  )
+  expect_line " requests, "
+
+  [ "$readers" = 1 ] || group="count $readers"
+  retried=$(cost <<END
+$network
+reader ann at a $group
+ask ann /x retry 1s lifetime $((seconds + 3600))s
+END
+  )
+  expect_line " retries; "
+
+  echo "$title: ${retried}ms, against ${separate}ms"
+  [ "$retried" -le $((4 * separate + 250)) ] || { echo '  too slow'; status=1; }
+}
+
+paper='router a
+publisher paper
+link a paper 5ms
+advertise paper /
+item paper /x X'
+
+compare 'one reader' 1 86400 "$paper
+crash paper until 24h"
+diff out - <<END
+/x: 1 request, 1 answered, 86,400 retries; paper heard 1
+  Return paths
+    paper sent "X" at 86400.006s → a → ann at 86400.012s
+END
+
+compare 'a crowd' 300 1800 "$paper
+crash paper until 30m"
+expect_line '300 requests, 300 answered, 540,000 retries; paper heard 1'
+
+exit "${status:-0}"
