@@ -55,4 +55,25 @@ compare 'a crowd' 300 1800 "$paper
 crash paper until 30m"
 expect_line '300 requests, 300 answered, 540,000 retries; paper heard 1'
 
+# A try may be kept waiting in many ways. Each network is tried with each end to the outage.
+declare -A networks=(
+  ['alone']=''
+  ['slow turns']='patience 3s'
+  ['a cache']=$'cache 1 a\nfresh paper / 1s'
+  ['a refusal']=$'publisher empty\nlink empty a 1ms\nadvertise empty /x'
+  ['a loop']=$'router b c\nlink a b 1ms\nlink b c 1ms\nlink c a 1ms
+    route a /x b\nroute b /x c\nroute c /x a'
+  ['a second way']=$'router b\nlink a b 1ms\nlink b paper 9ms'
+  ['a second publisher']=$'router b\nlink a b 1ms\npublisher empty\nlink empty b 1ms
+    advertise empty /x\ncrash empty until 11h'
+)
+
+for title in "${!networks[@]}"; do
+  for end in 'until 12h' ''; do
+    compare "$title, ${end:-for good}" 1 43200 "$paper
+${networks[$title]}
+crash paper $end"
+  done
+done
+
 exit "${status:-0}"
