@@ -54,7 +54,8 @@
   if no request outlives `patience`, a router that's fed one at a time never leaves a dead
   direction.
 - When one request has tried every direction, the waiting one with the most time left has a turn.
-  So a slow publisher hears a request from each neighbor about once per `patience`.
+  So a slow publisher hears a request from each neighbor about once per `patience`. Of the tries
+  that expire together, the first to have reached the router has the next turn.
 - A refusal that involved no loop holds for everyone, until the request that it refused expires.
   A later refusal never cuts that short. News that a publisher lacks the item lasts as long, unless
   every request that the router has seen for the name expires first. It holds for everyone even if

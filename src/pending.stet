@@ -3,6 +3,7 @@
 import ./cache { Cached }
 import ./messages { Answer, Lack, Message, Node, Refusal, Request, Tag }
 import ./routes { Direction, is_longest_first }
+import ./turns { Turn, Turns }
 
 pub type Input = message(from: Node, Message) | alarm(Alarm)
 
@@ -19,6 +20,7 @@ pub type Action =
 data Wait {
   neighbor: Node,
   expires: Duration,
+  arrival: Int,
   asked: List<Node> = [],  // Where this tag has been sent.
   refusals: Map<Node, Refusal> = Map(),
 }
@@ -42,11 +44,27 @@ pub type Pending {
   // How long each neighbor has left requests unanswered, in this round of the directions. It adds
   // up across requests, since each may expire before it could get round them all.
   silences: Map<Node, Duration> = Map(),
+  arrivals: Int = 0,
+  // A long outage leaves many waits, so one that's found to have no direction left loses its turn.
+  // If that was because of refusals that may lapse, `blocked` has the directions that they closed.
+  turns: Turns = Turns(),
+  blocked: List<Direction> = [],
 }
   claim is_longest_first(@directions)
   claim every tag, wait in @waits { @seen.get(tag) == wait.expires }
   // One request's loop never closes a direction to the others.
   claim every _, dead_end in @dead_ends { not dead_end.refusal.involves_loop }
+  claim every tag, wait in @waits {
+    @turns.has(wait.turn(tag)) or every direction in @directions {
+      wait.is_done_with(direction.neighbor) or @blocked.has(direction)
+    }
+  }
+
+fn Wait.turn(self, tag: Tag) -> Turn { Turn { tag, expires: @expires, arrival: @arrival } }
+
+spec fn Wait.is_done_with(self, neighbor: Node) -> Bool {
+  neighbor == @neighbor or @asked.has(neighbor) or @refusals.has(neighbor)
+}
 
 pub fn Pending.new(router: Node, patience: Duration, take directions: List<Direction>) -> Pending {
   proved require is_longest_first(directions)
@@ -578,7 +596,10 @@ fn Pending.on_request(
   if cached is some(Cached { content, stale_at }) {
     actions.push(:send(from, :answer(Answer { content, stale_at, tags: [tag] })))
   } else {
-    @waits[tag] = Wait { neighbor: from, expires }
+    wait = Wait { neighbor: from, expires, arrival: @arrivals }
+    @turns.add(wait.turn(tag), has_begun: false)
+    @waits[tag] = wait
+    @arrivals += 1
   }
 
   // Even a request that a copy has answered may bring news, which can outlast the copy.
@@ -607,7 +628,8 @@ fn Pending.on_answer(edit self, now: Duration, content: Str, stale_at: Duration)
     result.count(action => action is :send(to, _) and to == neighbor) <= 1
   }
 
-  claim @waits.is_empty() and identical(self, Pending { ..old self, waits: @waits, attempt: none })
+  claim @waits.is_empty()
+    and identical(self, Pending { ..old self, waits: @waits, turns: @turns, attempt: none })
 
   var actions = List<Action>()
   for neighbor, tags in @unexpired_tags(now) {
@@ -615,6 +637,7 @@ fn Pending.on_answer(edit self, now: Duration, content: Str, stale_at: Duration)
   }
 
   @waits.clear()
+  @turns = Turns()
   @attempt = none
   actions
 }
@@ -835,11 +858,52 @@ fn Pending.is_open(self, now: Duration, wait: Wait, direction: Direction) -> Boo
     and @refusal_from(now, wait, direction) is none
 }
 
+// Whether a direction has refused everyone, or leads to a publisher that has.
+fn Pending.is_blocked(self, now: Duration, direction: Direction) -> Bool {
+  (direction.publisher is some(publisher) and @is_lacking(now, publisher))
+    or (@dead_ends.get(direction.neighbor) is some(dead_end) and now < dead_end.until)
+}
+
+// The first wait in turn that has a direction left, and that direction.
+fn Pending.next_turn(edit self, now: Duration) -> (Tag, Direction)? {
+  claim identical(self, Pending { ..old self, turns: @turns, blocked: @blocked })
+  claim if result is some((tag, direction)) {
+    @waits.get(tag) is some(wait) and @next_direction(now, wait) == direction
+  } else {
+    every _, wait in @waits { not @has_direction_left(now, wait) }
+  }
+
+  if not @blocked.all(direction => @is_blocked(now, direction)) {
+    @turns = every_turn(@waits)
+    @blocked.clear()
+  }
+
+  while @turns.first(now) is some(turn) {
+    invariant every direction in @blocked { @is_blocked(now, direction) }
+
+    if @waits.get(turn.tag) is some(wait) {
+      if @next_direction(now, wait) is some(direction) { return (turn.tag, direction) }
+      @blocked = @directions.filter(direction => @is_blocked(now, direction))
+    }
+
+    @turns.drop_first(now)
+  }
+
+  none
+}
+
+fn every_turn(waits: Map<Tag, Wait>) -> Turns {
+  claim every tag, wait in waits { result.has(wait.turn(tag)) }
+
+  var turns = Turns()
+  for tag, wait in waits {
+    turns.add(wait.turn(tag), has_begun: not wait.asked.is_empty())
+  }
+
+  turns
+}
+
 // Sends one waiting request on, unless one is out already.
-//
-// A tag that has begun to try directions goes on, or else a stream of newcomers would each try only
-// the first. After it comes the one with the most time left, as the oldest might always be too
-// close to expiring for an answer to get back.
 fn Pending.ask_next(edit self, now: Duration) -> List<Action> {
   claim every action in result {
     if action is :send(to, :request(request)) { @is_longest_left(now, request.tag, to) }
@@ -873,7 +937,7 @@ fn Pending.ask_next(edit self, now: Duration) -> List<Action> {
         :set_alarm(deadline, :patience),
       ]
   } else {
-    result.is_empty() and identical(self, old self)
+    result.is_empty() and identical(self, Pending { ..old self, turns: @turns, blocked: @blocked })
   }
 
   // Asking takes away no wait's hope of an answer.
@@ -886,6 +950,8 @@ fn Pending.ask_next(edit self, now: Duration) -> List<Action> {
     waits: @waits,
     attempt: @attempt,
     silences: @silences,
+    turns: @turns,
+    blocked: @blocked,
   })
 
   claim @silences.is_empty() or identical(@silences, old @silences)
@@ -913,25 +979,15 @@ fn Pending.ask_next(edit self, now: Duration) -> List<Action> {
 
   if @attempt is not none { return [] }
 
-  candidates = @waits.filter_map((tag, wait) => {
-    Candidate {
-      tag,
-      direction: try @next_direction(now, wait),
-      expires: wait.expires,
-      has_begun: not wait.asked.is_empty(),
-    }
-  })
-
-  best = candidates.max_by(candidate => (candidate.has_begun, candidate.expires)) else return []
-  Candidate { tag, expires, .. } = best
-  Direction { neighbor, publisher, .. } = best.direction
+  (tag, Direction { neighbor, publisher, .. }) = @next_turn(now) else return []
   if @is_overdue(neighbor) { @silences.clear() }  // Nothing else was left, so a new round begins.
 
-  @waits[tag].asked.push(neighbor)
+  edit wait = @waits[tag]
+  if wait.asked.is_empty() { @turns.add(wait.turn(tag), has_begun: true) }
+  wait.asked.push(neighbor)
+  expires = wait.expires
   deadline = min(now + @patience, expires)
   @attempt = Attempt { neighbor, publisher, tag, sent: now, deadline }
   request = Request { tag, expires, lacks: @lacks }
   [:send(neighbor, :request(request)), :set_alarm(deadline, :patience)]
 }
-
-data Candidate { tag: Tag, direction: Direction, expires: Duration, has_begun: Bool }

@@ -1,4 +1,5 @@
 // In these tests, the router is node 0, nodes 1 to 3 ask, and nodes 7 to 9 are asked.
+import random
 
 fn toward(neighbors: [Int]) -> Pending {
   Pending(Node(0), 100ms, neighbors.map(neighbor => Direction {
@@ -117,6 +118,15 @@ test "after a timeout, the request with the most time left has a turn" {
   _ = pending.sends(1ms, request(2, 20, expires: 51ms))
   _ = pending.sends(2ms, request(3, 30, expires: 900ms))
   expect pending.sends(50ms, :alarm(:patience)) == ["ask 7 with 30"]
+}
+
+test "of those that expire together, the first to arrive has a turn, whoever has left" {
+  var pending = toward([7])
+  for tag in [u32(40), 30, 10, 20] { _ = pending.sends(0ms, request(1, tag)) }
+  expect pending.sends(1ms, refused(7, 40, :looped)).last() == "ask 7 with 30"
+  expect pending.sends(101ms, :alarm(:patience)) == ["ask 7 with 10"]
+  expect pending.sends(201ms, :alarm(:patience)) == ["ask 7 with 20"]
+  expect pending.sends(301ms, :alarm(:patience)) == []
 }
 
 test "newcomers don't keep a router on a silent direction" {
@@ -260,4 +270,44 @@ test "news of a lack is kept, even from a request that a copy answers" {
   var pending = toward_publisher()
   _ = pending.handle(0ms, informed_request(1, 10, 3s), hello)
   expect pending.sends(2s, request(2, 20)) == ["refuse 2 for 20: no_item at 5"]
+}
+
+// The tag that should be sent next, found by going through all of the waits.
+fn Pending.plain_turn(self, now: Duration) -> Tag? {
+  @waits
+    .filter((_, wait) => @next_direction(now, wait) is not none)
+    .entry_list()
+    .max_by(
+      entry => (not entry.value.asked.is_empty(), entry.value.expires, -entry.value.arrival)
+    )?.key
+}
+
+// Refusals often lapse here, and expiry alarms ring late or never.
+test "whatever a router hears, the next turn is the one that a plain search finds" (seed: Int) {
+  most_lifetime = each(4, 30)
+  var rng = random.new(seed), now = 0s
+  var pending = Pending(Node(0), 20ms, [(7, 5), (8, 5), (9, 6)].map(((to, by)) => Direction {
+    neighbor: Node(to),
+    publisher: Node(by),
+    matched: 1,
+  }))
+
+  for step in 0..100 {
+    now += 5ms * rng.below(3)
+    (tag, earlier, neighbor) = (u32(step), u32(rng.below(step + 1)), 7 + rng.below(3))
+    expires = now + 10ms * rng.below(most_lifetime)
+    _ = pending.handle(now, match rng.below(20) {
+      0 => answer(neighbor)
+      1 => informed_request(1, tag, until: now + 30ms)
+      2..=4 => refused(neighbor, earlier, :no_item)
+      5..=6 => refused(neighbor, earlier, :looped)
+      7..=8 => :alarm(:expiry(Tag(earlier)))
+      9..=13 => :alarm(:patience)
+      14 => request(neighbor, tag, expires)
+      else => request(1, tag, expires)
+    })
+
+    var trial = copy pending
+    expect trial.next_turn(now)?.0 == pending.plain_turn(now)
+  }
 }

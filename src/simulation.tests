@@ -717,11 +717,15 @@ test "with retries, and neither faults nor routes set by hand, the rest is refus
   expect_what_can_be_had(network, run(parser.parse(text)))
 }
 
-// Each turn round the ring takes 60ms, and some go to the tries of readers who have been refused.
+// Each turn round the ring takes 60ms. If the readers ask one after another, the last one's tries
+// have the most time left, so they take their turns first even once it has been refused.
 test "retries that go round a loop hold up other readers' refusals" {
   circle = "{ring.replace("advertise paper /", "")}\nreader fans at a count 20\nask fans /x"
   expect endings("{circle} lifetime 1.5s") == "20 looped at a; heard 0"
-  expect endings("{circle} lifetime 1.5s retry 20ms") == "13 looped at a, 7 expired; heard 0"
+  expect endings("{circle} lifetime 1.5s retry 20ms") == "20 looped at a; heard 0"
+  expect endings("{circle} lifetime 1.5s every 1ms") == "20 looped at a; heard 0"
+  expect endings("{circle} lifetime 1.5s every 1ms retry 20ms")
+    == "3 looped at a, 17 expired; heard 0"
 }
 
 test "once faults pass, a reader who retries gets what can be had, but for a loop" (seed: Int) {
