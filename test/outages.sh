@@ -66,6 +66,8 @@ declare -A networks=(
   ['a second way']=$'router b\nlink a b 1ms\nlink b paper 9ms'
   ['a second publisher']=$'router b\nlink a b 1ms\npublisher empty\nlink empty b 1ms
     advertise empty /x\ncrash empty until 11h'
+  ['refusals that lapse']=$'router b\nlink a b 1ms\npublisher empty\nlink empty b 2ms
+    advertise empty /\nreader brief at b count 43200\nask brief /x every 1s'
 )
 
 for title in "${!networks[@]}"; do
@@ -75,5 +77,20 @@ ${networks[$title]}
 crash paper $end"
   done
 done
+
+# Here the tries wait at b, where brief requests keep closing a direction that's no use to them.
+compare 'a direction that keeps closing' 1 43200 'router a b
+link a b 6ms
+route b /x a
+publisher paper
+link paper b 2ms
+advertise paper /x
+item paper /x X
+crash paper until 12h
+publisher empty
+link empty a 2ms
+advertise empty /
+reader brief at b count 43200
+ask brief /x every 930ms lifetime 2s'
 
 exit "${status:-0}"
