@@ -3,7 +3,7 @@
 import ./cache { Cached }
 import ./messages { Answer, Lack, Message, Node, Refusal, Request, Tag }
 import ./routes { Direction, is_longest_first }
-import ./turns { Turn, Turns }
+import ./turns { Lane, Turn, Turns }
 
 pub type Input = message(from: Node, Message) | alarm(Alarm)
 
@@ -45,25 +45,30 @@ pub type Pending {
   // up across requests, since each may expire before it could get round them all.
   silences: Map<Node, Duration> = Map(),
   arrivals: Int = 0,
-  // A long outage leaves many waits, so one that's found to have no direction left loses its turn.
-  // If that was because of refusals that may lapse, `blocked` has the directions that they closed.
+  // A long outage leaves too many waits to search. One that's found to have no direction left moves
+  // to a lane for each that it hasn't tried, until a refusal lapses there.
   turns: Turns = Turns(),
-  blocked: List<Direction> = [],
 }
   claim is_longest_first(@directions)
   claim every tag, wait in @waits { @seen.get(tag) == wait.expires }
   // One request's loop never closes a direction to the others.
   claim every _, dead_end in @dead_ends { not dead_end.refusal.involves_loop }
   claim every tag, wait in @waits {
-    @turns.has(wait.turn(tag)) or every direction in @directions {
-      wait.is_done_with(direction.neighbor) or @blocked.has(direction)
+    every direction in @directions {
+      wait.is_done_with(direction.neighbor) or is_in_line(@turns, wait.turn(tag), direction)
     }
   }
 
 fn Wait.turn(self, tag: Tag) -> Turn { Turn { tag, expires: @expires, arrival: @arrival } }
 
-spec fn Wait.is_done_with(self, neighbor: Node) -> Bool {
+fn Wait.is_done_with(self, neighbor: Node) -> Bool {
   neighbor == @neighbor or @asked.has(neighbor) or @refusals.has(neighbor)
+}
+
+spec fn is_in_line(turns: Turns, turn: Turn, direction: Direction) -> Bool {
+  any lane: Lane {
+    turns.has(lane, turn) and (lane.direction is none or lane.direction == direction)
+  }
 }
 
 pub fn Pending.new(router: Node, patience: Duration, take directions: List<Direction>) -> Pending {
@@ -597,7 +602,7 @@ fn Pending.on_request(
     actions.push(:send(from, :answer(Answer { content, stale_at, tags: [tag] })))
   } else {
     wait = Wait { neighbor: from, expires, arrival: @arrivals }
-    @turns.add(wait.turn(tag), has_begun: false)
+    @turns.add(Lane { has_begun: false }, wait.turn(tag))
     @waits[tag] = wait
     @arrivals += 1
   }
@@ -866,41 +871,31 @@ fn Pending.is_blocked(self, now: Duration, direction: Direction) -> Bool {
 
 // The first wait in turn that has a direction left, and that direction.
 fn Pending.next_turn(edit self, now: Duration) -> (Tag, Direction)? {
-  claim identical(self, Pending { ..old self, turns: @turns, blocked: @blocked })
+  claim identical(self, Pending { ..old self, turns: @turns })
   claim if result is some((tag, direction)) {
     @waits.get(tag) is some(wait) and @next_direction(now, wait) == direction
   } else {
     every _, wait in @waits { not @has_direction_left(now, wait) }
   }
 
-  if not @blocked.all(direction => @is_blocked(now, direction)) {
-    @turns = every_turn(@waits)
-    @blocked.clear()
-  }
+  loop {
+    fronts = @turns.fronts(now).filter(((lane, _)) => {
+      lane.direction is not some(direction) or not @is_blocked(now, direction)
+    })
 
-  while @turns.first(now) is some(turn) {
-    invariant every direction in @blocked { @is_blocked(now, direction) }
-
+    (lane, turn) = try turns.choose(fronts)
     if @waits.get(turn.tag) is some(wait) {
       if @next_direction(now, wait) is some(direction) { return (turn.tag, direction) }
-      @blocked = @directions.filter(direction => @is_blocked(now, direction))
+      if lane.direction is none {
+        for direction in @directions {
+          if wait.is_done_with(direction.neighbor) { continue }
+          @turns.add(Lane { ..lane, direction }, turn)
+        }
+      }
     }
 
-    @turns.drop_first(now)
+    @turns.drop_front(lane)
   }
-
-  none
-}
-
-fn every_turn(waits: Map<Tag, Wait>) -> Turns {
-  claim every tag, wait in waits { result.has(wait.turn(tag)) }
-
-  var turns = Turns()
-  for tag, wait in waits {
-    turns.add(wait.turn(tag), has_begun: not wait.asked.is_empty())
-  }
-
-  turns
 }
 
 // Sends one waiting request on, unless one is out already.
@@ -937,7 +932,7 @@ fn Pending.ask_next(edit self, now: Duration) -> List<Action> {
         :set_alarm(deadline, :patience),
       ]
   } else {
-    result.is_empty() and identical(self, Pending { ..old self, turns: @turns, blocked: @blocked })
+    result.is_empty() and identical(self, Pending { ..old self, turns: @turns })
   }
 
   // Asking takes away no wait's hope of an answer.
@@ -951,7 +946,6 @@ fn Pending.ask_next(edit self, now: Duration) -> List<Action> {
     attempt: @attempt,
     silences: @silences,
     turns: @turns,
-    blocked: @blocked,
   })
 
   claim @silences.is_empty() or identical(@silences, old @silences)
@@ -983,7 +977,7 @@ fn Pending.ask_next(edit self, now: Duration) -> List<Action> {
   if @is_overdue(neighbor) { @silences.clear() }  // Nothing else was left, so a new round begins.
 
   edit wait = @waits[tag]
-  if wait.asked.is_empty() { @turns.add(wait.turn(tag), has_begun: true) }
+  if wait.asked.is_empty() { @turns.add(Lane { has_begun: true }, wait.turn(tag)) }
   wait.asked.push(neighbor)
   expires = wait.expires
   deadline = min(now + @patience, expires)

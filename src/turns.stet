@@ -5,54 +5,74 @@
 // close to expiring for an answer to get back. Of those that expire together, the first to arrive
 // is first.
 import ./messages { Tag }
+import ./routes { Direction }
 
 // `arrival` counts the requests that waited before this one.
 pub data Turn { tag: Tag, expires: Duration, arrival: Int }
 
-// In each heap, the turns that have expired come last, where they hold nothing up.
-pub type Turns { begun: Heap<Turn> = Heap(), others: Heap<Turn> = Heap() }
-  claim is_heap(@begun.items(), is_before) and is_heap(@others.items(), is_before)
+// Turns in a lane that has a direction are only of use while that direction is open.
+pub data Lane { has_begun: Bool, direction: Direction? = none }
+
+pub type Turns { lanes: Map<Lane, Heap<Turn>> = Map() }
+  claim every _, heap in @lanes { is_heap(heap.items(), is_before) }
 
 pub fn Turns.new() -> Turns { Turns {} }
 
-pub spec fn Turns.has(self, turn: Turn) -> Bool {
-  @begun.items().has(turn) or @others.items().has(turn)
+pub spec fn Turns.has(self, lane: Lane, turn: Turn) -> Bool {
+  @lanes.get(lane) is some(heap) and heap.items().has(turn)
 }
 
-pub fn Turns.add(edit self, turn: Turn, has_begun: Bool) {
-  claim every other: Turn { @has(other) == (other == turn or (old self).has(other)) }
-
-  if has_begun { @begun.push(turn, is_before) } else { @others.push(turn, is_before) }
-}
-
-// The first turn that hasn't expired.
-pub fn Turns.first(self, now: Duration) -> Turn? {
-  claim if result is some(turn) {
-    now < turn.expires
-  } else {
-    every turn: Turn { not @has(turn) or turn.expires <= now }
+pub fn Turns.add(edit self, lane: Lane, turn: Turn) {
+  claim @has(lane, turn)
+  claim every other_lane: Lane {
+    every other: Turn {
+      @has(other_lane, other) or not (old self).has(other_lane, other)
+    }
   }
 
-  proof heap_root_is_minimum(@begun.items(), is_before)
-  proof heap_root_is_minimum(@others.items(), is_before)
-  unexpired_top(@begun, now) else unexpired_top(@others, now)
+  @lanes.get_or_insert(lane, Heap()).push(turn, is_before)
 }
 
-pub fn Turns.drop_first(edit self, now: Duration) {
-  claim every turn: Turn {
-    @has(turn) or not (old self).has(turn) or (old self).first(now) == turn
+// The first turn in each lane, unless they have all expired.
+pub fn Turns.fronts(self, now: Duration) -> List<(Lane, Turn)> {
+  claim every (lane, turn) in result { now < turn.expires and @front(lane) == turn }
+  claim every lane: Lane {
+    every turn: Turn {
+      if @has(lane, turn) and now < turn.expires {
+        any front in result { front.0 == lane }
+      }
+    }
   }
 
-  if unexpired_top(@begun, now) is not none {
-    @begun.pop(is_before)
-  } else if unexpired_top(@others, now) is not none {
-    @others.pop(is_before)
+  prove every _, heap in @lanes {
+    every turn in heap.items() { turn.expires <= heap.items()[0].expires }
+  } by {
+    heap_root_is_minimum(heap.items(), is_before)
   }
+
+  @lanes.filter_map((lane, heap) => {
+    turn = try heap.peek()
+    if now < turn.expires { (lane, turn) } else { none }
+  })
 }
 
-fn unexpired_top(heap: Heap<Turn>, now: Duration) -> Turn? {
-  turn = try heap.peek()
-  if now < turn.expires { turn } else { none }
+pub spec fn Turns.front(self, lane: Lane) -> Turn? { @lanes.get(lane)?.items().first() }
+
+pub fn Turns.drop_front(edit self, lane: Lane) {
+  claim every other_lane: Lane {
+    every other: Turn {
+      @has(other_lane, other)
+        or not (old self).has(other_lane, other)
+        or (other_lane == lane and (old self).front(lane) == other)
+    }
+  }
+
+  @lanes[lane].pop(is_before)
+}
+
+// Which of the lanes' fronts has the next turn.
+pub fn choose(fronts: [(Lane, Turn)]) -> (Lane, Turn)? {
+  fronts.max_by(((lane, turn)) => (lane.has_begun, turn.expires, -turn.arrival))
 }
 
 fn is_before(a: Turn, b: Turn) -> Bool {
