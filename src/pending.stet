@@ -1,6 +1,7 @@
 // What one router remembers about one name, and the rules that it follows for it. Nothing here
 // sends a message or reads a clock: `handle` is told the time, and returns what to do.
 import ./cache { Cached }
+import ./hopes { Hopes }
 import ./messages { Answer, Lack, Message, Node, Refusal, Request, Tag }
 import ./routes { Direction, is_longest_first }
 import ./turns { Lane, Turn, Turns }
@@ -45,30 +46,41 @@ pub type Pending {
   // up across requests, since each may expire before it could get round them all.
   silences: Map<Node, Duration> = Map(),
   arrivals: Int = 0,
-  // A long outage leaves too many waits to search. One that's found to have no direction left moves
-  // to a lane for each that it hasn't tried, until a refusal lapses there.
+  // A long outage leaves too many waits to search, so these find the ones that matter.
   turns: Turns = Turns(),
+  hopes: Hopes = Hopes(),
 }
   claim is_longest_first(@directions)
   claim every tag, wait in @waits { @seen.get(tag) == wait.expires }
   // One request's loop never closes a direction to the others.
   claim every _, dead_end in @dead_ends { not dead_end.refusal.involves_loop }
-  claim every tag, wait in @waits {
-    every direction in @directions {
-      wait.is_done_with(direction.neighbor) or is_in_line(@turns, wait.turn(tag), direction)
+  claim are_in_turns(@waits, @directions, @turns)
+  claim are_in_hopes(@waits, @directions, @hopes)
+
+// No wait is lost from the turns while there's a direction that it might yet try.
+spec fn are_in_turns(waits: Map<Tag, Wait>, directions: [Direction], turns: Turns) -> Bool {
+  every tag, wait in waits {
+    turns.has(none, wait.turn(tag)) or every direction in directions {
+      wait.is_done_with(direction.neighbor) or turns.has(direction, wait.turn(tag))
     }
   }
+}
+
+// Each wait is filed under a direction that hasn't refused it, or else is due to be looked at.
+spec fn are_in_hopes(waits: Map<Tag, Wait>, directions: [Direction], hopes: Hopes) -> Bool {
+  every tag, wait in waits {
+    hopes.has(none, tag) or any direction in directions {
+      hopes.has(direction, tag)
+        and direction.neighbor != wait.neighbor
+        and not wait.refusals.has(direction.neighbor)
+    }
+  }
+}
 
 fn Wait.turn(self, tag: Tag) -> Turn { Turn { tag, expires: @expires, arrival: @arrival } }
 
 fn Wait.is_done_with(self, neighbor: Node) -> Bool {
   neighbor == @neighbor or @asked.has(neighbor) or @refusals.has(neighbor)
-}
-
-spec fn is_in_line(turns: Turns, turn: Turn, direction: Direction) -> Bool {
-  any lane: Lane {
-    turns.has(lane, turn) and (lane.direction is none or lane.direction == direction)
-  }
 }
 
 pub fn Pending.new(router: Node, patience: Duration, take directions: List<Direction>) -> Pending {
@@ -583,7 +595,8 @@ spec fn Pending.has_refused(
 
 fn loop_at(router: Node) -> Refusal { Refusal { reason: :looped, by: router, involves_loop: true } }
 
-fn Pending.on_request(
+// This and on_refusal are inline because `handle`'s claims are too slow to prove through a call.
+inline fn Pending.on_request(
   edit self,
   now: Duration,
   from: Node,
@@ -603,17 +616,42 @@ fn Pending.on_request(
   } else {
     wait = Wait { neighbor: from, expires, arrival: @arrivals }
     @turns.add(Lane { has_begun: false }, wait.turn(tag))
+    @hopes.add(none, tag)
     @waits[tag] = wait
     @arrivals += 1
   }
 
   // Even a request that a copy has answered may bring news, which can outlast the copy.
-  affected: List<Tag> = if @learn(now, request.lacks) { @waits.keys() } else { [tag] }
-  actions.append(@refuse_hopeless(now, affected))
+  affects_all = @learn(now, request.lacks)
+  actions.append(@refuse_hopeless(now, tag, affects_all))
+  prove every other, wait in @waits {
+    if other == tag {
+      cached is none
+        and (wait.neighbor, wait.expires) == (from, expires)
+        and wait.refusals.is_empty()
+        and wait.asked.is_empty()
+    } else {
+      identical((old @waits).get(other), wait)
+    }
+  }
+
+  prove if @waits.get(tag) is some(left) { @has_direction_left(now, left) }
 
   // Even at an idle router the turn may go to an older request, if a refusal has lapsed.
   was_idle = @attempt is none
   actions.append(@ask_next(now))
+  prove every other, wait in @waits {
+    if other == tag {
+      cached is none
+        and (wait.neighbor, wait.expires) == (from, expires)
+        and wait.refusals.is_empty()
+    } else {
+      (old @waits).get(other) is some(was)
+        and (wait.neighbor, wait.expires) == (was.neighbor, was.expires)
+        and identical(wait.refusals, was.refusals)
+    }
+  }
+
   if @waits.has(tag) and @attempt is some(attempt) and not (was_idle and attempt.tag == tag) {
     actions.push(:note_combined(tag, attempt.tag))
   }
@@ -624,17 +662,25 @@ fn Pending.on_request(
 fn Pending.on_answer(edit self, now: Duration, content: Str, stale_at: Duration) -> List<Action> {
   claim every action in result {
     action is :send(to, :answer(answer))
-      and (old self).unexpired_tags(now).has(to)
+      and (old self).is_awaited_by(now, to)
       and (answer.content, answer.stale_at) == (content, stale_at)
   }
 
-  claim every neighbor, _ in (old self).unexpired_tags(now) { answers(result, neighbor, content) }
+  claim every _, wait in old @waits {
+    if now < wait.expires { answers(result, wait.neighbor, content) }
+  }
+
   claim every neighbor: Node {
     result.count(action => action is :send(to, _) and to == neighbor) <= 1
   }
 
-  claim @waits.is_empty()
-    and identical(self, Pending { ..old self, waits: @waits, turns: @turns, attempt: none })
+  claim @waits.is_empty() and identical(self, Pending {
+    ..old self,
+    waits: @waits,
+    turns: @turns,
+    hopes: @hopes,
+    attempt: none,
+  })
 
   var actions = List<Action>()
   for neighbor, tags in @unexpired_tags(now) {
@@ -643,6 +689,7 @@ fn Pending.on_answer(edit self, now: Duration, content: Str, stale_at: Duration)
 
   @waits.clear()
   @turns = Turns()
+  @hopes = Hopes()
   @attempt = none
   actions
 }
@@ -665,24 +712,21 @@ fn Pending.unexpired_tags(self, now: Duration) -> Map<Node, List<Tag>> {
   tags
 }
 
-fn Pending.on_refusal(
+inline fn Pending.on_refusal(
   edit self,
   now: Duration,
   from: Node,
   tag: Tag,
   refusal: Refusal,
 ) -> List<Action> {
-  claim every other, was in old @waits {
-    if @waits.get(other) is some(wait) {
-      (every neighbor, _ in was.refusals { wait.refusals.has(neighbor) })
-        and every neighbor in was.asked { wait.asked.has(neighbor) }
-    }
-  }
-
   until = @seen.get(tag) else return []
   if until <= now { return [] }
 
-  if edit @waits.get(tag) is some(wait) { wait.refusals[from] = refusal }
+  if edit @waits.get(tag) is some(wait) {
+    wait.refusals[from] = refusal
+    @hopes.add(none, tag)
+  }
+
   if not refusal.involves_loop {
     is_outlasted = @dead_ends.get(from) is some(known) and known.until > until
     if not is_outlasted { @dead_ends[from] = DeadEnd { refusal, until } }
@@ -695,8 +739,7 @@ fn Pending.on_refusal(
   }
 
   affects_all = names_another or not refusal.involves_loop
-  affected: List<Tag> = if affects_all { @waits.keys() } else { [tag] }
-  refusals = @refuse_hopeless(now, affected)
+  refusals = @refuse_hopeless(now, tag, affects_all)
   prove every other, wait in @waits {
     if now < wait.expires and (other == tag or affects_all) { @has_hope(now, wait) }
   }
@@ -795,11 +838,63 @@ fn Pending.verdict(self, now: Duration, wait: Wait) -> Refusal? {
   Refusal { ..verdict, lacks: @lacks }
 }
 
-// Refuses those of these requests that have no direction left.
-fn Pending.refuse_hopeless(edit self, now: Duration, tags: [Tag]) -> List<Action> {
+// The waits that no direction could answer, in the order that they're held.
+fn Pending.find_hopeless(edit self, now: Duration) -> List<Tag> {
+  claim identical(self, Pending { ..old self, hopes: @hopes })
+  claim every tag, wait in @waits { result.has(tag) or @has_hope(now, wait) }
+
+  doubted =
+    @hopes.tags.keys().filter(hope => hope is not some(direction) or @is_blocked(now, direction))
+  found = @new_hopes(now, doubted)
+  prove every tag, _ in @waits { not @hopes.has(none, tag) or doubted.has(none) }
+  prove every tag, wait in @waits {
+    found.has(tag) or any direction in @directions {
+      @hopes.has(direction, tag)
+        and not doubted.has(direction)
+        and direction.neighbor != wait.neighbor
+        and not @is_closed(now, wait, direction)
+    }
+  }
+
+  @hopes.refile(doubted, found)
+
+  hopeless = found.filter_map((tag, hope) => if hope is none { tag } else { none })
+  hopeless.sorted_by(tag => @waits.position(tag) else panic("only waits have new hopes"))
+}
+
+// For each wait that's filed under one of these, the first direction that could still answer it.
+fn Pending.new_hopes(self, now: Duration, doubted: [Direction?]) -> Map<Tag, Direction?> {
+  claim every hope in doubted {
+    every tag, _ in @waits { result.has(tag) or not @hopes.has(hope, tag) }
+  }
+
+  claim every tag, hope in result {
+    @waits.get(tag) is some(wait)
+      and if hope is some(direction) {
+        @directions.has(direction)
+          and direction.neighbor != wait.neighbor
+          and not @is_closed(now, wait, direction)
+      }
+  }
+
+  var found = Map<Tag, Direction?>()
+  for hope in doubted {
+    for tag in @hopes.tags[hope] {
+      wait = @waits.get(tag) else continue
+      found[tag] = @directions.first_where(direction => {
+        direction.neighbor != wait.neighbor and @refusal_from(now, wait, direction) is none
+      })
+    }
+  }
+
+  found
+}
+
+// Refuses a request if it has no hope left. With `affects_all`, it refuses all that have none.
+fn Pending.refuse_hopeless(edit self, now: Duration, one: Tag, affects_all: Bool) -> List<Action> {
   claim every action in result {
     action is :send(to, :refusal(tag, refusal))
-      and tags.has(tag)
+      and (tag == one or affects_all)
       and (old @waits).get(tag) is some(wait)
       and wait.neighbor == to
       and (old self).verdict(now, wait) == refusal
@@ -807,13 +902,14 @@ fn Pending.refuse_hopeless(edit self, now: Duration, tags: [Tag]) -> List<Action
 
   claim every tag, wait in @waits { identical((old @waits).get(tag), wait) }
   claim every tag, wait in old @waits { @waits.has(tag) or refuses(result, wait.neighbor, tag) }
-  claim every tag in tags {
-    if @waits.get(tag) is some(wait) and now < wait.expires { @has_hope(now, wait) }
+  claim every tag, wait in @waits {
+    if now < wait.expires and (tag == one or affects_all) { @has_hope(now, wait) }
   }
 
-  claim identical(self, Pending { ..old self, waits: @waits })
+  claim identical(self, Pending { ..old self, waits: @waits, hopes: @hopes })
   claim result.count(action => action is :send(_, :request(_))) == 0
 
+  tags: List<Tag> = if affects_all { @find_hopeless(now) } else { [one] }
   refusals = tags.filter_map(tag => {
     wait = try @waits.get(tag)
     if wait.expires <= now { return none }
@@ -869,7 +965,8 @@ fn Pending.is_blocked(self, now: Duration, direction: Direction) -> Bool {
     or (@dead_ends.get(direction.neighbor) is some(dead_end) and now < dead_end.until)
 }
 
-// The first wait in turn that has a direction left, and that direction.
+// The first wait in turn that has a direction left, and that direction. One that has none moves to
+// the lanes of those that it hasn't tried, in case their refusals lapse.
 fn Pending.next_turn(edit self, now: Duration) -> (Tag, Direction)? {
   claim identical(self, Pending { ..old self, turns: @turns })
   claim if result is some((tag, direction)) {
@@ -884,17 +981,15 @@ fn Pending.next_turn(edit self, now: Duration) -> (Tag, Direction)? {
     })
 
     (lane, turn) = try turns.choose(fronts)
+    var untried = List<Direction>()
     if @waits.get(turn.tag) is some(wait) {
       if @next_direction(now, wait) is some(direction) { return (turn.tag, direction) }
       if lane.direction is none {
-        for direction in @directions {
-          if wait.is_done_with(direction.neighbor) { continue }
-          @turns.add(Lane { ..lane, direction }, turn)
-        }
+        untried = @directions.filter(direction => not wait.is_done_with(direction.neighbor))
       }
     }
 
-    @turns.drop_front(lane)
+    @turns.move_front(lane, untried)
   }
 }
 

@@ -283,7 +283,7 @@ fn Pending.plain_turn(self, now: Duration) -> Tag? {
 }
 
 // Refusals often lapse here, and expiry alarms ring late or never.
-test "whatever a router hears, the next turn is the one that a plain search finds" (seed: Int) {
+test "the next turn and the hopeless waits are those that a plain search finds" (seed: Int) {
   most_lifetime = each(4, 30)
   var rng = random.new(seed), now = 0s
   var pending = Pending(Node(0), 20ms, [(7, 5), (8, 5), (9, 6)].map(((to, by)) => Direction {
@@ -309,5 +309,7 @@ test "whatever a router hears, the next turn is the one that a plain search find
 
     var trial = copy pending
     expect trial.next_turn(now)?.0 == pending.plain_turn(now)
+    expect trial.find_hopeless(now)
+      == pending.waits.filter((_, wait) => pending.verdict(now, wait) is not none).keys()
   }
 }

@@ -18,15 +18,23 @@ pub type Turns { lanes: Map<Lane, Heap<Turn>> = Map() }
 
 pub fn Turns.new() -> Turns { Turns {} }
 
-pub spec fn Turns.has(self, lane: Lane, turn: Turn) -> Bool {
+// Whether the turn is in either of the lanes that have this direction, or that have none.
+pub spec fn Turns.has(self, direction: Direction?, turn: Turn) -> Bool {
+  @is_in(Lane { has_begun: true, direction }, turn)
+    or @is_in(Lane { has_begun: false, direction }, turn)
+}
+
+spec fn Turns.is_in(self, lane: Lane, turn: Turn) -> Bool {
   @lanes.get(lane) is some(heap) and heap.items().has(turn)
 }
 
+pub spec fn Turns.front(self, lane: Lane) -> Turn? { @lanes.get(lane)?.items().first() }
+
 pub fn Turns.add(edit self, lane: Lane, turn: Turn) {
-  claim @has(lane, turn)
-  claim every other_lane: Lane {
+  claim @has(lane.direction, turn)
+  claim every direction: Direction? {
     every other: Turn {
-      @has(other_lane, other) or not (old self).has(other_lane, other)
+      @has(direction, other) or not (old self).has(direction, other)
     }
   }
 
@@ -36,10 +44,10 @@ pub fn Turns.add(edit self, lane: Lane, turn: Turn) {
 // The first turn in each lane, unless they have all expired.
 pub fn Turns.fronts(self, now: Duration) -> List<(Lane, Turn)> {
   claim every (lane, turn) in result { now < turn.expires and @front(lane) == turn }
-  claim every lane: Lane {
+  claim every direction: Direction? {
     every turn: Turn {
-      if @has(lane, turn) and now < turn.expires {
-        any front in result { front.0 == lane }
+      if @has(direction, turn) and now < turn.expires {
+        any front in result { front.0.direction == direction }
       }
     }
   }
@@ -56,18 +64,20 @@ pub fn Turns.fronts(self, now: Duration) -> List<(Lane, Turn)> {
   })
 }
 
-pub spec fn Turns.front(self, lane: Lane) -> Turn? { @lanes.get(lane)?.items().first() }
-
-pub fn Turns.drop_front(edit self, lane: Lane) {
-  claim every other_lane: Lane {
-    every other: Turn {
-      @has(other_lane, other)
-        or not (old self).has(other_lane, other)
-        or (other_lane == lane and (old self).front(lane) == other)
+// Takes the first turn out of a lane, and puts it in the lanes of these directions, if any.
+pub fn Turns.move_front(edit self, lane: Lane, directions: [Direction]) {
+  claim (old self).front(lane) is some(turn)
+    and every direction in directions { @has(direction, turn) }
+  claim every direction: Direction? {
+    every turn: Turn {
+      @has(direction, turn)
+        or not (old self).has(direction, turn)
+        or (direction == lane.direction and (old self).front(lane) == turn)
     }
   }
 
-  @lanes[lane].pop(is_before)
+  turn = @lanes[lane].pop(is_before) else panic("the lane has a front")
+  for direction in directions { @add(Lane { ..lane, direction }, turn) }
 }
 
 // Which of the lanes' fronts has the next turn.
