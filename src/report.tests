@@ -971,3 +971,25 @@ test "of two routes with equal delays, the one with fewer links is first" {
 
     """
 }
+
+test "with no delays, readers who retry at once are combined" {
+  text = report_on("""
+    router a
+    publisher paper
+    link a paper 0s
+    advertise paper /
+    item paper /x X
+    reader fans at a count 300 delay 0s
+    crash a until 100ms
+    ask fans /x retry 600ms
+    """)
+
+  expect text == """
+    /x: 300 requests, 300 answered, 300 retries; paper heard 1
+      Return paths
+        paper sent "X" at 600ms → a → fans[1-300] at 600ms
+      Combined
+        at a, 299 joined fans[1]'s retry of 600ms: fans[2-300]
+
+    """
+}
