@@ -751,3 +751,53 @@ test "a crowd that retries costs each publisher at most two requests for each ro
   expect_retried_to_an_end(network, past)
   expect_heard_at_most(plan, past, 2 * network.routers)
 }
+
+// Each group is at the router that's given, and wants /x at 600ms. If it's retrying then, its first
+// tries were lost on its own links.
+fn wanting_at_once(groups: [(Int, Duration, Bool)]) -> Text {
+  var text = ""
+  for group, (router, delay, is_retrying) in groups {
+    text.add("reader g{group} at r{router} count 3 delay {delay}\n")
+    text.add(
+      if is_retrying {
+        "lose g{group} r{router} 100% until 1ms\nask g{group} /x retry 600ms\n"
+      } else {
+        "ask g{group} /x at 600ms\n"
+      }
+    )
+  }
+
+  text
+}
+
+test "readers who retry at once fare just as if they had first asked then" (seed: Int) {
+  var rng = random.new(seed)
+  routers = 1 + rng.below(5)
+  network = mesh(edit rng, routers, publishers: 1 + rng.below(2))
+  groups = List.filled_by(1 + rng.below(4), _ => (rng.below(routers), 1ms * (rng.below(4) / 3)))
+  for text in [network, without_delays(network)] {
+    expect endings(text + wanting_at_once(groups.map(group => (group.0, group.1, true))))
+      == endings(text + wanting_at_once(groups.map(group => (group.0, group.1, false))))
+  }
+}
+
+fn without_delays(network: Str) -> Text {
+  network.lines()
+    .map(line => if line.starts_with("link ") { "{line.cut_last(' ').0} 0s\n" } else { "{line}\n" })
+    .join("")
+}
+
+test "with no delays, first tries and retries that are due at once cost one request" (seed: Int) {
+  var rng = random.new(seed)
+  routers = 1 + rng.below(5)
+  groups = List.filled_by(2 + rng.below(3), at => {
+    (rng.below(routers), 0s, at == 0 or (at > 1 and rng.chance(0.5)))
+  })
+
+  var text = "publisher p\nadvertise p /\nitem p /x\nrouter r0\nlink p r0 0s\n"
+  for router in 1..routers {
+    text.add("router r{router}\nlink r{router} r{router - 1} 0s\n")
+  }
+
+  expect endings(text + wanting_at_once(groups)) == "{3 * groups.size} answered at 600ms; heard 1"
+}
