@@ -30,6 +30,7 @@
 11. Without `retry`, nothing about retries shows in the output, even in a trace.
 12. A router never follows an advertised route that can only lead back through itself, and never
     lacks one that leads to the publisher another way.
+13. Readers who want an item at once are combined, whether they're asking or retrying.
 
 ## Other rules
 - The nodes share a clock, so a request expires everywhere at once, and an answer goes stale so too.
@@ -75,7 +76,8 @@
 - An answer, or a refusal of any of its tries, ends a request. After a refusal, its other tries
   still wait at the routers, and have their turns.
 - A retry comes after all else that's due at the same time, so a reply that arrives just then
-  prevents it.
+  prevents it. Retries that are due at the same time go out together, so a reply to one of them
+  doesn't prevent another.
 - A router treats a retry as any new request. It sends it on at once if it has no request out for
   the name, and otherwise combines it until its turn comes. It may also answer it from a fresh copy,
   or refuse it because of a refusal that still holds.

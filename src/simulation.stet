@@ -52,7 +52,9 @@ pub fn run(plan: Scenario) -> History {
     simulation.schedule(ask.at, ask.reader, ask.name, none, :ask(index))
   }
 
-  while simulation.queue.pop(is_sooner) is some(task) { simulation.perform(task) }
+  while simulation.queue.pop(is_sooner) is some(task) {
+    if task.job is :retry(_) { simulation.retry_together(task) } else { simulation.perform(task) }
+  }
 
   simulation.history
 }
@@ -145,6 +147,17 @@ fn Simulation.perform(edit self, task: Task) {
       @record(Task { ..task, name }, :forgot(tag))
     }
   }
+}
+
+// All the retries that are due go out before any of them arrives. With no delays, one could
+// otherwise be answered before the next had been sent, and they wouldn't be combined.
+fn Simulation.retry_together(edit self, first: Task) {
+  var due: List<Task> = [first]
+  while @queue.peek() is some(next) and next.at == first.at and next.job is :retry(_) {
+    due.push(@queue.pop(is_sooner) else panic("it was just there"))
+  }
+
+  for task in due { @perform(task) }
 }
 
 fn Simulation.deliver(edit self, task: Task, from: Node, message: Message) {
