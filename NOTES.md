@@ -78,6 +78,9 @@
 - A retry comes after all else that's due at the same time, so a reply that arrives just then
   prevents it. Retries that are due at the same time go out together, so a reply to one of them
   doesn't prevent another.
+- With no delays, a first try can reach its publisher before the retries of the same time have gone
+  out. The answer then follows them, so that they're combined with it, unless all of their readers
+  are already waiting for it.
 - A router treats a retry as any new request. It sends it on at once if it has no request out for
   the name, and otherwise combines it until its turn comes. It may also answer it from a fresh copy,
   or refuse it because of a refusal that still holds.

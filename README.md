@@ -216,6 +216,7 @@ a reason. They also check that:
 - a reader retries just when that's due, and never once a reply has come or its time is up
 - once the faults have passed, an item that can be had arrives, given enough time, unless a loop
   gets a try refused
+- readers who retry at once fare just as if they had first asked then, even with no delays
 - when groups of 10 readers ask at once and retry, with no faults and a patience longer than a round
   trip, no publisher hears more than twice as many requests as there are routers
 

@@ -39,6 +39,8 @@ pub type What =
 // `tag` is that of the request's first try. Its ending is `expired` unless a reply comes in time.
 pub data Outcome { ask: Ask, tag: Tag, retries: Int = 0, ending: Ending }
 
+pub fn Outcome.is_open(self, now: Duration) -> Bool { @ending is :expired and now < @ask.expires }
+
 pub spec fn Outcome.is_over(self, now: Duration) -> Bool {
   @ending is :answered(_) | :refused(_, _) or @ask.expires <= now
 }

@@ -695,7 +695,7 @@ fn Pending.on_answer(edit self, now: Duration, content: Str, stale_at: Duration)
 }
 
 // The tags that each neighbor is waiting on.
-fn Pending.unexpired_tags(self, now: Duration) -> Map<Node, List<Tag>> {
+pub fn Pending.unexpired_tags(self, now: Duration) -> Map<Node, List<Tag>> {
   claim every neighbor, _ in result {
     any _, wait in @waits { wait.neighbor == neighbor and now < wait.expires }
   }

@@ -156,6 +156,12 @@ fn Router.record(self, name: Name) -> Pending {
   @by_name.get(name) else Pending(@node, @patience, @routes.directions(name))
 }
 
+// The neighbors that have an unexpired request for a name.
+pub fn Router.waiting_neighbors(self, now: Duration, name: Name) -> List<Node> {
+  entry = @by_name.get(name) else return []
+  entry.unexpired_tags(now).keys()
+}
+
 // Forgets everything but the routes, and returns the requests that were waiting.
 pub fn Router.crash(edit self) -> List<(Name, Tag)> {
   claim @cache?.capacity == (old @cache)?.capacity

@@ -1,4 +1,5 @@
 // Runs a scenario: it carries messages between the routers, and plays the readers and publishers.
+import graph
 import random
 import ./adverts
 import ./faults { Loss }
@@ -19,6 +20,7 @@ type Job =
   | lose(from: Node, Message, Loss)
   | ring(Alarm)
   | publish(to: Node, Request, Answer)
+  | publish_after_retries(to: Node, Answer)
   | forget(Tag)
   | crash
 
@@ -32,6 +34,8 @@ type Simulation {
   scheduled: Int = 0,
   // The positions of the outcomes that a reader has asked for under a name, and had no reply to.
   open_asks: Map<(Node, Name), List<Int>> = Map(),
+  // The positions of those that have a retry scheduled, by its time and name.
+  retries_due: Map<(Duration, Name), List<Int>> = Map(),
 }
 
 // This ends because every request expires, and nothing is sent for one that has.
@@ -82,9 +86,15 @@ fn Simulation.draw_tag(edit self, tried: Try) -> Tag {
   }
 }
 
-// A retry comes after all else that's due at the same time, so that a reply can still prevent it.
 fn is_sooner(a: Task, b: Task) -> Bool {
-  (a.at, a.job is :retry(_), a.order) < (b.at, b.job is :retry(_), b.order)
+  (a.at, stage(a.job), a.order) < (b.at, stage(b.job), b.order)
+}
+
+// A retry comes after the other jobs that are due at the same time, so that a reply can prevent it.
+table stage(job: Job) -> Int {
+  :retry(_)                    => 1
+  :publish_after_retries(_, _) => 2
+  else                         => 0
 }
 
 fn Simulation.schedule(edit self, at: Duration, node: Node, name: Name, cause: EventId?, job: Job) {
@@ -142,6 +152,7 @@ fn Simulation.perform(edit self, task: Task) {
     :lose(from, message, loss) => @record(task, :lost(from, message, loss))
     :ring(alarm) => @tell_router(task, :alarm(alarm))
     :publish(to, request, answer) => @publish(task, to, request, answer)
+    :publish_after_retries(to, answer) => @send(task, to, :answer(answer))
     :forget(tag) => @record(task, :forgot(tag))
     :crash => for (name, tag) in @routers[task.node].crash() {
       @record(Task { ..task, name }, :forgot(tag))
@@ -157,7 +168,10 @@ fn Simulation.retry_together(edit self, first: Task) {
     due.push(@queue.pop(is_sooner) else panic("it was just there"))
   }
 
-  for task in due { @perform(task) }
+  for task in due {
+    @retries_due.swap_remove((task.at, task.name))
+    @perform(task)
+  }
 }
 
 fn Simulation.deliver(edit self, task: Task, from: Node, message: Message) {
@@ -211,11 +225,27 @@ fn Simulation.tell_publisher(
 }
 
 fn Simulation.publish(edit self, task: Task, to: Node, request: Request, answer: Answer) {
-  if task.at < request.expires {
-    @send(task, to, :answer(answer))
-  } else {
+  if request.expires <= task.at {
     @record(task, :finished_late(request.tag))
+  } else if @history.tries[request.tag].at == task.at and @would_miss_a_retry(task, to) {
+    // With no delays, the try has outrun the retries of its own time, which should join it.
+    @schedule(task.at, task.node, task.name, task.cause, :publish_after_retries(to, answer))
+  } else {
+    @send(task, to, :answer(answer))
   }
+}
+
+// Whether a reader is about to retry, and isn't among those that an answer to this router reaches.
+fn Simulation.would_miss_a_retry(self, task: Task, router: Node) -> Bool {
+  due = @retries_due.get((task.at, task.name)) else return false
+  reached = graph.reachable([router], node => {
+    @routers.get(node)?.waiting_neighbors(task.at, task.name) else []
+  })
+
+  due.any(index => {
+    outcome = @history.outcomes[index]
+    outcome.is_open(task.at) and not reached.has(outcome.ask.reader)
+  })
 }
 
 fn Simulation.ask(edit self, task: Task, index: Int) {
@@ -237,8 +267,7 @@ fn Simulation.retry(edit self, task: Task, index: Int) {
   }
 
   edit outcome = @history.outcomes[index]
-  is_open = outcome.ending is :expired and task.at < outcome.ask.expires
-  if not is_open { return }
+  if not outcome.is_open(task.at) { return }
 
   outcome.retries += 1
   @send_try(task, index, @draw_tag(Try { outcome: index, at: task.at }))
@@ -250,6 +279,7 @@ fn Simulation.send_try(edit self, task: Task, index: Int, tag: Tag) {
   @send(task, router, :request(Request { tag, expires }))
   if retry is some(gap) {
     @schedule(task.at + gap, task.node, task.name, none, :retry(index))
+    @retries_due.get_or_insert((task.at + gap, task.name), []).push(index)
   }
 }
 

@@ -254,6 +254,28 @@ test "a reply that arrives just when a retry is due comes first" {
     == "[] 1 answered at 60ms; heard 1"
 }
 
+test "with no delays, a reply to an earlier try still prevents a retry" {
+  instant = """
+    reader cy at core delay 0s
+    reader di at core delay 0s
+    publisher desk
+    link desk core 0s
+    advertise desk /desk
+    item desk /desk
+    ask cy /desk retry 600ms
+    """
+
+  expect retries("{instant}\nslow desk core 600ms until 1ms") == "[] 1 answered at 600ms; heard 1"
+
+  // Di's request brings the answer that cy's first try is still waiting for.
+  expect retries("{instant}\ncrash desk until 1ms\nask di /desk at 600ms")
+    == "[] 2 answered at 600ms; heard 1"
+
+  // If that try was lost on the way, the retry joins her request.
+  expect retries("{instant}\nlose cy core 100% until 1ms\nask di /desk at 600ms")
+    == "[600ms] 2 answered at 600ms; heard 1"
+}
+
 test "a late reply to an earlier try ends the request" {
   faults = "slow ann east 100ms until 1ms\nlose ann east 100% from 1ms until 100ms"
   expect retries("{faults}\nask ann /sport retry 40ms")
