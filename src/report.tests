@@ -808,7 +808,7 @@ test "a request is combined once, however many of its tries joined, and never wi
 }
 
 // Core forgets both tags, and after the timeouts they come to it again by other ways.
-test "without retries, a request that joins again after a crash is counted again" {
+test "a request that joins again after a crash is counted once" {
   text = report_on("""
     router core east west north south
     link east core 1ms
@@ -828,7 +828,16 @@ test "without retries, a request that joins again after a crash is counted again
     ask bo /x
     """)
 
-  expect text.ends_with("  Combined\n    at core, 2 joined ann's request of 0s: bo\n")
+  expect text == """
+    /x: 2 requests, 2 answered; paper heard 2
+      Return paths
+        paper sent it at 541ms → core
+        ├→ north → east → ann at 552ms
+        └→ south → west → bo at 553ms
+      Combined
+        at core, 1 joined ann's request of 0s: bo
+
+    """
 }
 
 test "retries that waited behind their request's own tries give that as a reason" {
