@@ -2,7 +2,9 @@ import random
 import ./messages { Request }
 import ./parser
 import ./simulation
-import ./tangles { Tangle, cached_tangle, lapsing_tangle, retrying_tangle, tangle }
+import ./tangles {
+  Tangle, cached_tangle, forgetful_tangle, lapsing_tangle, retrying_tangle, tangle,
+}
 
 const town = """
   router core east west hill
@@ -262,6 +264,7 @@ fn troubled_tangles(edit rng: random.Rng) -> List<Tangle> {
     lapsing_tangle(edit rng),
     cached_tangle(edit rng, is_troubled: true),
     retrying_tangle(edit rng),
+    forgetful_tangle(edit rng),
   ]
 }
 
@@ -321,7 +324,7 @@ fn true_combinations(plan: Scenario, past: History, name: Name) -> List<Text> {
     (joiner, leader) = (past.outcome_of(tag), behind else last_sent[event.node])
     if joiner == past.outcome_of(leader) { continue }
     edit joiners = groups.get_or_insert((event.node, leader), [])
-    if joiner.retries == 0 or not joiners.has(joiner) { joiners.push(joiner) }
+    joiners.push_unique(joiner)
   }
 
   groups.map((key, joiners) => {
@@ -344,6 +347,22 @@ test "whatever fails, the report lists just the requests that were combined" (se
     text = write(plan, past)
     for name in Set.of(past.outcomes.map(outcome => outcome.ask.name)) {
       expect section_lines(text, name, "Combined") == true_combinations(plan, past, name)
+    }
+  }
+}
+
+// Each reader here makes one request, so a line has to count just the readers that it names.
+test "no line of Combined counts a request twice, or as joining itself" (seed: Int) {
+  var rng = random.new(seed)
+  for _ in 0..5 {
+    network = forgetful_tangle(edit rng)
+    for text in [network.text, network.with_retries(edit rng, least: 20).text] {
+      for line in section_lines(report_on(text), Name { parts: ["a"] }, "Combined") {
+        ["at", _, count, "joined", leader, ..] = line.words().list() else panic("it's misworded")
+        joiners = (line.cut_text(": ").1 else panic("it names nobody")).split_text(", ").list()
+        expect count.to_int() == Set.of(joiners).size
+        expect joiners.all(joiner => "{joiner}'s" != leader)
+      }
     }
   }
 }

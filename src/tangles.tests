@@ -167,6 +167,25 @@ pub fn healing_tangle(edit rng: random.Rng) -> Tangle {
   made.with_retries(edit rng, least: 5)
 }
 
+// A network whose hub crashes while requests are waiting there. Each reader has a second way to it,
+// so after a timeout the same tags may come again.
+pub fn forgetful_tangle(edit rng: random.Rng) -> Tangle {
+  var made = Tangle { text: "patience {30 + rng.below(60)}ms\nrouter r0\n", routers: 1 }
+  made.text.add("publisher p0 takes {rng.below(60)}ms\nlink p0 r0 1ms\n")
+  made.text.add("advertise p0 /\nitem p0 /a\n")
+  made.text.add("crash r0 from {5 + rng.below(15)}ms until {20 + rng.below(10)}ms\n")
+  for reader in 0..2 + rng.below(3) {
+    (near, round) = (made.routers, made.routers + 1)
+    made.routers += 2
+    made.text.add("router r{near} r{round}\nreader u{reader} at r{near}\n")
+    for (a, b) in [(near, 0), (near, round), (round, 0)] { made.add_link(edit rng, a, b) }
+    made.readers.push(near)
+    made.add_ask(reader, "/a", "at {reader}ms lifetime 300ms")
+  }
+
+  made
+}
+
 // The text of a network with no faults or readers, whose nodes are declared in any order. Many ways
 // have equal delays, or none. Each publisher has /x, and may be linked to several routers.
 pub fn mesh(edit rng: random.Rng, routers: Int, publishers: Int) -> Text {
