@@ -31,6 +31,7 @@
 12. A router never follows an advertised route that can only lead back through itself, and never
     lacks one that leads to the publisher another way.
 13. Readers who want an item at once are combined, whether they're asking or retrying.
+14. No line of Combined counts a request twice.
 
 ## Other rules
 - The nodes share a clock, so a request expires everywhere at once, and an answer goes stale so too.
@@ -67,7 +68,8 @@
 - A fault isn't given as a reason if the request had run out of time anyway.
 - An answer settles all of a reader's unexpired requests for that name.
 - Publishers don't forward or combine requests, and they refuse at once, whatever `takes` says.
-- A request that's combined at two routers is listed at both.
+- A request that's combined at two routers is listed at both. It's counted once for each try of
+  another request that it joined, and never as joining itself.
 - A group's `count` has no limit.
 
 ### Retries
@@ -86,9 +88,7 @@
   or refuse it because of a refusal that still holds.
 - The report counts a request once, however many tries it took. What publishers heard, and the
   caches' hits and misses, count every try.
-- Under Combined, a request that was retried is counted once for each try of another request that it
-  joined. It isn't listed for waiting behind a try of its own, though that's given as a reason if it
-  expires.
+- A request that expires after waiting behind a try of its own has that as a reason.
 - An expired request has the reasons of all its tries, each once, in the order that they arose. A
   refused one has just the refusal that ended it.
 

@@ -196,9 +196,9 @@ With faults that come and go, and brief requests that arrive as refusals lapse, 
 - answers go to everyone who's waiting and to nobody else
 - each router has one request out at a time for a name
 - only a loop gets a request refused for an item that can be had
-- the printed report shows each answer's true path, just the requests that were combined, and a
-  reason for each unanswered request, which is never a fault that began after it expired. Otherwise
-  the reasons' words are tested only on examples.
+- the printed report shows each answer's true path, just the requests that were combined, each once
+  on a line, and a reason for each unanswered request, which is never a fault that began after it
+  expired. Otherwise the reasons' words are tested only on examples.
 
 With small caches, they check again that items arrive when nothing is broken. With faults too, they
 check that last list again, apart from which requests are refused and that no later fault is blamed,

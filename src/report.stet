@@ -57,26 +57,24 @@ fn summary(plan: Scenario, past: History, topic: Topic) -> Text {
   "{asked}, {answered.with_commas()} answered{retried}; {load}"
 }
 
-// A line for each try that other requests joined, at each router where they did. A request that was
-// retried counts once on a line, however many of its tries joined.
+// A line for each try that other requests joined, at each router where they did. A request counts
+// once on a line, though it may join with several tries, or again after the router has crashed.
 fn combined(plan: Scenario, past: History, topic: Topic, why: Reasons) -> List<Text> {
-  var groups = Map<(Node, Tag), List<Node>>(), counted = Set<(Node, Tag, Tag)>()
+  var groups = Map<(Node, Tag), Set<Tag>>()  // A request goes by the tag of its first try.
   for id in topic.events {
     event = past.events[id]
     :combined(tag, behind) = event.what else continue
-    joiner = past.outcome_of(tag)
-    if joiner.retries > 0 {
-      is_own = joiner.tag == past.outcome_of(behind).tag
-      if is_own or not counted.add((event.node, behind, joiner.tag)) { continue }
-    }
+    joiner = past.outcome_of(tag).tag
+    if joiner == past.outcome_of(behind).tag { continue }
 
-    groups.get_or_insert((event.node, behind), []).push(joiner.ask.reader)
+    _ = groups.get_or_insert((event.node, behind), Set()).add(joiner)
   }
 
   var lines = List<Text>()
   for (router, behind), joiners in groups {
     joined = "{joiners.size.with_commas()} joined {why.request_text(behind)}"
-    lines.push("at {plan.label(router)}, {joined}: {plan.labels(joiners)}")
+    readers = joiners.map(joiner => past.outcome_of(joiner).ask.reader)
+    lines.push("at {plan.label(router)}, {joined}: {plan.labels(readers)}")
   }
 
   lines
