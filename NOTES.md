@@ -1,21 +1,14 @@
 # Notes
 
 ## Open questions
-- Should a retry go ahead of a router's `patience`? The ticket on retries has routers send one on
-  even though they sent the last try, and rule 4 has them ask again only after a refusal or a
-  timeout. The two clash just when a retry reaches a router that still has a request out for that
-  name. The ticket doesn't name rule 4, so it stands, and the retry waits for its turn. Otherwise
-  300 readers who retry would cost a slow publisher 300 requests each time. The price is that even
-  a lone reader's retry can be held for a `patience`, and may expire there. Rule 4 could instead
-  let through just the retry of the request that's out, but then a publisher's load would be set
-  by the readers' `retry` time.
-- Should routers know which tries are of one request? They don't, so each try goes round a loop for
-  itself. Where routes that are set by hand loop, and the item can't be had, retries can come faster
-  than they're refused. Requests then expire that would have been refused without `retry`.
+- Should a route's delay be that of a way that avoids the router altogether? It's that of the
+  neighbor's best way that doesn't go straight back, since routes were to keep their order. That way
+  may pass the router further on, so a real way round can be longer than its place suggests. Exact
+  delays would change the order of fallbacks, and cost more on large networks.
 
 ## Rules that must always hold
 1. An answer goes only to neighbors with an unexpired request for it, and each of them gets one.
-2. A prefix matches whole name parts, and the longest match is tried first.
+2. A prefix matches whole name parts, and at each router the longest match is tried first.
 3. A looping request is refused without canceling anyone else's wait.
 4. However many readers want an item at once, a router asks for it once, and asks again only after
    a refusal or a timeout. News that the publisher it was asking has refused counts as a refusal.
@@ -40,9 +33,7 @@
 - Advertisements have spread before the run begins, and faults don't change routes.
 - Among routes with equally long prefixes, the one with the least delay to its publisher is first.
   Ties go to the one with fewer links, and then to the neighbor that was declared first.
-- A route's delay and links are those of its neighbor's best way that doesn't go straight back to
-  the router. That way may pass the router further on, so a real way round can be longer than its
-  place in the order suggests.
+- A route's links are counted along the same way as its delay.
 - A request is never sent back to the neighbor that it came from, or twice to the same one.
 - A crowd isn't told of a loop all at once. Each request goes round for itself, in turn, so where
   routes only ever loop, much of a large crowd expires first.
@@ -85,7 +76,10 @@
   are already waiting for it.
 - A router treats a retry as any new request. It sends it on at once if it has no request out for
   the name, and otherwise combines it until its turn comes. It may also answer it from a fresh copy,
-  or refuse it because of a refusal that still holds.
+  or refuse it because of a refusal that still holds. So even a lone reader's retry can be held for
+  a `patience`, and may expire there.
+- Routers don't know which tries are of one request, so each goes round a loop for itself. Requests
+  can then expire that would have been refused without `retry`.
 - The report counts a request once, however many tries it took. What publishers heard, and the
   caches' hits and misses, count every try.
 - A request that expires after waiting behind a try of its own has that as a reason.

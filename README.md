@@ -32,11 +32,11 @@ With no file, it reads standard input. It exits with 0 whatever became of the re
 mistake in the scenario, 2 for a wrong option or a file that can't be read, and 3 if the output
 can't be written. The same scenario always gives the same output.
 
-A million readers who share an answer take several seconds and 2.4 GB. Time grows with the square of
-the requests where each needs its own turn or its own refusal to one reader: 20,000 that go round a
-loop one by one take several seconds too. So do 400 publishers that all refuse one name, and
-100,000 names through a cache of 10,000. Each retry costs about as much as another request, and
-24,000 of them that wait at one router, over four hours, take several seconds.
+A million readers who share an answer take several seconds and 2.4 GB. 100,000 names through a cache
+of 10,000 take a few seconds, and so can 400 publishers that all refuse one name. Time grows with
+the square of one reader's separate requests for a name, where each needs its own refusal: 40,000
+take several seconds. Each retry costs about as much as another request, however long the outage:
+one reader who retries each second for 24 hours takes under a second.
 
 ## Scenarios
 
@@ -70,6 +70,11 @@ twice.
 If it's shorter than an answer takes, routers keep asking again: with 300 readers at one router and
 the usual 500ms, a publisher that takes 3s hears 7 requests. If it's as long as the lifetime, a
 request expires before it can try another direction.
+
+**The longest match comes first at each router, not across the network.** A request isn't sent back
+where it came from, so even with nothing broken, a publisher of `/` may answer while one of `/news`
+elsewhere has the item and is never asked. Publishers who share a name should give it the same
+content.
 
 **Where a way round is broken too, recovery may take a `patience` for each neighbor.** A router has
 an advertised route through every neighbor that can reach the publisher without it, and through no
@@ -120,8 +125,9 @@ is a fresh copy dropped for room. `--trace` shows each of those, and each copy t
 
 ## What's proved, and what's tested
 
-The routers' rules are in src/pending.stet, src/router.stet, src/routes.stet and src/cache.stet.
-These are proved for one router, for each name, whatever it's sent and whenever:
+The routers' rules are in src/pending.stet, src/router.stet, src/routes.stet and src/cache.stet, and
+src/turns.stet and src/hopes.stet index the waiting requests. These are proved for one router, for
+each name, whatever it's sent and whenever:
 
 - An answer is sent only when one has arrived for that name, or from a fresh copy for that name. It
   has the same content, and goes stale at the same time. One that arrives goes only to neighbors
@@ -216,7 +222,6 @@ a reason. They also check that:
 - a reader retries just when that's due, and never once a reply has come or its time is up
 - once the faults have passed, an item that can be had arrives, given enough time, unless a loop
   gets a try refused
-- readers who retry at once fare just as if they had first asked then, even with no delays
 - when groups of 10 readers ask at once and retry, with no faults and a patience longer than a round
   trip, no publisher hears more than twice as many requests as there are routers
 
@@ -225,8 +230,12 @@ On generated meshes with ties and links of 0s, declared in any order, they check
 - a router has a route through just those neighbors that could reach the publisher without it
 - its routes are in order of delay, and then of links
 - with nothing broken, no reader waits longer than a round trip to the nearest publisher
+- readers who retry at once fare just as if they had first asked then
 
-On generated single routers, they check that a stream of brief requests finds the way that works.
+On generated chains with no delays, they check that first tries and retries that are due at once
+cost one request. On single routers, they check that a stream of brief requests finds the way that
+works, and that each turn goes to the request that a plain search would choose.
 
 test/run.sh runs the built program with up to 100,000 readers, with and without retries, and with
-100,000 names.
+100,000 names. test/outages.sh checks that retrying through a long outage takes at most a few times
+as long as separate requests do.

@@ -1,5 +1,8 @@
 # Reviews
 
+Bugs 1 to 5 below have been fixed, and the owner has settled the questions, as NOTES.md and
+README.md now say.
+
 ## 2027-01-07, after retries were added (a62fce4)
 
 I ran the built program on about 130,000 random scenarios, with rings, routes set by hand, several

@@ -1021,3 +1021,32 @@ test "with no delays, readers who retry at once are combined" {
 
     """
 }
+
+// B can't send ann's request back to a, which sent it there for desk before it had tried paper.
+test "a fallback may answer while a longer match elsewhere has the item" {
+  text = report_on("""
+    router a b
+    link a b 5ms
+    publisher desk
+    publisher paper
+    publisher archive
+    link desk b 1ms
+    link paper a 1ms
+    link archive b 1ms
+    advertise desk /news/sport
+    advertise paper /news
+    advertise archive /
+    item paper /news/sport/score New
+    item archive /news/sport/score Old
+    reader ann at a
+    reader bo at b
+    ask ann /news/sport/score
+    """)
+
+  expect text == """
+    /news/sport/score: 1 request, 1 answered; desk heard 1, archive heard 1
+      Return paths
+        archive sent "Old" at 9ms → b → a → ann at 16ms
+
+    """
+}
