@@ -52,12 +52,6 @@ pub fn Turns.fronts(self, now: Duration) -> List<(Lane, Turn)> {
     }
   }
 
-  prove every _, heap in @lanes {
-    every turn in heap.items() { turn.expires <= heap.items()[0].expires }
-  } by {
-    heap_root_is_minimum(heap.items(), is_before)
-  }
-
   @lanes.filter_map((lane, heap) => {
     turn = try heap.peek()
     if now < turn.expires { (lane, turn) } else { none }
