@@ -21,7 +21,7 @@ pub type Action =
 data Wait {
   neighbor: Node,
   expires: Duration,
-  arrival: Int,
+  arrival: Int,            // How many waits came before it.
   asked: List<Node> = [],  // Where this tag has been sent.
   refusals: Map<Node, Refusal> = Map(),
 }
@@ -719,6 +719,13 @@ inline fn Pending.on_refusal(
   tag: Tag,
   refusal: Refusal,
 ) -> List<Action> {
+  claim every other, was in old @waits {
+    if @waits.get(other) is some(wait) {
+      (every neighbor, _ in was.refusals { wait.refusals.has(neighbor) })
+        and every neighbor in was.asked { wait.asked.has(neighbor) }
+    }
+  }
+
   until = @seen.get(tag) else return []
   if until <= now { return [] }
 
