@@ -1,5 +1,6 @@
 // What one router remembers about one name, and the rules that it follows for it. Nothing here
 // sends a message or reads a clock: `handle` is told the time, and returns what to do.
+import ./blocks { Blocks }
 import ./cache { Cached }
 import ./hopes { Hopes }
 import ./messages { Answer, Lack, Message, Node, Refusal, Request, Tag }
@@ -29,9 +30,6 @@ data Wait {
 // The request that's out, on behalf of everyone who's waiting, and whose route it took.
 data Attempt { neighbor: Node, publisher: Node?, tag: Tag, sent: Duration, deadline: Duration }
 
-// A refusal that holds for everyone, until the request that it refused expires.
-data DeadEnd { refusal: Refusal, until: Duration }
-
 pub type Pending {
   pub readonly router: Node,
   pub readonly patience: Duration,  // How long a direction has to itself, before another is tried.
@@ -39,8 +37,7 @@ pub type Pending {
   waits: Map<Tag, Wait> = Map(),
   // When each tag expires. It stays after its wait is settled, as a copy may still be going round.
   seen: Map<Tag, Duration> = Map(),
-  dead_ends: Map<Node, DeadEnd> = Map(),
-  lacks: List<Lack> = [],
+  blocks: Blocks = Blocks(),
   attempt: Attempt? = none,
   // How long each neighbor has left requests unanswered, in this round of the directions. It adds
   // up across requests, since each may expire before it could get round them all.
@@ -52,8 +49,6 @@ pub type Pending {
 }
   claim is_longest_first(@directions)
   claim every tag, wait in @waits { @seen.get(tag) == wait.expires }
-  // One request's loop never closes a direction to the others.
-  claim every _, dead_end in @dead_ends { not dead_end.refusal.involves_loop }
   claim are_in_turns(@waits, @directions, @turns)
   claim are_in_hopes(@waits, @directions, @hopes)
 
@@ -248,7 +243,7 @@ pub fn Pending.handle(
   // As that refusal travels back, it ends no other wait, and refuses nobody else.
   claim if input is :message(_, :refusal(looping, refusal))
       and refusal.involves_loop
-      and not (old self).is_news(now, refusal.lacks) {
+      and not (old @blocks).is_news(now, refusal.lacks) {
     (every tag, _ in old @waits { tag == looping or @waits.has(tag) }) and every action in result {
       if action is :send(_, :refusal(tag, _)) { tag == looping }
     }
@@ -257,7 +252,7 @@ pub fn Pending.handle(
   // It may have picked up news that a publisher lacks the item. That ends only the waits that have
   // no way left regardless of the loop.
   claim if input is :message(_, :refusal(looping, refusal)) and refusal.involves_loop {
-    identical(@dead_ends, old @dead_ends) and every tag, wait in old @waits {
+    identical(@blocks.dead_ends, old @blocks.dead_ends) and every tag, wait in old @waits {
       tag == looping or @waits.has(tag) or not @has_hope(now, wait)
     }
   }
@@ -269,24 +264,24 @@ pub fn Pending.handle(
       (input is :message(_, :request(_)) and (old @seen).has(tag) and refusal.involves_loop)
         or every direction in @directions {
           direction.neighbor == to
-            or @lacks.any(lack => direction.publisher == lack.publisher and now < lack.until)
+            or @blocks.lacks.any(lack => direction.publisher == lack.publisher and now < lack.until)
             or (old self).has_refused(now, input, direction.neighbor, tag, refusal.involves_loop)
         }
     }
   }
 
   // A router never makes up a refusal, a try, or news that a publisher lacks the item.
-  claim every lack in @lacks { (old @lacks).has(lack) or brings(input, lack) }
+  claim every lack in @blocks.lacks { (old @blocks.lacks).has(lack) or brings(input, lack) }
   claim every action in result {
     match action {
-      :send(_, :request(request)) => request.lacks == @lacks
-      :send(_, :refusal(_, refusal)) => refusal.lacks.is_empty() or refusal.lacks == @lacks
+      :send(_, :request(request)) => request.lacks == @blocks.lacks
+      :send(_, :refusal(_, refusal)) => refusal.lacks.is_empty() or refusal.lacks == @blocks.lacks
       else => true
     }
   }
 
-  claim every neighbor, dead_end in @dead_ends {
-    (old @dead_ends).get(neighbor) == dead_end
+  claim every neighbor, dead_end in @blocks.dead_ends {
+    (old @blocks.dead_ends).get(neighbor) == dead_end
       or input is :message(from, :refusal(tag, refusal))
         and (from, refusal) == (neighbor, dead_end.refusal)
         and (old @seen).get(tag) == dead_end.until
@@ -311,27 +306,27 @@ pub fn Pending.handle(
       and not refusal.involves_loop
       and (old @seen).get(tag) is some(expires)
       and now < expires {
-    @dead_ends.get(from) is some(dead_end) and dead_end.until >= expires
+    @blocks.dead_ends.get(from) is some(dead_end) and dead_end.until >= expires
   }
 
   // News that a publisher lacks the item is true for everyone, so it's kept however it came.
   claim if input is :message(_, :refusal(tag, refusal))
       and (old @seen).get(tag) is some(expires)
       and now < expires {
-    every lack in refusal.lacks { @remembers(now, lack) }
+    every lack in refusal.lacks { @blocks.remembers(now, lack) }
   }
 
   claim if input is :message(_, :request(request))
       and now < request.expires
       and not (old @seen).has(request.tag) {
-    every lack in request.lacks { @remembers(now, lack) }
+    every lack in request.lacks { @blocks.remembers(now, lack) }
   }
 
-  claim every neighbor, was in old @dead_ends {
-    @dead_ends.get(neighbor) is some(dead_end) and dead_end.until >= was.until
+  claim every neighbor, was in old @blocks.dead_ends {
+    @blocks.dead_ends.get(neighbor) is some(dead_end) and dead_end.until >= was.until
   }
 
-  claim every lack in old @lacks { @remembers(now, lack) }
+  claim every lack in old @blocks.lacks { @blocks.remembers(now, lack) }
 
   // A wait keeps every refusal of its own tag, even one that involved a loop.
   claim every tag, wait in @waits {
@@ -389,7 +384,7 @@ pub fn Pending.handle(
       if now < wait.expires
           and (tag == refused
             or not refusal.involves_loop
-            or (old self).is_news(now, refusal.lacks)) {
+            or (old @blocks).is_news(now, refusal.lacks)) {
         @has_hope(now, wait)
       }
     }
@@ -400,7 +395,7 @@ pub fn Pending.handle(
       and now < request.expires
       and not (old @seen).has(request.tag) {
     every tag, wait in @waits {
-      if now < wait.expires and (tag == request.tag or (old self).is_news(now, request.lacks)) {
+      if now < wait.expires and (tag == request.tag or (old @blocks).is_news(now, request.lacks)) {
         @has_hope(now, wait)
       }
     }
@@ -512,8 +507,8 @@ spec fn brings(input: Input, lack: Lack) -> Bool {
 // Whether a direction has refused this wait or everyone, or leads to a publisher that has.
 spec fn Pending.is_closed(self, now: Duration, wait: Wait, direction: Direction) -> Bool {
   wait.refusals.has(direction.neighbor)
-    or (@dead_ends.get(direction.neighbor) is some(dead_end) and now < dead_end.until)
-    or @lacks.any(lack => direction.publisher == lack.publisher and now < lack.until)
+    or (@blocks.dead_ends.get(direction.neighbor) is some(dead_end) and now < dead_end.until)
+    or @blocks.lacks.any(lack => direction.publisher == lack.publisher and now < lack.until)
 }
 
 // Whether an answer could still come, by a direction that's been asked or one that hasn't.
@@ -531,22 +526,8 @@ spec fn Pending.has_direction_left(self, now: Duration, wait: Wait) -> Bool {
   }
 }
 
-// Whether any of these names a publisher that isn't known to lack the item.
-spec fn Pending.is_news(self, now: Duration, lacks: [Lack]) -> Bool {
-  any lack in lacks {
-    now < lack.until
-      and every known in @lacks { known.publisher != lack.publisher or known.until <= now }
-  }
-}
-
 spec fn Pending.is_in_vain(self, now: Duration, attempt: Attempt) -> Bool {
-  @lacks.any(lack => attempt.publisher == lack.publisher and now < lack.until)
-}
-
-spec fn Pending.remembers(self, now: Duration, lack: Lack) -> Bool {
-  lack.until <= now or any known in @lacks {
-    known.publisher == lack.publisher and known.until >= lack.until
-  }
+  @blocks.lacks.any(lack => attempt.publisher == lack.publisher and now < lack.until)
 }
 
 // Whether the request that's out has timed out, or been refused before it expired.
@@ -569,8 +550,8 @@ spec fn Pending.is_longest_left(self, now: Duration, tag: Tag, neighbor: Node) -
         or (other.neighbor != neighbor and wait.asked.has(other.neighbor))
         or (@silences.get(other.neighbor) is some(silence) and silence >= @patience)
         or wait.refusals.has(other.neighbor)
-        or (@dead_ends.get(other.neighbor) is some(dead_end) and now < dead_end.until)
-        or @lacks.any(lack => other.publisher == lack.publisher and now < lack.until)
+        or (@blocks.dead_ends.get(other.neighbor) is some(dead_end) and now < dead_end.until)
+        or @blocks.lacks.any(lack => other.publisher == lack.publisher and now < lack.until)
     }
   }
 }
@@ -584,7 +565,7 @@ spec fn Pending.has_refused(
   tag: Tag,
   counts_loops: Bool,
 ) -> Bool {
-  (@dead_ends.get(neighbor) is some(dead_end) and now < dead_end.until)
+  (@blocks.dead_ends.get(neighbor) is some(dead_end) and now < dead_end.until)
     or (@waits.get(tag) is some(wait)
       and wait.refusals.get(neighbor) is some(earlier)
       and (counts_loops or not earlier.involves_loop))
@@ -734,11 +715,7 @@ inline fn Pending.on_refusal(
     @hopes.add(none, tag)
   }
 
-  if not refusal.involves_loop {
-    is_outlasted = @dead_ends.get(from) is some(known) and known.until > until
-    if not is_outlasted { @dead_ends[from] = DeadEnd { refusal, until } }
-  }
-
+  @blocks.add_refusal(from, refusal, until)
   names_another = @learn(now, refusal.lacks)
 
   if @attempt is some(attempt) and attempt.neighbor == from {
@@ -772,52 +749,37 @@ fn Pending.on_patience(edit self, now: Duration) -> List<Action> {
   actions + @ask_next(now)
 }
 
-// Takes in news of publishers that lack the item, and keeps the longest-lasting for each. Returns
-// whether it named any publisher that wasn't known to lack it.
+// Takes in news of publishers that lack the item. Returns whether it named any publisher that
+// wasn't known to lack it.
 //
 // It gives up on a request that's out to one of them, since that neighbor may by now be waiting for
 // this router, and neither would move until a timeout.
 fn Pending.learn(edit self, now: Duration, lacks: [Lack]) -> Bool {
-  claim result == (old self).is_news(now, lacks)
-  claim every lack in @lacks { (old @lacks).has(lack) or lacks.has(lack) }
-  claim every lack in lacks { @remembers(now, lack) }
-  claim every lack in old @lacks { @remembers(now, lack) }
-  claim identical(self, Pending { ..old self, lacks: @lacks, attempt: @attempt })
+  claim result == (old @blocks).is_news(now, lacks)
+  claim every lack in @blocks.lacks { (old @blocks.lacks).has(lack) or lacks.has(lack) }
+  claim every lack in lacks { @blocks.remembers(now, lack) }
+  claim every lack in old @blocks.lacks { @blocks.remembers(now, lack) }
+  claim identical(@blocks.dead_ends, old @blocks.dead_ends)
+  claim identical(self, Pending { ..old self, blocks: @blocks, attempt: @attempt })
   claim if old @attempt is some(attempt) and @is_in_vain(now, attempt) {
     @attempt is none
   } else {
     @attempt == old @attempt
   }
 
-  news = lacks.filter(lack => now < lack.until and not covers(@lacks, lack))
-  names_another = news.any(lack => not @is_lacking(now, lack.publisher))
-  @lacks = @lacks.filter(lack => now < lack.until and not covers(news, lack)) + news
-  if @attempt?.publisher is some(publisher) and @is_lacking(now, publisher) { @attempt = none }
+  names_another = @blocks.add_lacks(now, lacks)
+  if @attempt?.publisher is some(publisher) and @blocks.is_lacking(now, publisher) {
+    @attempt = none
+  }
+
   names_another
-}
-
-// Whether one of these says the same as `lack`, for at least as long.
-fn covers(known: [Lack], lack: Lack) -> Bool {
-  known.any(other => other.publisher == lack.publisher and other.until >= lack.until)
-}
-
-fn Pending.is_lacking(self, now: Duration, publisher: Node) -> Bool {
-  @lacks.any(lack => lack.publisher == publisher and now < lack.until)
 }
 
 // Why a direction is of no use to a wait, if its publisher or its neighbor has said so.
 fn Pending.refusal_from(self, now: Duration, wait: Wait, direction: Direction) -> Refusal? {
   claim (result is not none) == @is_closed(now, wait, direction)
 
-  if direction.publisher is some(publisher) and @is_lacking(now, publisher) {
-    return Refusal { reason: :no_item, by: publisher, involves_loop: false }
-  }
-
-  if @dead_ends.get(direction.neighbor) is some(dead_end) and now < dead_end.until {
-    return dead_end.refusal
-  }
-
-  wait.refusals.get(direction.neighbor)
+  @blocks.refusal(now, direction) else wait.refusals.get(direction.neighbor)
 }
 
 // The refusal for a wait that every direction has refused, apart from the one that it came from.
@@ -827,7 +789,7 @@ fn Pending.verdict(self, now: Duration, wait: Wait) -> Refusal? {
   })
 
   claim (result is none) == @has_hope(now, wait)
-  claim if result is some(verdict) { verdict.lacks == @lacks }
+  claim if result is some(verdict) { verdict.lacks == @blocks.lacks }
   claim if result is some(verdict) {
     every direction in @directions {
       direction.neighbor == wait.neighbor
@@ -842,7 +804,7 @@ fn Pending.verdict(self, now: Duration, wait: Wait) -> Refusal? {
     verdict = verdict.merged_with(try @refusal_from(now, wait, direction))
   }
 
-  Refusal { ..verdict, lacks: @lacks }
+  Refusal { ..verdict, lacks: @blocks.lacks }
 }
 
 // The waits that no direction could answer, in the order that they're held.
@@ -851,7 +813,7 @@ fn Pending.find_hopeless(edit self, now: Duration) -> List<Tag> {
   claim every tag, wait in @waits { result.has(tag) or @has_hope(now, wait) }
 
   doubted =
-    @hopes.tags.keys().filter(hope => hope is not some(direction) or @is_blocked(now, direction))
+    @hopes.tags.keys().filter(hope => hope is not some(direction) or @blocks.has(now, direction))
   found = @new_hopes(now, doubted)
   prove every tag, _ in @waits { not @hopes.has(none, tag) or doubted.has(none) }
   prove every tag, wait in @waits {
@@ -939,20 +901,20 @@ fn Pending.refuse_hopeless(edit self, now: Duration, one: Tag, affects_all: Bool
 fn Pending.next_direction(self, now: Duration, wait: Wait) -> Direction? {
   claim (result is not none) == @has_direction_left(now, wait)
   claim if result is some(chosen) {
-    @directions.has(chosen) and @is_open(now, wait, chosen) and every other in @directions {
+    @directions.has(chosen) and @can_try(now, wait, chosen) and every other in @directions {
       other.matched <= chosen.matched
-        or not @is_open(now, wait, other)
+        or not @can_try(now, wait, other)
         or (@is_overdue(other.neighbor) and not @is_overdue(chosen.neighbor))
     }
   }
 
   if wait.expires <= now { return none }
 
-  first = try @directions.first_where(direction => @is_open(now, wait, direction))
+  first = try @directions.first_where(direction => @can_try(now, wait, direction))
   if not @is_overdue(first.neighbor) { return first }
 
   @directions.first_where(direction => {
-    not @is_overdue(direction.neighbor) and @is_open(now, wait, direction)
+    not @is_overdue(direction.neighbor) and @can_try(now, wait, direction)
   }) else first
 }
 
@@ -960,16 +922,9 @@ fn Pending.is_overdue(self, neighbor: Node) -> Bool {
   @silences.get(neighbor) is some(silence) and silence >= @patience
 }
 
-fn Pending.is_open(self, now: Duration, wait: Wait, direction: Direction) -> Bool {
-  direction.neighbor != wait.neighbor
-    and not wait.asked.has(direction.neighbor)
-    and @refusal_from(now, wait, direction) is none
-}
-
-// Whether a direction has refused everyone, or leads to a publisher that has.
-fn Pending.is_blocked(self, now: Duration, direction: Direction) -> Bool {
-  (direction.publisher is some(publisher) and @is_lacking(now, publisher))
-    or (@dead_ends.get(direction.neighbor) is some(dead_end) and now < dead_end.until)
+// Whether a wait may be sent this way: it isn't closed, and the wait hasn't come or been by it.
+fn Pending.can_try(self, now: Duration, wait: Wait, direction: Direction) -> Bool {
+  not wait.is_done_with(direction.neighbor) and not @blocks.has(now, direction)
 }
 
 // The first wait in turn that has a direction left, and that direction. One that has none moves to
@@ -984,7 +939,7 @@ fn Pending.next_turn(edit self, now: Duration) -> (Tag, Direction)? {
 
   loop {
     fronts = @turns.fronts(now).filter(((lane, _)) => {
-      lane.direction is not some(direction) or not @is_blocked(now, direction)
+      lane.direction is not some(direction) or not @blocks.has(now, direction)
     })
 
     (lane, turn) = try turns.choose(fronts)
@@ -1030,7 +985,7 @@ fn Pending.ask_next(edit self, now: Duration) -> List<Action> {
       })
       and (sent, deadline) == (now, min(now + @patience, was.expires))
       and result == [
-        :send(neighbor, :request(Request { tag, expires: was.expires, lacks: @lacks })),
+        :send(neighbor, :request(Request { tag, expires: was.expires, lacks: @blocks.lacks })),
         :set_alarm(deadline, :patience),
       ]
   } else {
@@ -1084,6 +1039,6 @@ fn Pending.ask_next(edit self, now: Duration) -> List<Action> {
   expires = wait.expires
   deadline = min(now + @patience, expires)
   @attempt = Attempt { neighbor, publisher, tag, sent: now, deadline }
-  request = Request { tag, expires, lacks: @lacks }
+  request = Request { tag, expires, lacks: @blocks.lacks }
   [:send(neighbor, :request(request)), :set_alarm(deadline, :patience)]
 }
