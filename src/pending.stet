@@ -2,7 +2,7 @@
 // sends a message or reads a clock: `handle` is told the time, and returns what to do.
 import ./blocks { Blocks }
 import ./cache { Cached }
-import ./hopes { Hopes }
+import ./hopes { Hope, Hopes }
 import ./messages { Answer, Lack, Message, Node, Refusal, Request, Tag }
 import ./routes { Direction, is_longest_first }
 import ./turns { Lane, Turn, Turns }
@@ -55,8 +55,8 @@ pub type Pending {
 // No wait is lost from the turns while there's a direction that it might yet try.
 spec fn are_in_turns(waits: Map<Tag, Wait>, directions: [Direction], turns: Turns) -> Bool {
   every tag, wait in waits {
-    turns.has(none, wait.turn(tag)) or every direction in directions {
-      wait.is_done_with(direction.neighbor) or turns.has(direction, wait.turn(tag))
+    turns.has(:anywhere, wait.turn(tag)) or every direction in directions {
+      wait.is_done_with(direction.neighbor) or turns.has(:only(direction), wait.turn(tag))
     }
   }
 }
@@ -64,8 +64,8 @@ spec fn are_in_turns(waits: Map<Tag, Wait>, directions: [Direction], turns: Turn
 // Each wait is filed under a direction that hasn't refused it, or else is due to be looked at.
 spec fn are_in_hopes(waits: Map<Tag, Wait>, directions: [Direction], hopes: Hopes) -> Bool {
   every tag, wait in waits {
-    hopes.has(none, tag) or any direction in directions {
-      hopes.has(direction, tag)
+    hopes.has(:unknown, tag) or hopes.has(:lost, tag) or any direction in directions {
+      hopes.has(:through(direction), tag)
         and direction.neighbor != wait.neighbor
         and not wait.refusals.has(direction.neighbor)
     }
@@ -596,8 +596,8 @@ inline fn Pending.on_request(
     actions.push(:send(from, :answer(Answer { content, stale_at, tags: [tag] })))
   } else {
     wait = Wait { neighbor: from, expires, arrival: @arrivals }
-    @turns.add(Lane { has_begun: false }, wait.turn(tag))
-    @hopes.add(none, tag)
+    @turns.add(Lane { has_begun: false, leads: :anywhere }, wait.turn(tag))
+    @hopes.add(:unknown, tag)
     @waits[tag] = wait
     @arrivals += 1
   }
@@ -712,7 +712,7 @@ inline fn Pending.on_refusal(
 
   if edit @waits.get(tag) is some(wait) {
     wait.refusals[from] = refusal
-    @hopes.add(none, tag)
+    @hopes.add(:unknown, tag)
   }
 
   @blocks.add_refusal(from, refusal, until)
@@ -812,14 +812,15 @@ fn Pending.find_hopeless(edit self, now: Duration) -> List<Tag> {
   claim identical(self, Pending { ..old self, hopes: @hopes })
   claim every tag, wait in @waits { result.has(tag) or @has_hope(now, wait) }
 
-  doubted =
-    @hopes.tags.keys().filter(hope => hope is not some(direction) or @blocks.has(now, direction))
+  doubted = @hopes.tags.keys()
+    .filter(hope => hope is not :through(direction) or @blocks.has(now, direction))
   found = @new_hopes(now, doubted)
-  prove every tag, _ in @waits { not @hopes.has(none, tag) or doubted.has(none) }
+  prove every tag, _ in @waits { not @hopes.has(:unknown, tag) or doubted.has(:unknown) }
+  prove every tag, _ in @waits { not @hopes.has(:lost, tag) or doubted.has(:lost) }
   prove every tag, wait in @waits {
     found.has(tag) or any direction in @directions {
-      @hopes.has(direction, tag)
-        and not doubted.has(direction)
+      @hopes.has(:through(direction), tag)
+        and not doubted.has(:through(direction))
         and direction.neighbor != wait.neighbor
         and not @is_closed(now, wait, direction)
     }
@@ -827,32 +828,34 @@ fn Pending.find_hopeless(edit self, now: Duration) -> List<Tag> {
 
   @hopes.refile(doubted, found)
 
-  hopeless = found.filter_map((tag, hope) => if hope is none { tag } else { none })
+  hopeless = found.filter_map((tag, hope) => if hope is :lost { tag } else { none })
   hopeless.sorted_by(tag => @waits.position(tag) else panic("only waits have new hopes"))
 }
 
 // For each wait that's filed under one of these, the first direction that could still answer it.
-fn Pending.new_hopes(self, now: Duration, doubted: [Direction?]) -> Map<Tag, Direction?> {
+fn Pending.new_hopes(self, now: Duration, doubted: [Hope]) -> Map<Tag, Hope> {
   claim every hope in doubted {
     every tag, _ in @waits { result.has(tag) or not @hopes.has(hope, tag) }
   }
 
   claim every tag, hope in result {
     @waits.get(tag) is some(wait)
-      and if hope is some(direction) {
+      and if hope is :through(direction) {
         @directions.has(direction)
           and direction.neighbor != wait.neighbor
           and not @is_closed(now, wait, direction)
       }
   }
 
-  var found = Map<Tag, Direction?>()
+  var found = Map<Tag, Hope>()
   for hope in doubted {
     for tag in @hopes.tags[hope] {
       wait = @waits.get(tag) else continue
-      found[tag] = @directions.first_where(direction => {
+      first = @directions.first_where(direction => {
         direction.neighbor != wait.neighbor and @refusal_from(now, wait, direction) is none
       })
+
+      found[tag] = if first is some(direction) { :through(direction) } else { :lost }
     }
   }
 
@@ -939,14 +942,14 @@ fn Pending.next_turn(edit self, now: Duration) -> (Tag, Direction)? {
 
   loop {
     fronts = @turns.fronts(now).filter(((lane, _)) => {
-      lane.direction is not some(direction) or not @blocks.has(now, direction)
+      lane.leads is not :only(direction) or not @blocks.has(now, direction)
     })
 
     (lane, turn) = try turns.choose(fronts)
     var untried = List<Direction>()
     if @waits.get(turn.tag) is some(wait) {
       if @next_direction(now, wait) is some(direction) { return (turn.tag, direction) }
-      if lane.direction is none {
+      if lane.leads is :anywhere {
         untried = @directions.filter(direction => not wait.is_done_with(direction.neighbor))
       }
     }
@@ -1034,7 +1037,10 @@ fn Pending.ask_next(edit self, now: Duration) -> List<Action> {
   if @is_overdue(neighbor) { @silences.clear() }  // Nothing else was left, so a new round begins.
 
   edit wait = @waits[tag]
-  if wait.asked.is_empty() { @turns.add(Lane { has_begun: true }, wait.turn(tag)) }
+  if wait.asked.is_empty() {
+    @turns.add(Lane { has_begun: true, leads: :anywhere }, wait.turn(tag))
+  }
+
   wait.asked.push(neighbor)
   expires = wait.expires
   deadline = min(now + @patience, expires)

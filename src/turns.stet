@@ -10,18 +10,20 @@ import ./routes { Direction }
 // `arrival` counts the requests that waited before this one.
 pub data Turn { tag: Tag, expires: Duration, arrival: Int }
 
-// Turns in a lane that has a direction are only of use while that direction is open.
-pub data Lane { has_begun: Bool, direction: Direction? = none }
+// Where the requests in a lane might be sent. A lane that leads only one way can be passed over
+// while that direction is blocked.
+pub type Leads = anywhere | only(Direction)
+
+pub data Lane { has_begun: Bool, leads: Leads }
 
 pub type Turns { lanes: Map<Lane, Heap<Turn>> = Map() }
   claim every _, heap in @lanes { is_heap(heap.items(), is_before) }
 
 pub fn Turns.new() -> Turns { Turns {} }
 
-// Whether the turn is in either of the lanes that have this direction, or that have none.
-pub spec fn Turns.has(self, direction: Direction?, turn: Turn) -> Bool {
-  @is_in(Lane { has_begun: true, direction }, turn)
-    or @is_in(Lane { has_begun: false, direction }, turn)
+// Whether the turn is in either of the lanes that lead there.
+pub spec fn Turns.has(self, leads: Leads, turn: Turn) -> Bool {
+  @is_in(Lane { has_begun: true, leads }, turn) or @is_in(Lane { has_begun: false, leads }, turn)
 }
 
 spec fn Turns.is_in(self, lane: Lane, turn: Turn) -> Bool {
@@ -31,11 +33,9 @@ spec fn Turns.is_in(self, lane: Lane, turn: Turn) -> Bool {
 pub spec fn Turns.front(self, lane: Lane) -> Turn? { @lanes.get(lane)?.items().first() }
 
 pub fn Turns.add(edit self, lane: Lane, turn: Turn) {
-  claim @has(lane.direction, turn)
-  claim every direction: Direction? {
-    every other: Turn {
-      @has(direction, other) or not (old self).has(direction, other)
-    }
+  claim @has(lane.leads, turn)
+  claim every leads: Leads {
+    every other: Turn { @has(leads, other) or not (old self).has(leads, other) }
   }
 
   @lanes.get_or_insert(lane, Heap()).push(turn, is_before)
@@ -44,10 +44,10 @@ pub fn Turns.add(edit self, lane: Lane, turn: Turn) {
 // The first turn in each lane, unless they have all expired.
 pub fn Turns.fronts(self, now: Duration) -> List<(Lane, Turn)> {
   claim every (lane, turn) in result { now < turn.expires and @front(lane) == turn }
-  claim every direction: Direction? {
+  claim every leads: Leads {
     every turn: Turn {
-      if @has(direction, turn) and now < turn.expires {
-        any front in result { front.0.direction == direction }
+      if @has(leads, turn) and now < turn.expires {
+        any front in result { front.0.leads == leads }
       }
     }
   }
@@ -61,17 +61,17 @@ pub fn Turns.fronts(self, now: Duration) -> List<(Lane, Turn)> {
 // Takes the first turn out of a lane, and puts it in the lanes of these directions, if any.
 pub fn Turns.move_front(edit self, lane: Lane, directions: [Direction]) {
   claim (old self).front(lane) is some(turn)
-    and every direction in directions { @has(direction, turn) }
-  claim every direction: Direction? {
+    and every direction in directions { @has(:only(direction), turn) }
+  claim every leads: Leads {
     every turn: Turn {
-      @has(direction, turn)
-        or not (old self).has(direction, turn)
-        or (direction == lane.direction and (old self).front(lane) == turn)
+      @has(leads, turn)
+        or not (old self).has(leads, turn)
+        or (leads == lane.leads and (old self).front(lane) == turn)
     }
   }
 
   turn = @lanes[lane].pop(is_before) else panic("the lane has a front")
-  for direction in directions { @add(Lane { ..lane, direction }, turn) }
+  for direction in directions { @add(Lane { ..lane, leads: :only(direction) }, turn) }
 }
 
 // Which of the lanes' fronts has the next turn.
