@@ -2,10 +2,9 @@
 // sends a message or reads a clock: `handle` is told the time, and returns what to do.
 import ./blocks { Blocks }
 import ./cache { Cached }
-import ./hopes { Hope, Hopes }
 import ./messages { Answer, Lack, Message, Node, Refusal, Request, Tag }
 import ./routes { Direction, is_longest_first }
-import ./turns { Lane, Turn, Turns }
+import ./waits { Wait, Waits }
 
 pub type Input = message(from: Node, Message) | alarm(Alarm)
 
@@ -18,23 +17,13 @@ pub type Action =
   | note_combined(Tag, behind: Tag)
   | note_timeout(Tag, neighbor: Node)
 
-// A neighbor's request, which hasn't been settled yet.
-data Wait {
-  neighbor: Node,
-  expires: Duration,
-  arrival: Int,            // How many waits came before it.
-  asked: List<Node> = [],  // Where this tag has been sent.
-  refusals: Map<Node, Refusal> = Map(),
-}
-
 // The request that's out, on behalf of everyone who's waiting, and whose route it took.
 data Attempt { neighbor: Node, publisher: Node?, tag: Tag, sent: Duration, deadline: Duration }
 
 pub type Pending {
   pub readonly router: Node,
   pub readonly patience: Duration,  // How long a direction has to itself, before another is tried.
-  pub readonly directions: List<Direction>,
-  waits: Map<Tag, Wait> = Map(),
+  pub readonly waits: Waits,
   // When each tag expires. It stays after its wait is settled, as a copy may still be going round.
   seen: Map<Tag, Duration> = Map(),
   blocks: Blocks = Blocks(),
@@ -42,68 +31,36 @@ pub type Pending {
   // How long each neighbor has left requests unanswered, in this round of the directions. It adds
   // up across requests, since each may expire before it could get round them all.
   silences: Map<Node, Duration> = Map(),
-  arrivals: Int = 0,
-  // A long outage leaves too many waits to search, so these find the ones that matter.
-  turns: Turns = Turns(),
-  hopes: Hopes = Hopes(),
 }
-  claim is_longest_first(@directions)
-  claim every tag, wait in @waits { @seen.get(tag) == wait.expires }
-  claim are_in_turns(@waits, @directions, @turns)
-  claim are_in_hopes(@waits, @directions, @hopes)
-
-// No wait is lost from the turns while there's a direction that it might yet try.
-spec fn are_in_turns(waits: Map<Tag, Wait>, directions: [Direction], turns: Turns) -> Bool {
-  every tag, wait in waits {
-    turns.has(:anywhere, wait.turn(tag)) or every direction in directions {
-      wait.is_done_with(direction.neighbor) or turns.has(:only(direction), wait.turn(tag))
-    }
-  }
-}
-
-// Each wait is filed under a direction that hasn't refused it, or else is due to be looked at.
-spec fn are_in_hopes(waits: Map<Tag, Wait>, directions: [Direction], hopes: Hopes) -> Bool {
-  every tag, wait in waits {
-    hopes.has(:unknown, tag) or hopes.has(:lost, tag) or any direction in directions {
-      hopes.has(:through(direction), tag)
-        and direction.neighbor != wait.neighbor
-        and not wait.refusals.has(direction.neighbor)
-    }
-  }
-}
-
-fn Wait.turn(self, tag: Tag) -> Turn { Turn { tag, expires: @expires, arrival: @arrival } }
-
-fn Wait.is_done_with(self, neighbor: Node) -> Bool {
-  neighbor == @neighbor or @asked.has(neighbor) or @refusals.has(neighbor)
-}
+  claim is_longest_first(@waits.directions)
+  claim every tag, wait in @waits.by_tag { @seen.get(tag) == wait.expires }
 
 pub fn Pending.new(router: Node, patience: Duration, take directions: List<Direction>) -> Pending {
   proved require is_longest_first(directions)
 
-  Pending { router, patience, directions }
+  Pending { router, patience, waits: Waits(directions) }
 }
 
 pub fn Pending.waiting_tags(self) -> List<Tag> {
-  claim every tag: Tag { result.has(tag) == @waits.has(tag) }
+  claim every tag: Tag { result.has(tag) == @waits.by_tag.has(tag) }
 
-  @waits.keys()
+  @waits.by_tag.keys()
 }
 
 // Whether a neighbor has an unexpired request here.
 pub spec fn Pending.is_awaited_by(self, now: Duration, neighbor: Node) -> Bool {
-  any _, wait in @waits { wait.neighbor == neighbor and now < wait.expires }
+  any _, wait in @waits.by_tag { wait.neighbor == neighbor and now < wait.expires }
 }
 
 // Whether any neighbor has.
 pub fn Pending.is_awaited(self, now: Duration) -> Bool {
   claim result == any neighbor: Node { @is_awaited_by(now, neighbor) }
 
-  prove every _, wait in @waits {
+  prove every _, wait in @waits.by_tag {
     if now < wait.expires { @is_awaited_by(now, wait.neighbor) }
   }
 
-  @waits.any((_, wait) => now < wait.expires)
+  @waits.by_tag.any((_, wait) => now < wait.expires)
 }
 
 pub spec fn Pending.has_seen(self, tag: Tag) -> Bool { @seen.has(tag) }
@@ -127,7 +84,7 @@ pub fn Pending.after(
 
 // Whether every request has expired, so that there's nothing left to remember.
 pub fn Pending.is_spent(self) -> Bool {
-  claim if result { @waits.is_empty() and @seen.is_empty() }
+  claim if result { @waits.by_tag.is_empty() and @seen.is_empty() }
 
   @seen.is_empty()
 }
@@ -147,7 +104,7 @@ pub fn Pending.handle(
       match input {
         :message(_, :answer(arrived)) => sent.content == arrived.content
           and sent.stale_at == arrived.stale_at
-          and any _, wait in old @waits { wait.neighbor == to and now < wait.expires }
+          and any _, wait in old @waits.by_tag { wait.neighbor == to and now < wait.expires }
         :message(from, :request(request)) => to == from
           and cached == Cached { content: sent.content, stale_at: sent.stale_at }
           and now < request.expires
@@ -160,7 +117,7 @@ pub fn Pending.handle(
   // Everyone who's waiting gets an answer that arrives, just once. Then nobody is waiting, and no
   // request is out for a newcomer to be held up behind.
   claim if input is :message(_, :answer(answer)) {
-    @waits.is_empty() and @attempt is none and every _, wait in old @waits {
+    @waits.by_tag.is_empty() and @attempt is none and every _, wait in old @waits.by_tag {
       if now < wait.expires { answers(result, wait.neighbor, answer.content) }
     }
   }
@@ -172,10 +129,10 @@ pub fn Pending.handle(
   }
 
   // Only a neighbor's own request makes it wait, and only until that request expires.
-  claim every tag, wait in @waits {
+  claim every tag, wait in @waits.by_tag {
     (input is :message(from, :request(request))
         and (from, request.tag, request.expires) == (wait.neighbor, tag, wait.expires))
-      or (old @waits).get(tag) is some(was)
+      or (old @waits.by_tag).get(tag) is some(was)
         and was.neighbor == wait.neighbor
         and was.expires == wait.expires
   }
@@ -188,10 +145,10 @@ pub fn Pending.handle(
       and if cached is some(held) {
         // It doesn't wait, so it's never sent on.
         answers(result, from, held.content)
-          and not @waits.has(request.tag)
+          and not @waits.by_tag.has(request.tag)
           and not refuses(result, from, request.tag)
       } else {
-        @waits.has(request.tag) or refuses(result, from, request.tag)
+        @waits.by_tag.has(request.tag) or refuses(result, from, request.tag)
       }
   }
 
@@ -202,7 +159,7 @@ pub fn Pending.handle(
   // If it waits, it's either sent on or noted as combined with the one that's out, and not both.
   claim if input is :message(_, :request(request))
       and not (old @seen).has(request.tag)
-      and @waits.has(request.tag) {
+      and @waits.by_tag.has(request.tag) {
     @attempt is some(attempt)
       and if @attempt != old @attempt and attempt.tag == request.tag {
         asks(result, attempt.neighbor, request.tag)
@@ -215,7 +172,7 @@ pub fn Pending.handle(
     if action is :note_combined(tag, behind) {
       input is :message(_, :request(request))
         and request.tag == tag
-        and @waits.has(tag)
+        and @waits.by_tag.has(tag)
         and @attempt is some(attempt)
         and attempt.tag == behind
         and not asks(result, attempt.neighbor, tag)
@@ -244,16 +201,17 @@ pub fn Pending.handle(
   claim if input is :message(_, :refusal(looping, refusal))
       and refusal.involves_loop
       and not (old @blocks).is_news(now, refusal.lacks) {
-    (every tag, _ in old @waits { tag == looping or @waits.has(tag) }) and every action in result {
-      if action is :send(_, :refusal(tag, _)) { tag == looping }
-    }
+    (every tag, _ in old @waits.by_tag { tag == looping or @waits.by_tag.has(tag) })
+      and every action in result {
+        if action is :send(_, :refusal(tag, _)) { tag == looping }
+      }
   }
 
   // It may have picked up news that a publisher lacks the item. That ends only the waits that have
   // no way left regardless of the loop.
   claim if input is :message(_, :refusal(looping, refusal)) and refusal.involves_loop {
-    identical(@blocks.dead_ends, old @blocks.dead_ends) and every tag, wait in old @waits {
-      tag == looping or @waits.has(tag) or not @has_hope(now, wait)
+    identical(@blocks.dead_ends, old @blocks.dead_ends) and every tag, wait in old @waits.by_tag {
+      tag == looping or @waits.by_tag.has(tag) or not @has_hope(now, wait)
     }
   }
 
@@ -262,7 +220,7 @@ pub fn Pending.handle(
   claim every action in result {
     if action is :send(to, :refusal(tag, refusal)) {
       (input is :message(_, :request(_)) and (old @seen).has(tag) and refusal.involves_loop)
-        or every direction in @directions {
+        or every direction in @waits.directions {
           direction.neighbor == to
             or @blocks.lacks.any(lack => direction.publisher == lack.publisher and now < lack.until)
             or (old self).has_refused(now, input, direction.neighbor, tag, refusal.involves_loop)
@@ -287,16 +245,17 @@ pub fn Pending.handle(
         and (old @seen).get(tag) == dead_end.until
   }
 
-  claim every tag, wait in @waits {
+  claim every tag, wait in @waits.by_tag {
     every neighbor, refusal in wait.refusals {
       input == :message(neighbor, :refusal(tag, refusal))
-        or (old @waits).get(tag) is some(was) and was.refusals.get(neighbor) == refusal
+        or (old @waits.by_tag).get(tag) is some(was) and was.refusals.get(neighbor) == refusal
     }
   }
 
-  claim every tag, wait in @waits {
+  claim every tag, wait in @waits.by_tag {
     every neighbor in wait.asked {
-      asks(result, neighbor, tag) or (old @waits).get(tag) is some(was) and was.asked.has(neighbor)
+      asks(result, neighbor, tag)
+        or (old @waits.by_tag).get(tag) is some(was) and was.asked.has(neighbor)
     }
   }
 
@@ -329,21 +288,21 @@ pub fn Pending.handle(
   claim every lack in old @blocks.lacks { @blocks.remembers(now, lack) }
 
   // A wait keeps every refusal of its own tag, even one that involved a loop.
-  claim every tag, wait in @waits {
+  claim every tag, wait in @waits.by_tag {
     if input is :message(from, :refusal(refused, _)) and refused == tag and now < wait.expires {
       wait.refusals.has(from)
     }
   }
 
-  claim every tag, was in old @waits {
-    if @waits.get(tag) is some(wait) {
+  claim every tag, was in old @waits.by_tag {
+    if @waits.by_tag.get(tag) is some(wait) {
       every neighbor, _ in was.refusals { wait.refusals.has(neighbor) }
     }
   }
 
   // An unexpired wait ends only with an answer or a refusal to that neighbor.
-  claim every tag, wait in old @waits {
-    if now < wait.expires and not @waits.has(tag) {
+  claim every tag, wait in old @waits.by_tag {
+    if now < wait.expires and not @waits.by_tag.has(tag) {
       input is :message(_, :answer(_)) or refuses(result, wait.neighbor, tag)
     }
   }
@@ -364,7 +323,7 @@ pub fn Pending.handle(
 
   // However the request that's out ends, the router goes idle only if no wait has a direction left.
   claim if old @attempt is not none and @attempt is none {
-    every _, wait in @waits { not @has_direction_left(now, wait) }
+    every _, wait in @waits.by_tag { not @has_direction_left(now, wait) }
   }
 
   // After a refusal or a timeout another is sent, unless no wait has a direction left.
@@ -372,7 +331,7 @@ pub fn Pending.handle(
     if @attempt is some(next) {
       asks(result, next.neighbor, next.tag)
     } else {
-      every _, wait in @waits { not @has_direction_left(now, wait) }
+      every _, wait in @waits.by_tag { not @has_direction_left(now, wait) }
     }
   }
 
@@ -380,7 +339,7 @@ pub fn Pending.handle(
   claim if input is :message(_, :refusal(refused, refusal))
       and (old @seen).get(refused) is some(expires)
       and now < expires {
-    every tag, wait in @waits {
+    every tag, wait in @waits.by_tag {
       if now < wait.expires
           and (tag == refused
             or not refusal.involves_loop
@@ -394,7 +353,7 @@ pub fn Pending.handle(
   claim if input is :message(_, :request(request))
       and now < request.expires
       and not (old @seen).has(request.tag) {
-    every tag, wait in @waits {
+    every tag, wait in @waits.by_tag {
       if now < wait.expires and (tag == request.tag or (old @blocks).is_news(now, request.lacks)) {
         @has_hope(now, wait)
       }
@@ -411,20 +370,20 @@ pub fn Pending.handle(
   // to one neighbor, or to a neighbor whose refusal still holds.
   claim every action in result {
     if action is :send(to, :request(request)) {
-      @waits.get(request.tag) is some(wait)
+      @waits.by_tag.get(request.tag) is some(wait)
         and now < request.expires
         and request.expires == wait.expires
         and to != wait.neighbor
         and wait.asked.has(to)
-        and not ((old @waits).get(request.tag) is some(was) and was.asked.has(to))
-        and any direction in @directions {
-          direction.neighbor == to and not @is_closed(now, wait, direction)
+        and not ((old @waits.by_tag).get(request.tag) is some(was) and was.asked.has(to))
+        and any direction in @waits.directions {
+          direction.neighbor == to and not wait.is_closed(now, @blocks, direction)
         }
     }
   }
 
-  claim every tag, was in old @waits {
-    if @waits.get(tag) is some(wait) {
+  claim every tag, was in old @waits.by_tag {
+    if @waits.by_tag.get(tag) is some(wait) {
       every neighbor in was.asked { wait.asked.has(neighbor) }
     }
   }
@@ -437,7 +396,7 @@ pub fn Pending.handle(
       @attempt is some(attempt)
         and (attempt.neighbor, attempt.tag) == (neighbor, tag)
         and (attempt.sent, attempt.deadline) == (now, min(now + @patience, expires))
-        and any direction in @directions {
+        and any direction in @waits.directions {
           (direction.neighbor, direction.publisher) == (neighbor, attempt.publisher)
         }
     }
@@ -467,7 +426,7 @@ pub fn Pending.handle(
     @silences.is_empty()
   }
 
-  claim (@router, @patience, @directions) == old (@router, @patience, @directions)
+  claim (@router, @patience, @waits.directions) == old (@router, @patience, @waits.directions)
 
   match input {
     :message(from, :request(request)) => @on_request(now, from, request, cached)
@@ -504,26 +463,12 @@ spec fn brings(input: Input, lack: Lack) -> Bool {
   }
 }
 
-// Whether a direction has refused this wait or everyone, or leads to a publisher that has.
-spec fn Pending.is_closed(self, now: Duration, wait: Wait, direction: Direction) -> Bool {
-  wait.refusals.has(direction.neighbor)
-    or (@blocks.dead_ends.get(direction.neighbor) is some(dead_end) and now < dead_end.until)
-    or @blocks.lacks.any(lack => direction.publisher == lack.publisher and now < lack.until)
-}
-
-// Whether an answer could still come, by a direction that's been asked or one that hasn't.
 spec fn Pending.has_hope(self, now: Duration, wait: Wait) -> Bool {
-  any direction in @directions {
-    direction.neighbor != wait.neighbor and not @is_closed(now, wait, direction)
-  }
+  wait.has_hope(now, @blocks, @waits.directions)
 }
 
 spec fn Pending.has_direction_left(self, now: Duration, wait: Wait) -> Bool {
-  now < wait.expires and any direction in @directions {
-    direction.neighbor != wait.neighbor
-      and not wait.asked.has(direction.neighbor)
-      and not @is_closed(now, wait, direction)
-  }
+  wait.has_direction_left(now, @blocks, @waits.directions)
 }
 
 spec fn Pending.is_in_vain(self, now: Duration, attempt: Attempt) -> Bool {
@@ -543,8 +488,8 @@ spec fn Pending.gives_up(self, attempt: Attempt, now: Duration, input: Input) ->
 }
 
 spec fn Pending.is_longest_left(self, now: Duration, tag: Tag, neighbor: Node) -> Bool {
-  @waits.get(tag) is some(wait) and any chosen in @directions {
-    chosen.neighbor == neighbor and every other in @directions {
+  @waits.by_tag.get(tag) is some(wait) and any chosen in @waits.directions {
+    chosen.neighbor == neighbor and every other in @waits.directions {
       other.matched <= chosen.matched
         or other.neighbor == wait.neighbor
         or (other.neighbor != neighbor and wait.asked.has(other.neighbor))
@@ -566,7 +511,7 @@ spec fn Pending.has_refused(
   counts_loops: Bool,
 ) -> Bool {
   (@blocks.dead_ends.get(neighbor) is some(dead_end) and now < dead_end.until)
-    or (@waits.get(tag) is some(wait)
+    or (@waits.by_tag.get(tag) is some(wait)
       and wait.refusals.get(neighbor) is some(earlier)
       and (counts_loops or not earlier.involves_loop))
     or (input is :message(from, :refusal(refused, latest))
@@ -595,45 +540,43 @@ inline fn Pending.on_request(
   if cached is some(Cached { content, stale_at }) {
     actions.push(:send(from, :answer(Answer { content, stale_at, tags: [tag] })))
   } else {
-    wait = Wait { neighbor: from, expires, arrival: @arrivals }
-    @turns.add(Lane { has_begun: false, leads: :anywhere }, wait.turn(tag))
-    @hopes.add(:unknown, tag)
-    @waits[tag] = wait
-    @arrivals += 1
+    @waits.add(tag, from, expires)
   }
 
   // Even a request that a copy has answered may bring news, which can outlast the copy.
   affects_all = @learn(now, request.lacks)
   actions.append(@refuse_hopeless(now, tag, affects_all))
-  prove every other, wait in @waits {
+  prove every other, wait in @waits.by_tag {
     if other == tag {
       cached is none
         and (wait.neighbor, wait.expires) == (from, expires)
         and wait.refusals.is_empty()
         and wait.asked.is_empty()
     } else {
-      identical((old @waits).get(other), wait)
+      identical((old @waits.by_tag).get(other), wait)
     }
   }
 
-  prove if @waits.get(tag) is some(left) { @has_direction_left(now, left) }
+  prove if @waits.by_tag.get(tag) is some(left) { @has_direction_left(now, left) }
 
   // Even at an idle router the turn may go to an older request, if a refusal has lapsed.
   was_idle = @attempt is none
   actions.append(@ask_next(now))
-  prove every other, wait in @waits {
+  prove every other, wait in @waits.by_tag {
     if other == tag {
       cached is none
         and (wait.neighbor, wait.expires) == (from, expires)
         and wait.refusals.is_empty()
     } else {
-      (old @waits).get(other) is some(was)
+      (old @waits.by_tag).get(other) is some(was)
         and (wait.neighbor, wait.expires) == (was.neighbor, was.expires)
         and identical(wait.refusals, was.refusals)
     }
   }
 
-  if @waits.has(tag) and @attempt is some(attempt) and not (was_idle and attempt.tag == tag) {
+  if @waits.by_tag.has(tag)
+      and @attempt is some(attempt)
+      and not (was_idle and attempt.tag == tag) {
     actions.push(:note_combined(tag, attempt.tag))
   }
 
@@ -647,7 +590,7 @@ fn Pending.on_answer(edit self, now: Duration, content: Str, stale_at: Duration)
       and (answer.content, answer.stale_at) == (content, stale_at)
   }
 
-  claim every _, wait in old @waits {
+  claim every _, wait in old @waits.by_tag {
     if now < wait.expires { answers(result, wait.neighbor, content) }
   }
 
@@ -655,13 +598,9 @@ fn Pending.on_answer(edit self, now: Duration, content: Str, stale_at: Duration)
     result.count(action => action is :send(to, _) and to == neighbor) <= 1
   }
 
-  claim @waits.is_empty() and identical(self, Pending {
-    ..old self,
-    waits: @waits,
-    turns: @turns,
-    hopes: @hopes,
-    attempt: none,
-  })
+  claim @waits.by_tag.is_empty()
+    and identical(self, Pending { ..old self, waits: @waits, attempt: none })
+  claim identical(@waits.directions, old @waits.directions)
 
   var actions = List<Action>()
   for neighbor, tags in @unexpired_tags(now) {
@@ -669,8 +608,6 @@ fn Pending.on_answer(edit self, now: Duration, content: Str, stale_at: Duration)
   }
 
   @waits.clear()
-  @turns = Turns()
-  @hopes = Hopes()
   @attempt = none
   actions
 }
@@ -678,15 +615,15 @@ fn Pending.on_answer(edit self, now: Duration, content: Str, stale_at: Duration)
 // The tags that each neighbor is waiting on.
 pub fn Pending.unexpired_tags(self, now: Duration) -> Map<Node, List<Tag>> {
   claim every neighbor, _ in result {
-    any _, wait in @waits { wait.neighbor == neighbor and now < wait.expires }
+    any _, wait in @waits.by_tag { wait.neighbor == neighbor and now < wait.expires }
   }
 
-  claim every _, wait in @waits {
+  claim every _, wait in @waits.by_tag {
     if now < wait.expires { result.has(wait.neighbor) }
   }
 
   var tags = Map<Node, List<Tag>>()
-  for tag, wait in @waits {
+  for tag, wait in @waits.by_tag {
     if now < wait.expires { tags.get_or_insert(wait.neighbor, []).push(tag) }
   }
 
@@ -700,8 +637,8 @@ inline fn Pending.on_refusal(
   tag: Tag,
   refusal: Refusal,
 ) -> List<Action> {
-  claim every other, was in old @waits {
-    if @waits.get(other) is some(wait) {
+  claim every other, was in old @waits.by_tag {
+    if @waits.by_tag.get(other) is some(wait) {
       (every neighbor, _ in was.refusals { wait.refusals.has(neighbor) })
         and every neighbor in was.asked { wait.asked.has(neighbor) }
     }
@@ -710,11 +647,7 @@ inline fn Pending.on_refusal(
   until = @seen.get(tag) else return []
   if until <= now { return [] }
 
-  if edit @waits.get(tag) is some(wait) {
-    wait.refusals[from] = refusal
-    @hopes.add(:unknown, tag)
-  }
-
+  @waits.mark_refused(tag, from, refusal)
   @blocks.add_refusal(from, refusal, until)
   names_another = @learn(now, refusal.lacks)
 
@@ -724,7 +657,7 @@ inline fn Pending.on_refusal(
 
   affects_all = names_another or not refusal.involves_loop
   refusals = @refuse_hopeless(now, tag, affects_all)
-  prove every other, wait in @waits {
+  prove every other, wait in @waits.by_tag {
     if now < wait.expires and (other == tag or affects_all) { @has_hope(now, wait) }
   }
 
@@ -732,7 +665,7 @@ inline fn Pending.on_refusal(
 }
 
 fn Pending.on_expiry(edit self, now: Duration, tag: Tag) -> List<Action> {
-  if @waits.get(tag) is some(wait) and wait.expires <= now { @waits.swap_remove(tag) }
+  if @waits.by_tag.get(tag) is some(wait) and wait.expires <= now { @waits.remove(tag) }
   if @seen.get(tag) is some(expires) and expires <= now { @seen.swap_remove(tag) }
   []
 }
@@ -775,91 +708,29 @@ fn Pending.learn(edit self, now: Duration, lacks: [Lack]) -> Bool {
   names_another
 }
 
-// Why a direction is of no use to a wait, if its publisher or its neighbor has said so.
-fn Pending.refusal_from(self, now: Duration, wait: Wait, direction: Direction) -> Refusal? {
-  claim (result is not none) == @is_closed(now, wait, direction)
-
-  @blocks.refusal(now, direction) else wait.refusals.get(direction.neighbor)
-}
-
 // The refusal for a wait that every direction has refused, apart from the one that it came from.
 fn Pending.verdict(self, now: Duration, wait: Wait) -> Refusal? {
-  claim (result is not none) == @directions.all(direction => {
-    direction.neighbor == wait.neighbor or @refusal_from(now, wait, direction) is not none
+  claim (result is not none) == @waits.directions.all(direction => {
+    direction.neighbor == wait.neighbor or wait.refusal_from(now, @blocks, direction) is not none
   })
 
   claim (result is none) == @has_hope(now, wait)
   claim if result is some(verdict) { verdict.lacks == @blocks.lacks }
   claim if result is some(verdict) {
-    every direction in @directions {
+    every direction in @waits.directions {
       direction.neighbor == wait.neighbor
-        or @refusal_from(now, wait, direction) is some(refusal)
+        or wait.refusal_from(now, @blocks, direction) is some(refusal)
           and (verdict.involves_loop or not refusal.involves_loop)
     }
   }
 
   var verdict = Refusal { reason: :no_route, by: @router, involves_loop: false }
-  for direction in @directions {
+  for direction in @waits.directions {
     if direction.neighbor == wait.neighbor { continue }
-    verdict = verdict.merged_with(try @refusal_from(now, wait, direction))
+    verdict = verdict.merged_with(try wait.refusal_from(now, @blocks, direction))
   }
 
   Refusal { ..verdict, lacks: @blocks.lacks }
-}
-
-// The waits that no direction could answer, in the order that they're held.
-fn Pending.find_hopeless(edit self, now: Duration) -> List<Tag> {
-  claim identical(self, Pending { ..old self, hopes: @hopes })
-  claim every tag, wait in @waits { result.has(tag) or @has_hope(now, wait) }
-
-  doubted = @hopes.tags.keys()
-    .filter(hope => hope is not :through(direction) or @blocks.has(now, direction))
-  found = @new_hopes(now, doubted)
-  prove every tag, _ in @waits { not @hopes.has(:unknown, tag) or doubted.has(:unknown) }
-  prove every tag, _ in @waits { not @hopes.has(:lost, tag) or doubted.has(:lost) }
-  prove every tag, wait in @waits {
-    found.has(tag) or any direction in @directions {
-      @hopes.has(:through(direction), tag)
-        and not doubted.has(:through(direction))
-        and direction.neighbor != wait.neighbor
-        and not @is_closed(now, wait, direction)
-    }
-  }
-
-  @hopes.refile(doubted, found)
-
-  hopeless = found.filter_map((tag, hope) => if hope is :lost { tag } else { none })
-  hopeless.sorted_by(tag => @waits.position(tag) else panic("only waits have new hopes"))
-}
-
-// For each wait that's filed under one of these, the first direction that could still answer it.
-fn Pending.new_hopes(self, now: Duration, doubted: [Hope]) -> Map<Tag, Hope> {
-  claim every hope in doubted {
-    every tag, _ in @waits { result.has(tag) or not @hopes.has(hope, tag) }
-  }
-
-  claim every tag, hope in result {
-    @waits.get(tag) is some(wait)
-      and if hope is :through(direction) {
-        @directions.has(direction)
-          and direction.neighbor != wait.neighbor
-          and not @is_closed(now, wait, direction)
-      }
-  }
-
-  var found = Map<Tag, Hope>()
-  for hope in doubted {
-    for tag in @hopes.tags[hope] {
-      wait = @waits.get(tag) else continue
-      first = @directions.first_where(direction => {
-        direction.neighbor != wait.neighbor and @refusal_from(now, wait, direction) is none
-      })
-
-      found[tag] = if first is some(direction) { :through(direction) } else { :lost }
-    }
-  }
-
-  found
 }
 
 // Refuses a request if it has no hope left. With `affects_all`, it refuses all that have none.
@@ -867,95 +738,64 @@ fn Pending.refuse_hopeless(edit self, now: Duration, one: Tag, affects_all: Bool
   claim every action in result {
     action is :send(to, :refusal(tag, refusal))
       and (tag == one or affects_all)
-      and (old @waits).get(tag) is some(wait)
+      and (old @waits.by_tag).get(tag) is some(wait)
       and wait.neighbor == to
       and (old self).verdict(now, wait) == refusal
   }
 
-  claim every tag, wait in @waits { identical((old @waits).get(tag), wait) }
-  claim every tag, wait in old @waits { @waits.has(tag) or refuses(result, wait.neighbor, tag) }
-  claim every tag, wait in @waits {
+  claim every tag, wait in @waits.by_tag { identical((old @waits.by_tag).get(tag), wait) }
+  claim every tag, wait in old @waits.by_tag {
+    @waits.by_tag.has(tag) or refuses(result, wait.neighbor, tag)
+  }
+
+  claim every tag, wait in @waits.by_tag {
     if now < wait.expires and (tag == one or affects_all) { @has_hope(now, wait) }
   }
 
-  claim identical(self, Pending { ..old self, waits: @waits, hopes: @hopes })
+  claim identical(self, Pending { ..old self, waits: @waits })
+  claim identical(@waits.directions, old @waits.directions)
   claim result.count(action => action is :send(_, :request(_))) == 0
 
-  tags: List<Tag> = if affects_all { @find_hopeless(now) } else { [one] }
+  tags: List<Tag> = if affects_all { @waits.find_hopeless(now, @blocks) } else { [one] }
   refusals = tags.filter_map(tag => {
-    wait = try @waits.get(tag)
+    wait = try @waits.by_tag.get(tag)
     if wait.expires <= now { return none }
     Action.send(wait.neighbor, :refusal(tag, try @verdict(now, wait)))
   })
 
   for at, action in refusals {
     invariant every done in refusals[..at] {
-      if done is :send(_, :refusal(tag, _)) { not @waits.has(tag) }
+      if done is :send(_, :refusal(tag, _)) { not @waits.by_tag.has(tag) }
     }
 
-    if action is :send(_, :refusal(tag, _)) { @waits.swap_remove(tag) }
+    if action is :send(_, :refusal(tag, _)) { @waits.remove(tag) }
   }
 
   refusals
 }
 
-// The first direction that's still worth trying for a wait. Those that have had their whole time in
-// this round come last.
-fn Pending.next_direction(self, now: Duration, wait: Wait) -> Direction? {
-  claim (result is not none) == @has_direction_left(now, wait)
-  claim if result is some(chosen) {
-    @directions.has(chosen) and @can_try(now, wait, chosen) and every other in @directions {
-      other.matched <= chosen.matched
-        or not @can_try(now, wait, other)
-        or (@is_overdue(other.neighbor) and not @is_overdue(chosen.neighbor))
+// Where to send a wait, given the first direction that it can try. Neighbors that have had their
+// whole time in this round come last.
+fn Pending.best_direction(self, now: Duration, wait: Wait, first: Direction) -> Direction {
+  proved require wait.first_left(now, @blocks, @waits.directions) == first
+
+  claim @waits.directions.has(result)
+    and wait.can_try(now, @blocks, result)
+    and every other in @waits.directions {
+      other.matched <= result.matched
+        or not wait.can_try(now, @blocks, other)
+        or (@is_overdue(other.neighbor) and not @is_overdue(result.neighbor))
     }
-  }
 
-  if wait.expires <= now { return none }
-
-  first = try @directions.first_where(direction => @can_try(now, wait, direction))
   if not @is_overdue(first.neighbor) { return first }
 
-  @directions.first_where(direction => {
-    not @is_overdue(direction.neighbor) and @can_try(now, wait, direction)
+  @waits.directions.first_where(direction => {
+    not @is_overdue(direction.neighbor) and wait.can_try(now, @blocks, direction)
   }) else first
 }
 
 fn Pending.is_overdue(self, neighbor: Node) -> Bool {
   @silences.get(neighbor) is some(silence) and silence >= @patience
-}
-
-// Whether a wait may be sent this way: it isn't closed, and the wait hasn't come or been by it.
-fn Pending.can_try(self, now: Duration, wait: Wait, direction: Direction) -> Bool {
-  not wait.is_done_with(direction.neighbor) and not @blocks.has(now, direction)
-}
-
-// The first wait in turn that has a direction left, and that direction. One that has none moves to
-// the lanes of those that it hasn't tried, in case their refusals lapse.
-fn Pending.next_turn(edit self, now: Duration) -> (Tag, Direction)? {
-  claim identical(self, Pending { ..old self, turns: @turns })
-  claim if result is some((tag, direction)) {
-    @waits.get(tag) is some(wait) and @next_direction(now, wait) == direction
-  } else {
-    every _, wait in @waits { not @has_direction_left(now, wait) }
-  }
-
-  loop {
-    fronts = @turns.fronts(now).filter(((lane, _)) => {
-      lane.leads is not :only(direction) or not @blocks.has(now, direction)
-    })
-
-    (lane, turn) = try turns.choose(fronts)
-    var untried = List<Direction>()
-    if @waits.get(turn.tag) is some(wait) {
-      if @next_direction(now, wait) is some(direction) { return (turn.tag, direction) }
-      if lane.leads is :anywhere {
-        untried = @directions.filter(direction => not wait.is_done_with(direction.neighbor))
-      }
-    }
-
-    @turns.move_front(lane, untried)
-  }
 }
 
 // Sends one waiting request on, unless one is out already.
@@ -969,22 +809,22 @@ fn Pending.ask_next(edit self, now: Duration) -> List<Action> {
   // A router is never idle while a request has a direction left to try.
   claim (@attempt is none)
     == (old @attempt is none
-      and every _, wait in old @waits { (old self).next_direction(now, wait) is none })
+      and every _, wait in old @waits.by_tag { not (old self).has_direction_left(now, wait) })
 
   claim if @attempt is none {
-    every _, wait in @waits { not @has_direction_left(now, wait) }
+    every _, wait in @waits.by_tag { not @has_direction_left(now, wait) }
   }
 
   // It either does nothing, or sends one request and records that.
   claim if old @attempt is none
       and @attempt is some(Attempt { neighbor, publisher, tag, sent, deadline }) {
-    (old @waits).get(tag) is some(was)
+    (old @waits.by_tag).get(tag) is some(was)
       and now < was.expires
       and neighbor != was.neighbor
       and not was.asked.has(neighbor)
-      and (any direction in @directions {
+      and (any direction in @waits.directions {
         (direction.neighbor, direction.publisher) == (neighbor, publisher)
-          and not @is_closed(now, was, direction)
+          and not was.is_closed(now, @blocks, direction)
       })
       and (sent, deadline) == (now, min(now + @patience, was.expires))
       and result == [
@@ -992,12 +832,16 @@ fn Pending.ask_next(edit self, now: Duration) -> List<Action> {
         :set_alarm(deadline, :patience),
       ]
   } else {
-    result.is_empty() and identical(self, Pending { ..old self, turns: @turns })
+    result.is_empty()
+      and identical(self, Pending { ..old self, waits: @waits })
+      and identical(@waits.by_tag, old @waits.by_tag)
   }
 
   // Asking takes away no wait's hope of an answer.
-  claim every tag, wait in @waits {
-    if (old @waits).get(tag) is some(was) and (old self).has_hope(now, was) { @has_hope(now, wait) }
+  claim every tag, wait in @waits.by_tag {
+    if (old @waits.by_tag).get(tag) is some(was) and (old self).has_hope(now, was) {
+      @has_hope(now, wait)
+    }
   }
 
   claim identical(self, Pending {
@@ -1005,13 +849,13 @@ fn Pending.ask_next(edit self, now: Duration) -> List<Action> {
     waits: @waits,
     attempt: @attempt,
     silences: @silences,
-    turns: @turns,
   })
 
+  claim identical(@waits.directions, old @waits.directions)
   claim @silences.is_empty() or identical(@silences, old @silences)
-  claim every tag, _ in old @waits { @waits.has(tag) }
-  claim every tag, wait in @waits {
-    (old @waits).get(tag) is some(was)
+  claim every tag, _ in old @waits.by_tag { @waits.by_tag.has(tag) }
+  claim every tag, wait in @waits.by_tag {
+    (old @waits.by_tag).get(tag) is some(was)
       and (wait.neighbor, wait.expires) == (was.neighbor, was.expires)
       and identical(wait.refusals, was.refusals)
       and if old @attempt is none and @attempt is some(attempt) and attempt.tag == tag {
@@ -1021,28 +865,26 @@ fn Pending.ask_next(edit self, now: Duration) -> List<Action> {
       }
   }
 
-  claim every tag, was in old @waits {
-    @waits.get(tag) is some(wait) and every neighbor in was.asked { wait.asked.has(neighbor) }
+  claim every tag, was in old @waits.by_tag {
+    @waits.by_tag.get(tag) is some(wait)
+      and every neighbor in was.asked { wait.asked.has(neighbor) }
   }
 
-  claim every tag, wait in @waits {
+  claim every tag, wait in @waits.by_tag {
     every neighbor in wait.asked {
-      asks(result, neighbor, tag) or (old @waits).get(tag) is some(was) and was.asked.has(neighbor)
+      asks(result, neighbor, tag)
+        or (old @waits.by_tag).get(tag) is some(was) and was.asked.has(neighbor)
     }
   }
 
   if @attempt is not none { return [] }
 
-  (tag, Direction { neighbor, publisher, .. }) = @next_turn(now) else return []
+  (tag, first) = @waits.next_turn(now, @blocks) else return []
+  Direction { neighbor, publisher, .. } = @best_direction(now, @waits.by_tag[tag], first)
   if @is_overdue(neighbor) { @silences.clear() }  // Nothing else was left, so a new round begins.
 
-  edit wait = @waits[tag]
-  if wait.asked.is_empty() {
-    @turns.add(Lane { has_begun: true, leads: :anywhere }, wait.turn(tag))
-  }
-
-  wait.asked.push(neighbor)
-  expires = wait.expires
+  @waits.mark_asked(tag, neighbor)
+  expires = @waits.by_tag[tag].expires
   deadline = min(now + @patience, expires)
   @attempt = Attempt { neighbor, publisher, tag, sent: now, deadline }
   request = Request { tag, expires, lacks: @blocks.lacks }

@@ -274,8 +274,8 @@ test "news of a lack is kept, even from a request that a copy answers" {
 
 // The tag that should be sent next, found by going through all of the waits.
 fn Pending.plain_turn(self, now: Duration) -> Tag? {
-  @waits
-    .filter((_, wait) => @next_direction(now, wait) is not none)
+  @waits.by_tag
+    .filter((_, wait) => wait.first_left(now, @blocks, @waits.directions) is not none)
     .entry_list()
     .max_by(
       entry => (not entry.value.asked.is_empty(), entry.value.expires, -entry.value.arrival)
@@ -307,9 +307,9 @@ test "the next turn and the hopeless waits are those that a plain search finds" 
       else => request(1, tag, expires)
     })
 
-    var trial = copy pending
-    expect trial.next_turn(now)?.0 == pending.plain_turn(now)
-    expect trial.find_hopeless(now)
-      == pending.waits.filter((_, wait) => pending.verdict(now, wait) is not none).keys()
+    var trial = copy pending.waits
+    expect trial.next_turn(now, pending.blocks)?.0 == pending.plain_turn(now)
+    expect trial.find_hopeless(now, pending.blocks)
+      == pending.waits.by_tag.filter((_, wait) => pending.verdict(now, wait) is not none).keys()
   }
 }

@@ -16,7 +16,7 @@ pub type Router {
   // Each name's record has that name's own directions.
   claim every name, entry in @by_name {
     (entry.router, entry.patience) == (@node, @patience)
-      and @routes.has_directions(name, entry.directions)
+      and @routes.has_directions(name, entry.waits.directions)
   }
 
 // The actions are all about the same name as the input.
