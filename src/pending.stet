@@ -1,5 +1,7 @@
 // What one router remembers about one name, and the rules that it follows for it. Nothing here
 // sends a message or reads a clock: `handle` is told the time, and returns what to do.
+part pending/answers, pending/waiting, pending/loops
+
 import ./blocks { Blocks }
 import ./cache { Cached }
 import ./messages { Answer, Lack, Message, Node, Refusal, Request, Tag }
@@ -89,6 +91,10 @@ pub fn Pending.is_spent(self) -> Bool {
   @seen.is_empty()
 }
 
+// What `handle` was called with. Each of its rules is a spec function on this, in pending/, which
+// judges the state that it leaves and the actions that it returns.
+spec data Call { before: Pending, now: Duration, input: Input, cached: Cached? }
+
 // `cached` is the router's fresh copy of the answer, if it has one.
 pub fn Pending.handle(
   edit self,
@@ -96,124 +102,23 @@ pub fn Pending.handle(
   input: Input,
   cached: Cached? = none,
 ) -> List<Action> {
-  // An answer that arrives goes only to neighbors with an unexpired wait, and one from a copy only
-  // to the neighbor whose new, unexpired request has just come. Each says what its source said, and
-  // goes stale when that does. No other is sent.
-  claim every action in result {
-    if action is :send(to, :answer(sent)) {
-      match input {
-        :message(_, :answer(arrived)) => sent.content == arrived.content
-          and sent.stale_at == arrived.stale_at
-          and any _, wait in old @waits.by_tag { wait.neighbor == to and now < wait.expires }
-        :message(from, :request(request)) => to == from
-          and cached == Cached { content: sent.content, stale_at: sent.stale_at }
-          and now < request.expires
-          and not (old @seen).has(request.tag)
-        else => false
-      }
-    }
-  }
+  spec call = Call { before: old self, now, input, cached }
 
-  // Everyone who's waiting gets an answer that arrives, just once. Then nobody is waiting, and no
-  // request is out for a newcomer to be held up behind.
-  claim if input is :message(_, :answer(answer)) {
-    @waits.by_tag.is_empty() and @attempt is none and every _, wait in old @waits.by_tag {
-      if now < wait.expires { answers(result, wait.neighbor, answer.content) }
-    }
-  }
+  // Answers: pending/answers.stet
+  claim call.answers_only_those_who_asked(result)
+  claim call.answers_all_who_wait(self, result)
+  claim call.answers_nobody_twice(result)
 
-  claim if input is :message(_, :answer(_)) {
-    every neighbor: Node {
-      result.count(action => action is :send(to, _) and to == neighbor) <= 1
-    }
-  }
+  // Waiting and combining: pending/waiting.stet
+  claim call.takes_up_each_new_request(self, result)
+  claim call.waits_only_as_asked(self)
+  claim call.sends_on_or_combines(self, result)
+  claim call.ends_waits_only_by_replying(self, result)
 
-  // Only a neighbor's own request makes it wait, and only until that request expires.
-  claim every tag, wait in @waits.by_tag {
-    (input is :message(from, :request(request))
-        and (from, request.tag, request.expires) == (wait.neighbor, tag, wait.expires))
-      or (old @waits.by_tag).get(tag) is some(was)
-        and was.neighbor == wait.neighbor
-        and was.expires == wait.expires
-  }
-
-  // A new request in good time is never ignored, and its tag is remembered until it expires.
-  claim if input is :message(from, :request(request))
-      and now < request.expires
-      and not (old @seen).has(request.tag) {
-    @seen.get(request.tag) == request.expires
-      and if cached is some(held) {
-        // It doesn't wait, so it's never sent on.
-        answers(result, from, held.content)
-          and not @waits.by_tag.has(request.tag)
-          and not refuses(result, from, request.tag)
-      } else {
-        @waits.by_tag.has(request.tag) or refuses(result, from, request.tag)
-      }
-  }
-
-  claim if input is :message(_, :request(_)) {
-    result.count(action => action is :send(_, :answer(_))) <= 1
-  }
-
-  // If it waits, it's either sent on or noted as combined with the one that's out, and not both.
-  claim if input is :message(_, :request(request))
-      and not (old @seen).has(request.tag)
-      and @waits.by_tag.has(request.tag) {
-    @attempt is some(attempt)
-      and if @attempt != old @attempt and attempt.tag == request.tag {
-        asks(result, attempt.neighbor, request.tag)
-      } else {
-        result.has(:note_combined(request.tag, attempt.tag))
-      }
-  }
-
-  claim every action in result {
-    if action is :note_combined(tag, behind) {
-      input is :message(_, :request(request))
-        and request.tag == tag
-        and @waits.by_tag.has(tag)
-        and @attempt is some(attempt)
-        and attempt.tag == behind
-        and not asks(result, attempt.neighbor, tag)
-    }
-  }
-
-  claim every tag, expires in old @seen {
-    if now < expires { @seen.get(tag) == expires }
-  }
-
-  // A tag is remembered only if it has been here, so no request is taken for a loop on first sight.
-  claim every tag, expires in @seen {
-    (old @seen).get(tag) == expires
-      or input is :message(_, :request(request))
-        and (request.tag, request.expires) == (tag, expires)
-  }
-
-  // A request whose tag has been here before is refused, and nothing else happens.
-  claim if input is :message(from, :request(request))
-      and now < request.expires
-      and (old @seen).has(request.tag) {
-    result == [:send(from, :refusal(request.tag, loop_at(@router)))] and identical(self, old self)
-  }
-
-  // As that refusal travels back, it ends no other wait, and refuses nobody else.
-  claim if input is :message(_, :refusal(looping, refusal))
-      and refusal.involves_loop
-      and not (old @blocks).is_news(now, refusal.lacks) {
-    (every tag, _ in old @waits.by_tag { tag == looping or @waits.by_tag.has(tag) })
-      and every action in result {
-        if action is :send(_, :refusal(tag, _)) { tag == looping }
-      }
-  }
-
-  // It may have picked up news that a publisher lacks the item. That ends only the waits that have
-  // no way left regardless of the loop.
-  claim if input is :message(_, :refusal(looping, refusal)) and refusal.involves_loop {
-    identical(@blocks.dead_ends, old @blocks.dead_ends) and every tag, wait in old @waits.by_tag {
-      tag == looping or @waits.by_tag.has(tag) or not @has_hope(now, wait)
-    }
-  }
+  // Loops: pending/loops.stet
+  claim call.remembers_just_the_tags_it_saw(self)
+  claim call.refuses_a_tag_it_has_seen(self, result)
+  claim call.lets_a_loop_end_no_other_wait(self, result)
 
   // Any other request is refused only when each way onward has refused, or leads to a publisher
   // that has. If it rests on a refusal that involved a loop, then it says so too.
@@ -230,6 +135,7 @@ pub fn Pending.handle(
 
   // A router never makes up a refusal, a try, or news that a publisher lacks the item.
   claim every lack in @blocks.lacks { (old @blocks.lacks).has(lack) or brings(input, lack) }
+
   claim every action in result {
     match action {
       :send(_, :request(request)) => request.lacks == @blocks.lacks
@@ -297,13 +203,6 @@ pub fn Pending.handle(
   claim every tag, was in old @waits.by_tag {
     if @waits.by_tag.get(tag) is some(wait) {
       every neighbor, _ in was.refusals { wait.refusals.has(neighbor) }
-    }
-  }
-
-  // An unexpired wait ends only with an answer or a refusal to that neighbor.
-  claim every tag, wait in old @waits.by_tag {
-    if now < wait.expires and not @waits.by_tag.has(tag) {
-      input is :message(_, :answer(_)) or refuses(result, wait.neighbor, tag)
     }
   }
 
@@ -391,6 +290,7 @@ pub fn Pending.handle(
   // At most one is sent at a time. It's then the one that's out, for the router's whole patience
   // unless it expires sooner.
   claim result.count(action => action is :send(_, :request(_))) <= 1
+
   claim every action in result {
     if action is :send(neighbor, :request(Request { tag, expires, .. })) {
       @attempt is some(attempt)
@@ -434,12 +334,6 @@ pub fn Pending.handle(
     :message(from, :refusal(tag, refusal)) => @on_refusal(now, from, tag, refusal)
     :alarm(:expiry(tag)) => @on_expiry(now, tag)
     :alarm(:patience) => @on_patience(now)
-  }
-}
-
-pub spec fn answers(actions: [Action], neighbor: Node, content: Str) -> Bool {
-  any action in actions {
-    action is :send(to, :answer(answer)) and to == neighbor and answer.content == content
   }
 }
 
