@@ -1,6 +1,6 @@
 // What one router remembers about one name, and the rules that it follows for it. Nothing here
 // sends a message or reads a clock: `handle` is told the time, and returns what to do.
-part pending/answers, pending/waiting, pending/loops
+part pending/answers, pending/waiting, pending/loops, pending/refusals
 
 import ./blocks { Blocks }
 import ./cache { Cached }
@@ -120,89 +120,19 @@ pub fn Pending.handle(
   claim call.refuses_a_tag_it_has_seen(self, result)
   claim call.lets_a_loop_end_no_other_wait(self, result)
 
-  // Any other request is refused only when each way onward has refused, or leads to a publisher
-  // that has. If it rests on a refusal that involved a loop, then it says so too.
-  claim every action in result {
-    if action is :send(to, :refusal(tag, refusal)) {
-      (input is :message(_, :request(_)) and (old @seen).has(tag) and refusal.involves_loop)
-        or every direction in @waits.directions {
-          direction.neighbor == to
-            or @blocks.lacks.any(lack => direction.publisher == lack.publisher and now < lack.until)
-            or (old self).has_refused(now, input, direction.neighbor, tag, refusal.involves_loop)
-        }
-    }
-  }
-
-  // A router never makes up a refusal, a try, or news that a publisher lacks the item.
-  claim every lack in @blocks.lacks { (old @blocks.lacks).has(lack) or brings(input, lack) }
-
-  claim every action in result {
-    match action {
-      :send(_, :request(request)) => request.lacks == @blocks.lacks
-      :send(_, :refusal(_, refusal)) => refusal.lacks.is_empty() or refusal.lacks == @blocks.lacks
-      else => true
-    }
-  }
-
-  claim every neighbor, dead_end in @blocks.dead_ends {
-    (old @blocks.dead_ends).get(neighbor) == dead_end
-      or input is :message(from, :refusal(tag, refusal))
-        and (from, refusal) == (neighbor, dead_end.refusal)
-        and (old @seen).get(tag) == dead_end.until
-  }
-
-  claim every tag, wait in @waits.by_tag {
-    every neighbor, refusal in wait.refusals {
-      input == :message(neighbor, :refusal(tag, refusal))
-        or (old @waits.by_tag).get(tag) is some(was) and was.refusals.get(neighbor) == refusal
-    }
-  }
+  // Refusals: pending/refusals.stet
+  claim call.refuses_only_when_every_way_has(self, result)
+  claim call.refuses_the_hopeless_at_once(self)
+  claim call.makes_up_no_refusal(self)
+  claim call.remembers_dead_ends(self)
+  claim call.remembers_refusals_of_each_wait(self)
+  claim call.makes_up_no_lack(self, result)
+  claim call.remembers_lacks(self)
 
   claim every tag, wait in @waits.by_tag {
     every neighbor in wait.asked {
       asks(result, neighbor, tag)
         or (old @waits.by_tag).get(tag) is some(was) and was.asked.has(neighbor)
-    }
-  }
-
-  // A refusal that involved no loop is remembered until the request that it refused expires,
-  // whatever is heard later.
-  claim if input is :message(from, :refusal(tag, refusal))
-      and not refusal.involves_loop
-      and (old @seen).get(tag) is some(expires)
-      and now < expires {
-    @blocks.dead_ends.get(from) is some(dead_end) and dead_end.until >= expires
-  }
-
-  // News that a publisher lacks the item is true for everyone, so it's kept however it came.
-  claim if input is :message(_, :refusal(tag, refusal))
-      and (old @seen).get(tag) is some(expires)
-      and now < expires {
-    every lack in refusal.lacks { @blocks.remembers(now, lack) }
-  }
-
-  claim if input is :message(_, :request(request))
-      and now < request.expires
-      and not (old @seen).has(request.tag) {
-    every lack in request.lacks { @blocks.remembers(now, lack) }
-  }
-
-  claim every neighbor, was in old @blocks.dead_ends {
-    @blocks.dead_ends.get(neighbor) is some(dead_end) and dead_end.until >= was.until
-  }
-
-  claim every lack in old @blocks.lacks { @blocks.remembers(now, lack) }
-
-  // A wait keeps every refusal of its own tag, even one that involved a loop.
-  claim every tag, wait in @waits.by_tag {
-    if input is :message(from, :refusal(refused, _)) and refused == tag and now < wait.expires {
-      wait.refusals.has(from)
-    }
-  }
-
-  claim every tag, was in old @waits.by_tag {
-    if @waits.by_tag.get(tag) is some(wait) {
-      every neighbor, _ in was.refusals { wait.refusals.has(neighbor) }
     }
   }
 
@@ -231,31 +161,6 @@ pub fn Pending.handle(
       asks(result, next.neighbor, next.tag)
     } else {
       every _, wait in @waits.by_tag { not @has_direction_left(now, wait) }
-    }
-  }
-
-  // A request that every direction has refused isn't left to expire.
-  claim if input is :message(_, :refusal(refused, refusal))
-      and (old @seen).get(refused) is some(expires)
-      and now < expires {
-    every tag, wait in @waits.by_tag {
-      if now < wait.expires
-          and (tag == refused
-            or not refusal.involves_loop
-            or (old @blocks).is_news(now, refusal.lacks)) {
-        @has_hope(now, wait)
-      }
-    }
-  }
-
-  // Nor is a new one that has no way, or one whose last way is closed by the news that it brings.
-  claim if input is :message(_, :request(request))
-      and now < request.expires
-      and not (old @seen).has(request.tag) {
-    every tag, wait in @waits.by_tag {
-      if now < wait.expires and (tag == request.tag or (old @blocks).is_news(now, request.lacks)) {
-        @has_hope(now, wait)
-      }
     }
   }
 
@@ -343,24 +248,6 @@ spec fn asks(actions: [Action], neighbor: Node, tag: Tag) -> Bool {
   }
 }
 
-spec fn refuses(actions: [Action], neighbor: Node, tag: Tag) -> Bool {
-  any action in actions {
-    action is :send(to, :refusal(refused, _)) and to == neighbor and refused == tag
-  }
-}
-
-spec fn brings(input: Input, lack: Lack) -> Bool {
-  match input {
-    :message(_, :request(request)) => request.lacks.has(lack)
-    :message(_, :refusal(_, refusal)) => refusal.lacks.has(lack)
-    else => false
-  }
-}
-
-spec fn Pending.has_hope(self, now: Duration, wait: Wait) -> Bool {
-  wait.has_hope(now, @blocks, @waits.directions)
-}
-
 spec fn Pending.has_direction_left(self, now: Duration, wait: Wait) -> Bool {
   wait.has_direction_left(now, @blocks, @waits.directions)
 }
@@ -393,24 +280,6 @@ spec fn Pending.is_longest_left(self, now: Duration, tag: Tag, neighbor: Node) -
         or @blocks.lacks.any(lack => other.publisher == lack.publisher and now < lack.until)
     }
   }
-}
-
-// Whether a neighbor has refused this tag, or everyone. A loop counts only if `counts_loops`.
-spec fn Pending.has_refused(
-  self,
-  now: Duration,
-  input: Input,
-  neighbor: Node,
-  tag: Tag,
-  counts_loops: Bool,
-) -> Bool {
-  (@blocks.dead_ends.get(neighbor) is some(dead_end) and now < dead_end.until)
-    or (@waits.by_tag.get(tag) is some(wait)
-      and wait.refusals.get(neighbor) is some(earlier)
-      and (counts_loops or not earlier.involves_loop))
-    or (input is :message(from, :refusal(refused, latest))
-      and from == neighbor
-      and (not latest.involves_loop or (counts_loops and refused == tag)))
 }
 
 fn loop_at(router: Node) -> Refusal { Refusal { reason: :looped, by: router, involves_loop: true } }
