@@ -1,6 +1,6 @@
 // What one router remembers about one name, and the rules that it follows for it. Nothing here
 // sends a message or reads a clock: `handle` is told the time, and returns what to do.
-part pending/answers, pending/waiting, pending/loops, pending/refusals
+part pending/answers, pending/waiting, pending/loops, pending/refusals, pending/sending
 
 import ./blocks { Blocks }
 import ./cache { Cached }
@@ -129,107 +129,15 @@ pub fn Pending.handle(
   claim call.makes_up_no_lack(self, result)
   claim call.remembers_lacks(self)
 
-  claim every tag, wait in @waits.by_tag {
-    every neighbor in wait.asked {
-      asks(result, neighbor, tag)
-        or (old @waits.by_tag).get(tag) is some(was) and was.asked.has(neighbor)
-    }
-  }
-
-  // While a request is out, no other is sent until there's an answer, a refusal or a timeout. News
-  // that its publisher has refused counts as a refusal.
-  claim if (old @attempt) is some(attempt)
-      and input is not :message(_, :answer(_))
-      and not (old self).gives_up(attempt, now, input)
-      and not @is_in_vain(now, attempt) {
-    @attempt == attempt and every action in result { action is not :send(_, :request(_)) }
-  }
-
-  // Nobody is kept waiting for a publisher that's known to lack the item.
-  claim if @attempt is some(attempt) and @is_in_vain(now, attempt) {
-    old @attempt == attempt and (old self).is_in_vain(now, attempt)
-  }
-
-  // However the request that's out ends, the router goes idle only if no wait has a direction left.
-  claim if old @attempt is not none and @attempt is none {
-    every _, wait in @waits.by_tag { not @has_direction_left(now, wait) }
-  }
-
-  // After a refusal or a timeout another is sent, unless no wait has a direction left.
-  claim if (old @attempt) is some(attempt) and (old self).gives_up(attempt, now, input) {
-    if @attempt is some(next) {
-      asks(result, next.neighbor, next.tag)
-    } else {
-      every _, wait in @waits.by_tag { not @has_direction_left(now, wait) }
-    }
-  }
-
-  // A request counts as out only once it's sent, with an alarm so that silence can't hold it up.
-  claim if @attempt is some(attempt) and @attempt != old @attempt {
-    asks(result, attempt.neighbor, attempt.tag)
-      and result.has(:set_alarm(attempt.deadline, :patience))
-  }
-
-  // What's sent on is an unexpired wait's own request. It never goes back where it came from, twice
-  // to one neighbor, or to a neighbor whose refusal still holds.
-  claim every action in result {
-    if action is :send(to, :request(request)) {
-      @waits.by_tag.get(request.tag) is some(wait)
-        and now < request.expires
-        and request.expires == wait.expires
-        and to != wait.neighbor
-        and wait.asked.has(to)
-        and not ((old @waits.by_tag).get(request.tag) is some(was) and was.asked.has(to))
-        and any direction in @waits.directions {
-          direction.neighbor == to and not wait.is_closed(now, @blocks, direction)
-        }
-    }
-  }
-
-  claim every tag, was in old @waits.by_tag {
-    if @waits.by_tag.get(tag) is some(wait) {
-      every neighbor in was.asked { wait.asked.has(neighbor) }
-    }
-  }
-
-  // At most one is sent at a time. It's then the one that's out, for the router's whole patience
-  // unless it expires sooner.
-  claim result.count(action => action is :send(_, :request(_))) <= 1
-
-  claim every action in result {
-    if action is :send(neighbor, :request(Request { tag, expires, .. })) {
-      @attempt is some(attempt)
-        and (attempt.neighbor, attempt.tag) == (neighbor, tag)
-        and (attempt.sent, attempt.deadline) == (now, min(now + @patience, expires))
-        and any direction in @waits.directions {
-          (direction.neighbor, direction.publisher) == (neighbor, attempt.publisher)
-        }
-    }
-  }
-
-  // It goes to a direction only if each one with a longer match has been tried, or is its source.
-  // Requests that it follows may have done the trying, if they met a whole patience of silence.
-  claim every action in result {
-    if action is :send(to, :request(request)) { @is_longest_left(now, request.tag, to) }
-  }
-
-  // A neighbor counts as silent only for the time that it left a request to time out, and a request
-  // that finds the router idle begins with a clean slate.
-  claim every neighbor, silence in @silences {
-    (old @silences).get(neighbor) == silence
-      or input is :alarm(:patience)
-        and (old @attempt) is some(attempt)
-        and attempt.neighbor == neighbor
-        and attempt.deadline <= now
-        and silence == ((old @silences).get(neighbor) else 0s) + (now - attempt.sent)
-  }
-
-  claim if input is :message(_, :request(request))
-      and now < request.expires
-      and not (old @seen).has(request.tag)
-      and old @attempt is none {
-    @silences.is_empty()
-  }
+  // Sending on, in turns: pending/sending.stet
+  claim call.has_one_request_out(self, result)
+  claim call.times_the_request_that_is_out(self, result)
+  claim call.waits_for_no_lacking_publisher(self)
+  claim call.moves_on_while_it_can(self, result)
+  claim call.sends_only_where_it_may(self, result)
+  claim call.remembers_just_where_it_sent(self, result)
+  claim call.tries_the_longest_match_first(self, result)
+  claim call.counts_only_real_silence(self)
 
   claim (@router, @patience, @waits.directions) == old (@router, @patience, @waits.directions)
 
@@ -239,46 +147,6 @@ pub fn Pending.handle(
     :message(from, :refusal(tag, refusal)) => @on_refusal(now, from, tag, refusal)
     :alarm(:expiry(tag)) => @on_expiry(now, tag)
     :alarm(:patience) => @on_patience(now)
-  }
-}
-
-spec fn asks(actions: [Action], neighbor: Node, tag: Tag) -> Bool {
-  any action in actions {
-    action is :send(to, :request(request)) and to == neighbor and request.tag == tag
-  }
-}
-
-spec fn Pending.has_direction_left(self, now: Duration, wait: Wait) -> Bool {
-  wait.has_direction_left(now, @blocks, @waits.directions)
-}
-
-spec fn Pending.is_in_vain(self, now: Duration, attempt: Attempt) -> Bool {
-  @blocks.lacks.any(lack => attempt.publisher == lack.publisher and now < lack.until)
-}
-
-// Whether the request that's out has timed out, or been refused before it expired.
-spec fn Pending.gives_up(self, attempt: Attempt, now: Duration, input: Input) -> Bool {
-  match input {
-    :message(from, :refusal(tag, refusal)) => from == attempt.neighbor
-      and (tag == attempt.tag or not refusal.involves_loop)
-      and @seen.get(tag) is some(expires)
-      and now < expires
-    :alarm(:patience) => attempt.deadline <= now
-    else => false
-  }
-}
-
-spec fn Pending.is_longest_left(self, now: Duration, tag: Tag, neighbor: Node) -> Bool {
-  @waits.by_tag.get(tag) is some(wait) and any chosen in @waits.directions {
-    chosen.neighbor == neighbor and every other in @waits.directions {
-      other.matched <= chosen.matched
-        or other.neighbor == wait.neighbor
-        or (other.neighbor != neighbor and wait.asked.has(other.neighbor))
-        or (@silences.get(other.neighbor) is some(silence) and silence >= @patience)
-        or wait.refusals.has(other.neighbor)
-        or (@blocks.dead_ends.get(other.neighbor) is some(dead_end) and now < dead_end.until)
-        or @blocks.lacks.any(lack => other.publisher == lack.publisher and now < lack.until)
-    }
   }
 }
 
