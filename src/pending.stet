@@ -1,5 +1,7 @@
 // What one router remembers about one name, and the rules that it follows for it. Nothing here
 // sends a message or reads a clock: `handle` is told the time, and returns what to do.
+//
+// `handle`'s claims list the rules by name, and the files in pending/ define them.
 part pending/answers, pending/waiting, pending/loops, pending/refusals, pending/sending
 
 import ./blocks { Blocks }
@@ -177,6 +179,9 @@ inline fn Pending.on_request(
   // Even a request that a copy has answered may bring news, which can outlast the copy.
   affects_all = @learn(now, request.lacks)
   actions.append(@refuse_hopeless(now, tag, affects_all))
+
+  // The `prove` steps never run. They give the prover facts that `handle`'s rules on each wait rest
+  // on. This one says that the new wait is untouched so far, and that the others are as they were.
   prove every other, wait in @waits.by_tag {
     if other == tag {
       cached is none
@@ -188,11 +193,15 @@ inline fn Pending.on_request(
     }
   }
 
+  // So if it wasn't refused, it can be sent. That's why `ask_next` must leave some request out,
+  // which is either this one or one to combine it with.
   prove if @waits.by_tag.get(tag) is some(left) { @has_direction_left(now, left) }
 
   // Even at an idle router the turn may go to an older request, if a refusal has lapsed.
   was_idle = @attempt is none
   actions.append(@ask_next(now))
+
+  // Sending changed only where one wait has been asked, so the rest of the first step still holds.
   prove every other, wait in @waits.by_tag {
     if other == tag {
       cached is none
@@ -288,6 +297,8 @@ inline fn Pending.on_refusal(
 
   affects_all = names_another or not refusal.involves_loop
   refusals = @refuse_hopeless(now, tag, affects_all)
+
+  // This is `refuses_the_hopeless_at_once`, stated here so that it carries through `ask_next`.
   prove every other, wait in @waits.by_tag {
     if now < wait.expires and (other == tag or affects_all) { @has_hope(now, wait) }
   }

@@ -100,6 +100,10 @@ pub fn Router.handle(edit self, now: Duration, name: Name, input: Input) -> Resp
   if not @by_name.has(name) { @by_name[name] = @record(name) }
 
   (cached, notes) = consult(edit @cache, @by_name[name], now, name, input)
+
+  // These show the prover that this is the same call as the one in the claim above.
+  prove identical(@by_name[name], (old self).record(name))
+  prove identical(cached, (old self).copy_for(now, name, input))
   actions = @by_name[name].handle(now, input, cached)
   if @by_name[name].is_spent() { @by_name.swap_remove(name) }
   Response { notes, actions }

@@ -116,6 +116,8 @@ pub fn Waits.find_hopeless(edit self, now: Duration, blocks: Blocks) -> List<Tag
   doubted =
     @hopes.tags.keys().filter(hope => hope is not :through(direction) or blocks.has(now, direction))
   found = @new_hopes(now, blocks, doubted)
+
+  // Each wait was either looked at just now, or is filed under a direction that's still not closed.
   prove every tag, _ in @by_tag { not @hopes.has(:unknown, tag) or doubted.has(:unknown) }
   prove every tag, _ in @by_tag { not @hopes.has(:lost, tag) or doubted.has(:lost) }
   prove every tag, wait in @by_tag {

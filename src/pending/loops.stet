@@ -1,5 +1,4 @@
-// What `Pending.handle` claims about how tags expose a loop, and that it cancels nobody else's
-// wait.
+// What `Pending.handle` claims about loops: tags expose them, and they cancel no other wait.
 part of pending
 
 // A tag is remembered until its request expires, and only if it has been here. So no request is

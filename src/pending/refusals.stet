@@ -2,8 +2,7 @@
 part of pending
 
 // Unless its tag has been seen, a request is refused only when each way onward has refused, or
-// leads to a publisher that has. If it rests on a refusal that involved a loop, then it says so
-// too.
+// leads to a publisher that has. If it rests on a refusal that involved a loop, it says so too.
 spec fn Call.refuses_only_when_every_way_has(self, after: Pending, actions: [Action]) -> Bool {
   every action in actions {
     if action is :send(to, :refusal(tag, refusal)) {
@@ -120,7 +119,7 @@ spec fn Call.makes_up_no_lack(self, after: Pending, actions: [Action]) -> Bool {
   was_told and tells_what_it_knows
 }
 
-// That news is true for everyone, so it's kept however it came.
+// News that a publisher lacks the item is true for everyone, so it's kept however it came.
 spec fn Call.remembers_lacks(self, after: Pending) -> Bool {
   from_a_refusal = if @input is :message(_, :refusal(tag, refusal))
       and @before.seen.get(tag) is some(expires)
