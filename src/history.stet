@@ -46,10 +46,3 @@ pub spec fn Outcome.is_over(self, now: Duration) -> Bool {
 }
 
 pub type Ending = answered(arrival: EventId) | refused(at: Duration, Refusal) | expired
-
-// Says when some things happened, by the first and the last.
-pub fn span(times: [Duration]) -> Text {
-  ordered = times.sorted()
-  (first, last) = (ordered[0], ordered[ordered.size - 1])
-  if first == last { "at {first}" } else { "from {first} to {last}" }
-}

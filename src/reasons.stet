@@ -1,8 +1,9 @@
 // Explains why requests went unanswered. It sees the whole history, so it knows more than any
 // router did, such as where a message was lost.
 import ./history { Event, History, Outcome }
-import ./messages { Node, Refusal, Tag }
+import ./messages { Node, Tag }
 import ./scenario { Scenario }
+import ./wording { refusal_text, try_text }
 
 pub type Reasons {
   plan: read Scenario,
@@ -38,31 +39,6 @@ pub fn Reasons.of(self, outcome: Outcome) -> List<Text> {
   }
 }
 
-pub fn Reasons.request_text(self, tag: Tag) -> Text {
-  noun = if @past.is_retry(tag) { "retry" } else { "request" }
-  "{@plan.label(@past.outcome_of(tag).ask.reader)}'s {noun} of {@past.tries[tag].at}"
-}
-
-// A router can't tell a loop from a second way to it, so these say only what it concluded.
-pub fn refusal_text(plan: Scenario, refusal: Refusal) -> Text {
-  by = plan.label(refusal.by)
-  match refusal.reason {
-    :no_route => "{by} has no route onward"
-    :looped => "{by} had seen its tag before, and took it for a loop"
-    :no_item => {
-      publishers = refusal.lacks.map(lack => lack.publisher) + [refusal.by]
-      verb = if publishers.all(publisher => publisher == refusal.by) { "has" } else { "have" }
-      loop_note = if refusal.involves_loop {
-        ", and another direction took it for a loop"
-      } else {
-        ""
-      }
-
-      "{plan.labels(publishers)} {verb} no such item{loop_note}"
-    }
-  }
-}
-
 fn tags_in(event: Event) -> List<Tag> {
   match event.what {
     :sent(_, message) | :received(_, message) | :lost(_, message, _) => message.tags()
@@ -93,7 +69,7 @@ fn Reasons.setback(self, event: Event, tag: Tag) -> Text? {
       "the {message.noun()} from {@place(from)} to {here} was lost: {loss.text}"
     :forgot(_) if is_late => "{here} still had no answer when it expired"
     :forgot(_) => "{here} crashed, and forgot it"
-    :combined(_, behind) => "it waited at {here} behind {@request_text(behind)}"
+    :combined(_, behind) => "it waited at {here} behind {try_text(@plan, @past, behind)}"
     :finished_late(_) => "{here} had the answer ready too late"
     :sent(_, _) | :received(_, _) | :timed_out(_, _) | :cache(_) => none
   }

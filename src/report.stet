@@ -1,10 +1,11 @@
 // Says what became of the requests for each name.
-import ./history { EventId, History, Outcome, span }
+import ./history { EventId, History, Outcome }
 import ./messages { Node, Tag }
 import ./names { Name }
 import ./reasons { Reasons }
 import ./return_paths
 import ./scenario { Scenario }
+import ./wording { span, try_text }
 
 // The part of a history that's about one name.
 data Topic { outcomes: List<Outcome> = [], events: List<EventId> = [] }
@@ -25,7 +26,7 @@ pub fn write(plan: Scenario, past: History) -> Text {
   var reports = topics.map((name, topic) => {
     "{name.text()}: {summary(plan, past, topic)}\n"
       + section("Return paths", return_paths.draw(plan, past.events, topic.events, topic.outcomes))
-      + section("Combined", combined(plan, past, topic, why))
+      + section("Combined", combined(plan, past, topic))
       + section("Unanswered", unanswered(plan, topic, why))
   })
 
@@ -59,7 +60,7 @@ fn summary(plan: Scenario, past: History, topic: Topic) -> Text {
 
 // A line for each try that other requests joined, at each router where they did. A request counts
 // once on a line, though it may join with several tries, or again after the router has crashed.
-fn combined(plan: Scenario, past: History, topic: Topic, why: Reasons) -> List<Text> {
+fn combined(plan: Scenario, past: History, topic: Topic) -> List<Text> {
   var groups = Map<(Node, Tag), Set<Tag>>()  // A request goes by the tag of its first try.
   for id in topic.events {
     event = past.events[id]
@@ -72,7 +73,7 @@ fn combined(plan: Scenario, past: History, topic: Topic, why: Reasons) -> List<T
 
   var lines = List<Text>()
   for (router, behind), joiners in groups {
-    joined = "{joiners.size.with_commas()} joined {why.request_text(behind)}"
+    joined = "{joiners.size.with_commas()} joined {try_text(plan, past, behind)}"
     readers = joiners.map(joiner => past.outcome_of(joiner).ask.reader)
     lines.push("at {plan.label(router)}, {joined}: {plan.labels(readers)}")
   }

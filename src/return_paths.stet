@@ -1,7 +1,8 @@
 // Draws the paths by which answers reached readers, as a tree for each answer that was published.
-import ./history { Event, EventId, Outcome, span }
+import ./history { Event, EventId, Outcome }
 import ./messages { Node }
 import ./scenario { Scenario }
+import ./wording { span }
 
 // A tree's root is a publisher's sending of an answer, and its other events are that answer's
 // arrivals. An arrival that led to no reader is left out.

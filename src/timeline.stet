@@ -1,8 +1,8 @@
 // Lists every event of a simulation, for following one request through the network.
 import ./history { Event, History }
 import ./messages { Message, Tag }
-import ./reasons { refusal_text }
 import ./scenario { Scenario }
+import ./wording { refusal_text }
 
 pub fn line(plan: Scenario, past: History, event: Event) -> Text {
   what = match event.what {
