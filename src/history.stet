@@ -3,7 +3,7 @@ import ./cache { CacheNote }
 import ./faults { Loss }
 import ./messages { Message, Node, Refusal, Tag }
 import ./names { Name }
-import ./scenario { Ask }
+import ./scenario { Ask, AskId }
 
 // The events are in order of time, and the outcomes in the order of the scenario's requests.
 pub data History {
@@ -12,13 +12,15 @@ pub data History {
   tries: Map<Tag, Try> = Map(),
 }
 
-// One sending of a request by its reader. `outcome` is a position in `History.outcomes`.
-pub data Try { outcome: Int, at: Duration }
+// One sending of a request by its reader. Each try has its own tag.
+pub data Try { ask_id: AskId, at: Duration }
+
+pub fn History.outcome(self, id: AskId) -> edit Outcome { @outcomes[Int(id)] }
 
 // The request that a tag was drawn for.
-pub fn History.outcome_of(self, tag: Tag) -> read Outcome { @outcomes[@tries[tag].outcome] }
+pub fn History.outcome_of(self, tag: Tag) -> read Outcome { @outcome(@tries[tag].ask_id) }
 
-pub fn History.is_retry(self, tag: Tag) -> Bool { tag != @outcome_of(tag).tag }
+pub fn History.is_retry(self, tag: Tag) -> Bool { tag != @outcome_of(tag).first_tag }
 
 // A position in `History.events`.
 pub type EventId = Int
@@ -36,8 +38,8 @@ pub type What =
   | finished_late(Tag)  // A publisher had the answer ready only after the request expired.
   | cache(CacheNote)
 
-// `tag` is that of the request's first try. Its ending is `expired` unless a reply comes in time.
-pub data Outcome { ask: Ask, tag: Tag, retries: Int = 0, ending: Ending }
+// Its ending is `expired` unless a reply comes in time.
+pub data Outcome { id: AskId, ask: Ask, first_tag: Tag, retries: Int = 0, ending: Ending }
 
 pub fn Outcome.is_open(self, now: Duration) -> Bool { @ending is :expired and now < @ask.expires }
 

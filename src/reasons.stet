@@ -2,27 +2,27 @@
 // router did, such as where a message was lost.
 import ./history { Event, History, Outcome }
 import ./messages { Node, Tag }
-import ./scenario { Scenario }
+import ./scenario { AskId, Scenario }
 import ./wording { refusal_text, try_text }
 
 pub type Reasons {
   plan: read Scenario,
   past: read History,
-  // For each request that expired, by its first tag, what got in the way of any of its tries.
-  setbacks: Map<Tag, Set<Text>> = Map(),
+  // For each request that expired, what got in the way of any of its tries.
+  setbacks: Map<AskId, Set<Text>> = Map(),
 }
 
 pub fn Reasons.new(plan: Scenario, past: History) -> Reasons {
   var reasons = Reasons { plan, past }
   for outcome in past.outcomes {
-    if outcome.ending is :expired { reasons.setbacks[outcome.tag] = Set() }
+    if outcome.ending is :expired { reasons.setbacks[outcome.id] = Set() }
   }
 
   for event in past.events {
     for tag in tags_in(event) {
       outcome = past.outcome_of(tag)
       if outcome.ending is not :expired or relays_refusal(past.events, event, tag) { continue }
-      if reasons.setback(event, tag) is some(text) { _ = reasons.setbacks[outcome.tag].add(text) }
+      if reasons.setback(event, tag) is some(text) { _ = reasons.setbacks[outcome.id].add(text) }
     }
   }
 
@@ -35,7 +35,7 @@ pub fn Reasons.of(self, outcome: Outcome) -> List<Text> {
   match outcome.ending {
     :answered(_) => []
     :refused(_, refusal) => [refusal_text(@plan, refusal)]
-    :expired => @setbacks[outcome.tag].keys()
+    :expired => @setbacks[outcome.id].keys()
   }
 }
 

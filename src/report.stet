@@ -4,7 +4,7 @@ import ./messages { Node, Tag }
 import ./names { Name }
 import ./reasons { Reasons }
 import ./return_paths
-import ./scenario { Scenario }
+import ./scenario { AskId, Scenario }
 import ./wording { span, try_text }
 
 // The part of a history that's about one name.
@@ -61,12 +61,12 @@ fn summary(plan: Scenario, past: History, topic: Topic) -> Text {
 // A line for each try that other requests joined, at each router where they did. A request counts
 // once on a line, though it may join with several tries, or again after the router has crashed.
 fn combined(plan: Scenario, past: History, topic: Topic) -> List<Text> {
-  var groups = Map<(Node, Tag), Set<Tag>>()  // A request goes by the tag of its first try.
+  var groups = Map<(Node, Tag), Set<AskId>>()
   for id in topic.events {
     event = past.events[id]
     :combined(tag, behind) = event.what else continue
-    joiner = past.outcome_of(tag).tag
-    if joiner == past.outcome_of(behind).tag { continue }
+    joiner = past.tries[tag].ask_id
+    if joiner == past.tries[behind].ask_id { continue }
 
     _ = groups.get_or_insert((event.node, behind), Set()).add(joiner)
   }
@@ -74,7 +74,7 @@ fn combined(plan: Scenario, past: History, topic: Topic) -> List<Text> {
   var lines = List<Text>()
   for (router, behind), joiners in groups {
     joined = "{joiners.size.with_commas()} joined {try_text(plan, past, behind)}"
-    readers = joiners.map(joiner => past.outcome_of(joiner).ask.reader)
+    readers = joiners.map(joiner => past.outcome(joiner).ask.reader)
     lines.push("at {plan.label(router)}, {joined}: {plan.labels(readers)}")
   }
 

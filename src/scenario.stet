@@ -77,6 +77,9 @@ pub fn Member.first_crash(self, first: Duration, last: Duration) -> Duration? {
 // A route that was set by hand, and not learned from an advertisement.
 pub data SetRoute { router: Node, prefix: Name, neighbor: Node }
 
+// A reader's request, however many tries it takes. It's a position in `Scenario.asks`.
+pub type AskId = distinct Int
+
 // `retry` is how long the reader waits after each try, if it's to try again.
 pub data Ask { reader: Node, name: Name, at: Duration, expires: Duration, retry: Duration? }
 

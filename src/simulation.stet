@@ -8,14 +8,14 @@ import ./messages { Answer, Lack, Message, Node, Refusal, Request, Tag }
 import ./names { Name }
 import ./pending { Alarm, Input }
 import ./router { Response, Router }
-import ./scenario { Ask, Publisher, Scenario, link_key }
+import ./scenario { Ask, AskId, Publisher, Scenario, link_key }
 
 // Something that's due to happen at a node. `order` settles ties, so that runs repeat.
 data Task { at: Duration, order: Int, node: Node, name: Name, cause: EventId?, job: Job }
 
 type Job =
-  | ask(outcome: Int)
-  | retry(outcome: Int)
+  | ask(AskId)
+  | retry(AskId)
   | deliver(from: Node, Message)
   | lose(from: Node, Message, Loss)
   | ring(Alarm)
@@ -32,10 +32,10 @@ type Simulation {
   luck: random.Rng,  // This decides which messages a lossy link drops.
   queue: Heap<Task> = Heap(),
   scheduled: Int = 0,
-  // The positions of the outcomes that a reader has asked for under a name, and had no reply to.
-  open_asks: Map<(Node, Name), List<Int>> = Map(),
-  // The positions of those that have a retry scheduled, by its time and name.
-  retries_due: Map<(Duration, Name), List<Int>> = Map(),
+  // The requests that a reader has made under a name, and had no reply to.
+  open_asks: Map<(Node, Name), List<AskId>> = Map(),
+  // Those that have a retry scheduled, by its time and name.
+  retries_due: Map<(Duration, Name), List<AskId>> = Map(),
 }
 
 // This ends because every request expires, and nothing is sent for one that has.
@@ -51,9 +51,10 @@ pub fn run(plan: Scenario) -> History {
   simulation.schedule_crashes()
 
   for index, ask in plan.asks {
-    tag = simulation.draw_tag(Try { outcome: index, at: ask.at })
-    simulation.history.outcomes.push(Outcome { ask, tag, ending: :expired })
-    simulation.schedule(ask.at, ask.reader, ask.name, none, :ask(index))
+    id = AskId(index)
+    first_tag = simulation.draw_tag(Try { ask_id: id, at: ask.at })
+    simulation.history.outcomes.push(Outcome { id, ask, first_tag, ending: :expired })
+    simulation.schedule(ask.at, ask.reader, ask.name, none, :ask(id))
   }
 
   while simulation.queue.pop(is_sooner) is some(task) {
@@ -146,8 +147,8 @@ fn Simulation.perform(edit self, task: Task) {
   }
 
   match task.job {
-    :ask(index) => @ask(task, index)
-    :retry(index) => @retry(task, index)
+    :ask(id) => @ask(task, id)
+    :retry(id) => @retry(task, id)
     :deliver(from, message) => @deliver(task, from, message)
     :lose(from, message, loss) => @record(task, :lost(from, message, loss))
     :ring(alarm) => @tell_router(task, :alarm(alarm))
@@ -242,44 +243,44 @@ fn Simulation.would_miss_a_retry(self, task: Task, router: Node) -> Bool {
     @routers.get(node)?.waiting_neighbors(task.at, task.name) else []
   })
 
-  due.any(index => {
-    outcome = @history.outcomes[index]
+  due.any(id => {
+    outcome = @history.outcome(id)
     outcome.is_open(task.at) and not reached.has(outcome.ask.reader)
   })
 }
 
-fn Simulation.ask(edit self, task: Task, index: Int) {
-  @open_asks.get_or_insert((task.node, task.name), []).push(index)
-  @send_try(task, index, @history.outcomes[index].tag)
+fn Simulation.ask(edit self, task: Task, id: AskId) {
+  @open_asks.get_or_insert((task.node, task.name), []).push(id)
+  @send_try(task, id, @history.outcome(id).first_tag)
 }
 
-fn Simulation.retry(edit self, task: Task, index: Int) {
-  require 0 <= index < @history.outcomes.size
+fn Simulation.retry(edit self, task: Task, id: AskId) {
+  require 0 <= Int(id) < @history.outcomes.size
 
   // A request that has been answered, been refused or expired is never retried, and any other is.
-  claim if (old @history).outcomes[index].is_over(task.at) {
+  claim if (old @history).outcomes[Int(id)].is_over(task.at) {
     identical(self, old self)
   } else {
     @history.events.size == (old @history).events.size + 1
       and @history.events.last()?.what is some(:sent(_, :request(request)))
-      and request.expires == (old @history).outcomes[index].ask.expires
+      and request.expires == (old @history).outcomes[Int(id)].ask.expires
       and not (old @history).tries.has(request.tag)
   }
 
-  edit outcome = @history.outcomes[index]
+  edit outcome = @history.outcome(id)
   if not outcome.is_open(task.at) { return }
 
   outcome.retries += 1
-  @send_try(task, index, @draw_tag(Try { outcome: index, at: task.at }))
+  @send_try(task, id, @draw_tag(Try { ask_id: id, at: task.at }))
 }
 
-fn Simulation.send_try(edit self, task: Task, index: Int, tag: Tag) {
+fn Simulation.send_try(edit self, task: Task, id: AskId, tag: Tag) {
   :reader(router) = @plan.member(task.node).role else panic("only a reader asks")
-  Ask { expires, retry, .. } = @history.outcomes[index].ask
+  Ask { expires, retry, .. } = @history.outcome(id).ask
   @send(task, router, :request(Request { tag, expires }))
   if retry is some(gap) {
-    @schedule(task.at + gap, task.node, task.name, none, :retry(index))
-    @retries_due.get_or_insert((task.at + gap, task.name), []).push(index)
+    @schedule(task.at + gap, task.node, task.name, none, :retry(id))
+    @retries_due.get_or_insert((task.at + gap, task.name), []).push(id)
   }
 }
 
@@ -287,21 +288,21 @@ fn Simulation.send_try(edit self, task: Task, index: Int, tag: Tag) {
 // that it's a try of.
 fn Simulation.tell_reader(edit self, task: Task, arrival: EventId, message: Message) {
   // An answer, or a refusal of any of its tries, ends a request that the reader has open.
-  claim every index in (old @open_asks).get((task.node, task.name)) else [] {
+  claim every id in (old @open_asks).get((task.node, task.name)) else [] {
     if message is :answer(_)
-        or message is :refusal(tag, _) and (old @history).tries.get(tag)?.outcome == index {
-      @history.outcomes.get(index) is some(outcome) and outcome.is_over(task.at)
+        or message is :refusal(tag, _) and (old @history).tries.get(tag)?.ask_id == id {
+      @history.outcomes.get(Int(id)) is some(outcome) and outcome.is_over(task.at)
     }
   }
 
   edit open = @open_asks[(task.node, task.name)]
-  open.retain(index => {
-    edit outcome = @history.outcomes[index]
+  open.retain(id => {
+    edit outcome = @history.outcome(id)
     if outcome.ask.expires <= task.at { return false }
 
     outcome.ending = match message {
       :answer(_) => Ending.answered(arrival)
-      :refusal(tag, refusal) if @history.tries[tag].outcome == index => :refused(task.at, refusal)
+      :refusal(tag, refusal) if @history.tries[tag].ask_id == id => :refused(task.at, refusal)
       :refusal(_, _) => return true
       :request(_) => panic("no route leads to a reader")
     }

@@ -225,7 +225,7 @@ fn retries(lines: Str) -> Text {
   text = "{town}\n{lines}"
   past = run(parser.parse(text))
   times = past.tries.filter_map((tag, tried) => {
-    if tag == past.outcomes[tried.outcome].tag { return none }
+    if tag == past.outcome(tried.ask_id).first_tag { return none }
     tried.at
   })
 
@@ -674,13 +674,13 @@ test "whatever fails, each router keeps, uses and evicts copies as a plain list 
 // Checks all that the readers sent against when each request's retries were due: from when it was
 // made until its first reply or its expiry, and not at that time.
 fn audit_retries(past: History) {
-  var sent = Map<Tag, List<Duration>>(), tags = Set<Tag>()
+  var sent = Map<AskId, List<Duration>>(), tags = Set<Tag>()
   for Event { at, node, name, what, .. } in past.events {
     :sent(_, :request(request)) = what else continue
-    Outcome { ask, tag, .. } = past.outcome_of(request.tag)
+    Outcome { id, ask, .. } = past.outcome_of(request.tag)
     expect (name, request.expires) == (ask.name, ask.expires)
     expect tags.add(request.tag) == (node == ask.reader)  // Each try has a new tag.
-    if node == ask.reader { sent.get_or_insert(tag, []).push(at) }
+    if node == ask.reader { sent.get_or_insert(id, []).push(at) }
   }
 
   for outcome in past.outcomes {
@@ -696,7 +696,7 @@ fn audit_retries(past: History) {
       due.push(outcome.ask.at + gap * due.size)
     }
 
-    expect sent[outcome.tag] == due and outcome.retries == due.size - 1
+    expect sent[outcome.id] == due and outcome.retries == due.size - 1
   }
 }
 

@@ -29,7 +29,7 @@ fn tag_text(tag: Tag) -> Text { "#{u32(tag).hex(8)}" }
 
 fn message_text(past: History, message: Message) -> Text {
   if message is :request(request) and past.is_retry(request.tag) {
-    return "retry {tag_text(request.tag)} of {tag_text(past.outcome_of(request.tag).tag)}"
+    return "retry {tag_text(request.tag)} of {tag_text(past.outcome_of(request.tag).first_tag)}"
   }
 
   "{message.noun()} {message.tags().map(tag_text).join(" ")}"
