@@ -1,4 +1,4 @@
-// What happened in a simulation.
+// What happened in a simulation that has finished.
 import ./cache { CacheNote }
 import ./faults { Loss }
 import ./messages { Message, Node, Refusal, Tag }
@@ -6,16 +6,12 @@ import ./names { Name }
 import ./scenario { Ask, AskId }
 
 // The events are in order of time, and the outcomes in the order of the scenario's requests.
-pub data History {
-  events: List<Event> = [],
-  outcomes: List<Outcome> = [],
-  tries: Map<Tag, Try> = Map(),
-}
+pub data History { events: List<Event>, outcomes: List<Outcome>, tries: Map<Tag, Try> }
 
 // One sending of a request by its reader. Each try has its own tag.
 pub data Try { ask_id: AskId, at: Duration }
 
-pub fn History.outcome(self, id: AskId) -> edit Outcome { @outcomes[Int(id)] }
+pub fn History.outcome(self, id: AskId) -> read Outcome { @outcomes[Int(id)] }
 
 // The request that a tag was drawn for.
 pub fn History.outcome_of(self, tag: Tag) -> read Outcome { @outcome(@tries[tag].ask_id) }
@@ -38,13 +34,7 @@ pub type What =
   | finished_late(Tag)  // A publisher had the answer ready only after the request expired.
   | cache(CacheNote)
 
-// Its ending is `expired` unless a reply comes in time.
-pub data Outcome { id: AskId, ask: Ask, first_tag: Tag, retries: Int = 0, ending: Ending }
-
-pub fn Outcome.is_open(self, now: Duration) -> Bool { @ending is :expired and now < @ask.expires }
-
-pub spec fn Outcome.is_over(self, now: Duration) -> Bool {
-  @ending is :answered(_) | :refused(_, _) or @ask.expires <= now
-}
+// What became of a request, by the end of the run.
+pub data Outcome { id: AskId, ask: Ask, first_tag: Tag, retries: Int, ending: Ending }
 
 pub type Ending = answered(arrival: EventId) | refused(at: Duration, Refusal) | expired

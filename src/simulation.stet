@@ -3,12 +3,13 @@ import graph
 import random
 import ./adverts
 import ./faults { Loss }
-import ./history { Ending, Event, EventId, History, Outcome, Try, What }
+import ./history { Event, EventId, History, What }
 import ./messages { Answer, Lack, Message, Node, Refusal, Request, Tag }
 import ./names { Name }
 import ./pending { Alarm, Input }
+import ./readers { Readers }
 import ./router { Response, Router }
-import ./scenario { Ask, AskId, Publisher, Scenario, link_key }
+import ./scenario { AskId, Publisher, Scenario, link_key }
 
 // Something that's due to happen at a node. `order` settles ties, so that runs repeat.
 data Task { at: Duration, order: Int, node: Node, name: Name, cause: EventId?, job: Job }
@@ -27,14 +28,12 @@ type Job =
 type Simulation {
   plan: read Scenario,
   routers: Map<Node, Router>,
-  history: History,
-  tags: random.Rng,
+  readers: Readers,
+  events: List<Event> = [],
   luck: random.Rng,  // This decides which messages a lossy link drops.
   queue: Heap<Task> = Heap(),
   scheduled: Int = 0,
-  // The requests that a reader has made under a name, and had no reply to.
-  open_asks: Map<(Node, Name), List<AskId>> = Map(),
-  // Those that have a retry scheduled, by its time and name.
+  // The requests that have a retry scheduled, by its time and name.
   retries_due: Map<(Duration, Name), List<AskId>> = Map(),
 }
 
@@ -43,25 +42,22 @@ pub fn run(plan: Scenario) -> History {
   var simulation = Simulation {
     plan,
     routers: start_routers(plan),
-    history: History {},
-    tags: random.stream(plan.seed, 0),
+    readers: Readers(plan.asks, tags: random.stream(plan.seed, 0)),
     luck: random.stream(plan.seed, 1),
   }
 
   simulation.schedule_crashes()
 
   for index, ask in plan.asks {
-    id = AskId(index)
-    first_tag = simulation.draw_tag(Try { ask_id: id, at: ask.at })
-    simulation.history.outcomes.push(Outcome { id, ask, first_tag, ending: :expired })
-    simulation.schedule(ask.at, ask.reader, ask.name, none, :ask(id))
+    simulation.schedule(ask.at, ask.reader, ask.name, none, :ask(AskId(index)))
   }
 
   while simulation.queue.pop(is_sooner) is some(task) {
     if task.job is :retry(_) { simulation.retry_together(task) } else { simulation.perform(task) }
   }
 
-  simulation.history
+  Simulation { readers, events, .. } = take simulation
+  readers.into_history(events)
 }
 
 fn start_routers(plan: Scenario) -> Map<Node, Router> {
@@ -74,17 +70,6 @@ fn start_routers(plan: Scenario) -> Map<Node, Router> {
   }
 
   routers
-}
-
-// A tag that's been drawn already is drawn again, so the history can tell tries apart by tag.
-fn Simulation.draw_tag(edit self, tried: Try) -> Tag {
-  loop {
-    tag = Tag(u32.wrap(@tags.next()))
-    if not @history.tries.has(tag) {
-      @history.tries[tag] = tried
-      return tag
-    }
-  }
 }
 
 fn is_sooner(a: Task, b: Task) -> Bool {
@@ -114,15 +99,9 @@ fn Simulation.schedule_crashes(edit self) {
 }
 
 fn Simulation.record(edit self, task: Task, take what: What) -> ignorable EventId {
-  @history.events.push(Event {
-    at: task.at,
-    node: task.node,
-    name: task.name,
-    cause: task.cause,
-    what,
-  })
+  @events.push(Event { at: task.at, node: task.node, name: task.name, cause: task.cause, what })
 
-  @history.events.size - 1
+  @events.size - 1
 }
 
 fn Simulation.send(edit self, task: Task, to: Node, message: Message) {
@@ -140,14 +119,14 @@ fn Simulation.send(edit self, task: Task, to: Node, message: Message) {
 
 fn Simulation.perform(edit self, task: Task) {
   // Nothing reopens a request, or changes its expiry.
-  claim every index, was in (old @history).outcomes {
-    @history.outcomes.get(index) is some(outcome)
-      and outcome.ask == was.ask
-      and (was.ending is :expired or outcome.ending is not :expired)
+  claim identical(@readers.asks, old @readers.asks)
+  claim every index, was in old @readers.progress {
+    @readers.progress.get(index) is some(progress)
+      and (was.reply is none or progress.reply is not none)
   }
 
   match task.job {
-    :ask(id) => @ask(task, id)
+    :ask(id) => @send_try(task, id, @readers.first_try(id))
     :retry(id) => @retry(task, id)
     :deliver(from, message) => @deliver(task, from, message)
     :lose(from, message, loss) => @record(task, :lost(from, message, loss))
@@ -181,7 +160,7 @@ fn Simulation.deliver(edit self, task: Task, from: Node, message: Message) {
   match @plan.member(task.node).role {
     :router => @tell_router(reaction, :message(from, message))
     :publisher(publisher) => @tell_publisher(reaction, publisher, from, message)
-    :reader(_) => @tell_reader(task, arrival, message)
+    :reader(_) => @readers.receive(task.at, task.node, task.name, arrival, message)
   }
 }
 
@@ -228,7 +207,7 @@ fn Simulation.tell_publisher(
 fn Simulation.publish(edit self, task: Task, to: Node, request: Request, answer: Answer) {
   if request.expires <= task.at {
     @record(task, :finished_late(request.tag))
-  } else if @history.tries[request.tag].at == task.at and @would_miss_a_retry(task, to) {
+  } else if @readers.tries[request.tag].at == task.at and @would_miss_a_retry(task, to) {
     // With no delays, the try has outrun the retries of its own time, which should join it.
     @schedule(task.at, task.node, task.name, task.cause, :publish_after_retries(to, answer))
   } else {
@@ -243,70 +222,28 @@ fn Simulation.would_miss_a_retry(self, task: Task, router: Node) -> Bool {
     @routers.get(node)?.waiting_neighbors(task.at, task.name) else []
   })
 
-  due.any(id => {
-    outcome = @history.outcome(id)
-    outcome.is_open(task.at) and not reached.has(outcome.ask.reader)
-  })
-}
-
-fn Simulation.ask(edit self, task: Task, id: AskId) {
-  @open_asks.get_or_insert((task.node, task.name), []).push(id)
-  @send_try(task, id, @history.outcome(id).first_tag)
+  due.any(id => @readers.is_open(task.at, id) and not reached.has(@readers.asks[Int(id)].reader))
 }
 
 fn Simulation.retry(edit self, task: Task, id: AskId) {
-  require 0 <= Int(id) < @history.outcomes.size
-
   // A request that has been answered, been refused or expired is never retried, and any other is.
-  claim if (old @history).outcomes[Int(id)].is_over(task.at) {
+  claim if (old @readers).is_over(task.at, id) {
     identical(self, old self)
   } else {
-    @history.events.size == (old @history).events.size + 1
-      and @history.events.last()?.what is some(:sent(_, :request(request)))
-      and request.expires == (old @history).outcomes[Int(id)].ask.expires
-      and not (old @history).tries.has(request.tag)
+    @events.size == (old @events).size + 1
+      and @events.last()?.what is some(:sent(_, :request(request)))
+      and request.expires == (old @readers).asks.get(Int(id))?.expires
+      and not (old @readers).tries.has(request.tag)
   }
 
-  edit outcome = @history.outcome(id)
-  if not outcome.is_open(task.at) { return }
-
-  outcome.retries += 1
-  @send_try(task, id, @draw_tag(Try { ask_id: id, at: task.at }))
+  if @readers.retry(task.at, id) is some(request) { @send_try(task, id, request) }
 }
 
-fn Simulation.send_try(edit self, task: Task, id: AskId, tag: Tag) {
+fn Simulation.send_try(edit self, task: Task, id: AskId, request: Request) {
   :reader(router) = @plan.member(task.node).role else panic("only a reader asks")
-  Ask { expires, retry, .. } = @history.outcome(id).ask
-  @send(task, router, :request(Request { tag, expires }))
-  if retry is some(gap) {
+  @send(task, router, :request(request))
+  if @plan.asks[Int(id)].retry is some(gap) {
     @schedule(task.at + gap, task.node, task.name, none, :retry(id))
     @retries_due.get_or_insert((task.at + gap, task.name), []).push(id)
   }
-}
-
-// An answer settles all of the reader's unexpired requests for the name, and a refusal just the one
-// that it's a try of.
-fn Simulation.tell_reader(edit self, task: Task, arrival: EventId, message: Message) {
-  // An answer, or a refusal of any of its tries, ends a request that the reader has open.
-  claim every id in (old @open_asks).get((task.node, task.name)) else [] {
-    if message is :answer(_)
-        or message is :refusal(tag, _) and (old @history).tries.get(tag)?.ask_id == id {
-      @history.outcomes.get(Int(id)) is some(outcome) and outcome.is_over(task.at)
-    }
-  }
-
-  edit open = @open_asks[(task.node, task.name)]
-  open.retain(id => {
-    edit outcome = @history.outcome(id)
-    if outcome.ask.expires <= task.at { return false }
-
-    outcome.ending = match message {
-      :answer(_) => Ending.answered(arrival)
-      :refusal(tag, refusal) if @history.tries[tag].ask_id == id => :refused(task.at, refusal)
-      :refusal(_, _) => return true
-      :request(_) => panic("no route leads to a reader")
-    }
-
-    false
-  })
 }

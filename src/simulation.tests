@@ -1,4 +1,5 @@
 import ./cache { CacheNote }
+import ./history { Ending, Outcome }
 import ./parser
 import ./tangles {
   Tangle, cached_tangle, crowded_tangle, healing_tangle, lapsing_tangle, mesh, retrying_tangle,
