@@ -4,12 +4,13 @@ import random
 import ./adverts
 import ./faults { Loss }
 import ./history { Event, EventId, History, What }
-import ./messages { Answer, Lack, Message, Node, Refusal, Request, Tag }
+import ./messages { Answer, Message, Node, Request, Tag }
 import ./names { Name }
 import ./pending { Alarm, Input }
+import ./publishers
 import ./readers { Readers }
 import ./router { Response, Router }
-import ./scenario { AskId, Publisher, Scenario, link_key }
+import ./scenario { AskId, Scenario, link_key }
 
 // Something that's due to happen at a node. `order` settles ties, so that runs repeat.
 data Task { at: Duration, order: Int, node: Node, name: Name, cause: EventId?, job: Job }
@@ -159,7 +160,7 @@ fn Simulation.deliver(edit self, task: Task, from: Node, message: Message) {
   reaction = Task { ..task, cause: arrival }
   match @plan.member(task.node).role {
     :router => @tell_router(reaction, :message(from, message))
-    :publisher(publisher) => @tell_publisher(reaction, publisher, from, message)
+    :publisher(_) => @tell_publisher(reaction, from, message)
     :reader(_) => @readers.receive(task.at, task.node, task.name, arrival, message)
   }
 }
@@ -178,29 +179,14 @@ fn Simulation.tell_router(edit self, task: Task, input: Input) {
   }
 }
 
-fn Simulation.tell_publisher(
-  edit self,
-  task: Task,
-  publisher: Publisher,
-  from: Node,
-  message: Message,
-) {
+fn Simulation.tell_publisher(edit self, task: Task, from: Node, message: Message) {
   :request(request) = message else panic("a publisher asks for nothing, so it gets no replies")
-  if request.expires <= task.at { return }
-
-  if publisher.items.get(task.name) is some(content) {
-    ready = task.at + publisher.takes
-    if @plan.member(task.node).first_crash(task.at, ready) is some(crash) {
-      @schedule(crash, task.node, task.name, none, :forget(request.tag))
-    } else {
-      stale_at = ready + publisher.fresh_time(task.name)
-      answer = Answer { content, stale_at, tags: [request.tag] }
+  match publishers.react(@plan, task.node, task.at, task.name, request) {
+    :ignore => {}
+    :refuse(refusal) => @send(task, from, :refusal(request.tag, refusal))
+    :answer(ready, answer) =>
       @schedule(ready, task.node, task.name, task.cause, :publish(from, request, answer))
-    }
-  } else {
-    lack = Lack { publisher: task.node, until: request.expires }
-    refusal = Refusal { reason: :no_item, by: task.node, involves_loop: false, lacks: [lack] }
-    @send(task, from, :refusal(request.tag, refusal))
+    :forget(at) => @schedule(at, task.node, task.name, none, :forget(request.tag))
   }
 }
 
