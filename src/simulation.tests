@@ -1,6 +1,6 @@
 import ./cache { CacheNote }
 import ./history { Ending, Outcome }
-import ./messages { Lack, Refusal }
+import ./messages { Lack, Refusal, Tag }
 import ./parser
 import ./tangles {
   Tangle, cached_tangle, crowded_tangle, healing_tangle, lapsing_tangle, mesh, retrying_tangle,
