@@ -33,8 +33,10 @@ table stage(job: Job) -> Int {
   else                       => 1
 }
 
-// `order` counts what was added before, so that ties are settled alike on every run.
-data Task { at: Duration, order: Int, job: Job }
+// `order` counts what was added before, so that ties are settled alike on every run. The job is
+// boxed because it's large, and the queue keeps moving its tasks.
+data Task { at: Duration, stage: Int, order: Int, job: Box<Job> }
+
 pub data Retry { order: Int, ask_id: AskId }
 
 pub type Agenda {
@@ -47,7 +49,7 @@ pub type Agenda {
 pub fn Agenda.new() -> Agenda { Agenda {} }
 
 pub fn Agenda.add(edit self, at: Duration, take job: Job) {
-  @queue.push(Task { at, order: @added, job }, is_sooner)
+  @queue.push(Task { at, stage: stage(job), order: @added, job: Box.of(job) }, is_sooner)
   @added += 1
 }
 
@@ -57,9 +59,7 @@ pub fn Agenda.next(edit self) -> (Duration, Job)? {
   (at, job)
 }
 
-fn is_sooner(a: Task, b: Task) -> Bool {
-  (a.at, stage(a.job), a.order) < (b.at, stage(b.job), b.order)
-}
+fn is_sooner(a: Task, b: Task) -> Bool { (a.at, a.stage, a.order) < (b.at, b.stage, b.order) }
 
 pub fn Agenda.add_retry(edit self, at: Duration, name: Name, ask_id: AskId) {
   if not @retries.has(at) { @add(at, :send_retries) }

@@ -82,13 +82,14 @@ pub fn Readers.receive(
     }
   }
 
+  refused: AskId? = if message is :refusal(tag, _) { @tries[tag].ask_id } else { none }
   edit ids = @awaiting[(reader, name)]
   ids.retain(id => {
     if @asks[Int(id)].expires <= now { return false }
 
     @progress[Int(id)].reply = match message {
       :answer(_) => Reply.answer(arrival)
-      :refusal(tag, refusal) if @tries[tag].ask_id == id => :refusal(now, refusal)
+      :refusal(_, refusal) if refused == id => :refusal(now, refusal)
       :refusal(_, _) => return true
       :request(_) => panic("no route leads to a reader")
     }
