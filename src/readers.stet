@@ -46,8 +46,8 @@ pub fn Readers.is_open(self, now: Duration, id: AskId) -> Bool {
 
 // Whether a request has been answered, been refused or expired.
 pub spec fn Readers.is_over(self, now: Duration, id: AskId) -> Bool {
-  @progress.get(Int(id))?.reply is some(:answer(_) | :refusal(_, _))
-    or @asks.get(Int(id)) is some(ask) and ask.expires <= now
+  (@progress.get(Int(id)) is some(progress) and progress.reply is not none)
+    or (@asks.get(Int(id)) is some(ask) and ask.expires <= now)
 }
 
 pub fn Readers.first_try(edit self, id: AskId) -> Request {
@@ -80,6 +80,11 @@ pub fn Readers.receive(
         or message is :refusal(tag, _) and (old @tries).get(tag)?.ask_id == id {
       @is_over(now, id)
     }
+  }
+
+  // It reopens none.
+  claim every index, was in old @progress {
+    @progress.get(index) is some(progress) and (was.reply is none or progress.reply is not none)
   }
 
   refused: AskId? = if message is :refusal(tag, _) { @tries[tag].ask_id } else { none }
