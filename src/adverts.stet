@@ -4,13 +4,19 @@
 // neighbor. So every router learns every direction that leads to a publisher, including the long
 // ways round that it will need when the short one fails. It keeps those that needn't lead back
 // through itself.
+//
+// Leaving out what it learned from a neighbor only stops a way from going straight back. Round a
+// ring, the best way that a neighbor offers may still pass the router that hears it. If the
+// neighbor has a longer way that doesn't, the route is kept, and is ranked by the delay that was
+// offered. So a real way round can be longer than its place among the routes suggests.
 import graph
 import ./messages { Node }
 import ./names { Name }
 import ./routes { Route, Routes }
 import ./scenario { Scenario }
 
-// `delay` and `links` measure the whole way from `to` to the publisher.
+// `delay` and `links` measure the link from `to` to `from`, and then `from`'s best way to the
+// publisher that doesn't go straight back. That way may still pass through `to` further on.
 data Offer { delay: Duration, links: Int, from: Node, to: Node, publisher: Node }
 
 // For each node, the routers that it's linked to, and those links' delays.
@@ -90,6 +96,13 @@ fn spread(neighbors: Neighbors, publisher: Node) -> List<Offer> {
 
 // Leaves out each offer from a neighbor whose every way to the publisher is through the router that
 // hears it, as when a router's own offer has gone round a ring and come back.
+//
+// Take each offer as an edge from its maker to its hearer. Read backward, the paths from the
+// publisher to a neighbor are then that neighbor's ways to the publisher. None that matters is
+// missing, since `spread` withholds an offer only from the one node that its maker has heard from.
+// A node dominates another if it's on every path to it, so `to` dominates `from` just when `from`
+// has no way without `to`. One dominator tree says that for all the routers, where a search that
+// avoided each in turn would take time that grows with the square of the network.
 fn real_ways(publisher: Node, offers: [Offer]) -> List<Offer> {
   // Only the nodes that the offers reach are numbered, since there may be a million readers.
   var nodes = Map.of_pairs([(publisher, ())])
@@ -98,7 +111,7 @@ fn real_ways(publisher: Node, offers: [Offer]) -> List<Offer> {
   })
 
   network = graph.Graph.from_edges(nodes.size, edges) else panic("the network is too large")
-  dominators = network.dominators(0)
+  dominators = network.dominators(0)  // The publisher was numbered first.
 
   var kept = List<Offer>()
   for index, (from, to) in edges {
