@@ -1,15 +1,12 @@
 #!/bin/bash
 # Times the built program, $PROGRAM, on readers who retry through long outages.
 set -e
+. "$(dirname "$0")/helpers.sh"
 
 # Runs the scenario on standard input, and prints how many milliseconds of processor time it took.
 cost() {
   local TIMEFORMAT='%3U %3S'
   { time "$PROGRAM" > out; } 2>&1 | awk '{ printf "%d", ($1 + $2) * 1000 }'
-}
-
-expect_line() {
-  grep -qF -- "$1" out || { echo "expected '$1', but got:"; head -c 2000 out; exit 1; }
 }
 
 # Readers ask once a second through an outage, in separate requests and then by retrying. Retrying

@@ -1,10 +1,7 @@
 #!/bin/sh
 # Runs the built program, $PROGRAM, on large networks. It starts in an empty folder.
 set -e
-
-expect_line() {
-  grep -qF -- "$1" out || { echo "expected '$1', but got:"; head -c 2000 out; exit 1; }
-}
+. "$(dirname "$0")/helpers.sh"
 
 # A 30 by 30 grid with ten readers at each router, who all want the same item at once.
 awk 'BEGIN {
