@@ -1,5 +1,6 @@
 // In these tests, the router is node 0, nodes 1 to 3 ask, and nodes 7 to 9 are asked.
 import random
+import ./testing/inputs { answer, request }
 
 fn toward(neighbors: [Int]) -> Pending {
   Pending(Node(0), 100ms, neighbors.map(neighbor => Direction {
@@ -21,14 +22,6 @@ fn Pending.sends(edit self, now: Duration, input: Input) -> List<Text> {
       }
     }
   })
-}
-
-fn request(from: Int, tag: u32, expires: Duration = 4s) -> Input {
-  :message(Node(from), :request(Request { tag: Tag(tag), expires }))
-}
-
-fn answer(from: Int) -> Input {
-  :message(Node(from), :answer(Answer { content: "hi", stale_at: 1s, tags: [] }))
 }
 
 fn refused(from: Int, tag: u32, reason: messages.Reason) -> Input {

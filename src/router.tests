@@ -1,5 +1,5 @@
-import ./messages { Request }
 import ./routes { Route }
+import ./testing/inputs { answer, request }
 
 const today = Name { parts: ["news", "today"] }
 const archive = Name { parts: ["news", "archive"] }
@@ -19,26 +19,18 @@ fn Router.recipients(edit self, now: Duration, name: Name, input: Input) -> List
   })
 }
 
-fn request(from: Int, tag: u32, expires: Duration = 1s) -> Input {
-  :message(Node(from), :request(Request { tag: Tag(tag), expires }))
-}
-
-fn answer(stale_at: Duration = 1s) -> Input {
-  :message(Node(7), :answer(Answer { content: "hi", stale_at, tags: [] }))
-}
-
 test "different names are neither combined nor answered together" {
   var router = news_router()
   expect router.recipients(0ms, today, request(1, 10)) == [7]
   expect router.recipients(0ms, archive, request(2, 20)) == [8]
-  expect router.recipients(5ms, today, answer()) == [1]
+  expect router.recipients(5ms, today, answer(7)) == [1]
 }
 
 test "a name is forgotten once its requests have expired" {
   var router = news_router()
-  _ = router.handle(0ms, today, request(1, 10))
+  _ = router.handle(0ms, today, request(1, 10, expires: 1s))
   _ = router.handle(1s, today, :alarm(:expiry(Tag(10))))
-  _ = router.handle(1s, archive, answer())
+  _ = router.handle(1s, archive, answer(7))
   expect router.by_name.is_empty()
 }
 
@@ -46,7 +38,7 @@ test "a crash loses the waits, and keeps the routes" {
   var router = news_router()
   _ = router.handle(0ms, today, request(1, 10))
   expect router.crash() == [(today, Tag(10))]
-  expect router.recipients(5ms, today, answer()) == []
+  expect router.recipients(5ms, today, answer(7)) == []
   expect router.recipients(6ms, today, request(1, 11)) == [7]
 }
 
@@ -54,7 +46,7 @@ test "a crash loses the waits, and keeps the routes" {
 fn stocked_router() -> Router {
   var router = news_router(capacity: 2)
   expect router.handle(0ms, today, request(1, 10)).notes == [:miss(Tag(10))]
-  expect router.handle(5ms, today, answer(500ms)).notes == [:kept(500ms)]
+  expect router.handle(5ms, today, answer(7, stale_at: 500ms)).notes == [:kept(500ms)]
   router
 }
 
@@ -69,39 +61,39 @@ test "a copy answers just its own name, until it's stale" {
 test "an answer that's stale on arrival is passed on, and not kept" {
   var router = news_router(capacity: 2)
   _ = router.handle(0ms, today, request(1, 10))
-  Response { notes, actions } = router.handle(5ms, today, answer(5ms))
+  Response { notes, actions } = router.handle(5ms, today, answer(7, stale_at: 5ms))
   expect notes == [] and actions is [:send(_, :answer(_))]
 }
 
 test "an answer isn't kept if nobody is waiting, even before the alarm rings" {
   var router = news_router(capacity: 2)
-  expect router.handle(0ms, today, answer()).notes == []
+  expect router.handle(0ms, today, answer(7)).notes == []
   _ = router.handle(1ms, today, request(1, 10, expires: 5ms))
-  expect router.handle(5ms, today, answer()).notes == []
+  expect router.handle(5ms, today, answer(7)).notes == []
   expect router.recipients(6ms, today, request(1, 11)) == [7]
 }
 
 test "a second answer doesn't renew a copy" {
   var router = stocked_router()
-  expect router.handle(6ms, today, answer(900ms)).notes == []
+  expect router.handle(6ms, today, answer(7, stale_at: 900ms)).notes == []
   expect router.recipients(500ms, today, request(2, 20)) == [7]
 }
 
 test "a looping or expired request isn't a hit or a miss, and doesn't save a copy from eviction" {
   var router = stocked_router()
   _ = router.handle(6ms, archive, request(1, 11))
-  _ = router.handle(7ms, archive, answer())
+  _ = router.handle(7ms, archive, answer(7))
   expect router.handle(8ms, today, each(request(2, 10), request(2, 20, expires: 8ms))).notes == []
 
   sport = Name { parts: ["news", "sport"] }
   _ = router.handle(9ms, sport, request(1, 12))
-  expect router.handle(10ms, sport, answer()).notes == [:evicted(today), :kept(1s)]
+  expect router.handle(10ms, sport, answer(7)).notes == [:evicted(today), :kept(1s)]
 }
 
 test "a copy outlives the requests for its name, but not a crash" {
   var router = news_router(capacity: 1)
-  _ = router.handle(0ms, today, request(1, 10))
-  _ = router.handle(5ms, today, answer(9s))
+  _ = router.handle(0ms, today, request(1, 10, expires: 1s))
+  _ = router.handle(5ms, today, answer(7, stale_at: 9s))
   _ = router.handle(1s, today, :alarm(:expiry(Tag(10))))
   expect router.handle(2s, today, request(1, 11, expires: 9s)).notes == [:hit(Tag(11))]
   expect router.crash() == []
