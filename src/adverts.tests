@@ -1,7 +1,7 @@
 import random
 import ./fields
 import ./parser
-import ./tangles { mesh }
+import ./testing/tangles { mesh }
 
 // Where a router would look for a name, in order.
 fn directions(text: Str, router: Str, name: Str) -> Text {

@@ -1,7 +1,9 @@
 import random
 import ./parser
 import ./simulation
-import ./tangles { cached_tangle, collapsing_tangle, lapsing_tangle, retrying_tangle, tangle }
+import ./testing/tangles {
+  cached_tangle, collapsing_tangle, lapsing_tangle, retrying_tangle, tangle,
+}
 
 // The reasons that are given for each request that went unanswered.
 fn explanations(text: Str) -> List<List<Text>> {

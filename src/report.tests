@@ -2,60 +2,40 @@ import random
 import ./messages { Request }
 import ./parser
 import ./simulation
-import ./tangles {
+import ./testing/networks { chain, town }
+import ./testing/runs { fate, report, report_on }
+import ./testing/tangles {
   Tangle, cached_tangle, forgetful_tangle, lapsing_tangle, retrying_tangle, tangle,
 }
-
-const town = """
-  router core east west hill
-  link core east 10ms
-  link core west 20ms
-  link west hill 1ms
-  publisher paper takes 30ms
-  link paper core 5ms
-  advertise paper /news
-  item paper /news/today Rain
-  reader ann at east delay 2ms
-  reader fans at east count 200
-  reader bo at hill
-  """
-
-fn report_on(text: Str) -> Text {
-  plan = parser.parse(text)
-  write(plan, simulation.run(plan))
-}
-
-// The report on the town, with these lines added.
-fn report(lines: Str) -> Text { report_on("{town}\n{lines}") }
 
 expect report("") == "Nobody asked for anything.\n"
 
 test "an answer's paths branch where the requests met" {
-  expect report("ask bo /news/today\nask ann /news/today\nask fans /news/today") == """
+  expect report("ask bo /news/today\nask amy /news/today\nask fans /news/today") == """
     /news/today: 202 requests, 202 answered; paper heard 1
       Return paths
         paper sent "Rain" at 46ms → core
         ├→ east
         │  ├→ fans[1-200] at 62ms
-        │  └→ ann at 63ms
+        │  └→ amy at 63ms
         └→ west → hill → bo at 73ms
       Combined
-        at east, 200 joined fans[1]'s request of 0s: ann, fans[2-200]
+        at east, 200 joined fans[1]'s request of 0s: amy, fans[2-200]
         at core, 1 joined fans[1]'s request of 0s: bo
 
     """
 }
 
 test "each name has its own report, and each answer its own path" {
-  expect report("item paper /news\nask ann /news/today\nask ann /news at 1s\nask ann /news") == """
+  expect report("item paper /news\nask amy /news/today\nask amy /news at 1s\nask amy /news") == """
     /news/today: 1 request, 1 answered; paper heard 1
       Return paths
-        paper sent "Rain" at 47ms → core → east → ann at 64ms
+        paper sent "Rain" at 47ms → core → east → amy at 64ms
 
     /news: 2 requests, 2 answered; paper heard 2
       Return paths
-        paper sent it at 47ms → core → east → ann at 64ms
-        paper sent it at 1.047s → core → east → ann at 1.064s
+        paper sent it at 47ms → core → east → amy at 64ms
+        paper sent it at 1.047s → core → east → amy at 1.064s
 
     """
 }
@@ -71,7 +51,7 @@ test "a copy's branches come last: its own readers, and then routers in order of
   expect paths_with("""
     cache 1 core
     reader cy at core count 3
-    ask ann /news/today
+    ask amy /news/today
     ask bo /news/today at 100ms
     ask fans /news/today at 115ms
     ask cy /news/today at 200ms every 100ms
@@ -79,7 +59,7 @@ test "a copy's branches come last: its own readers, and then routers in order of
     """)
     == [
       "paper sent \"Rain\" at 47ms → core",
-      "├→ east → ann at 64ms",
+      "├→ east → amy at 64ms",
       "├→ its copy → cy[1-3] from 202ms to 402ms",
       "├→ its copy → east → fans[1-200] at 137ms",
       "├→ its copy → west → hill → bo at 144ms",
@@ -90,25 +70,25 @@ test "a copy's branches come last: its own readers, and then routers in order of
 test "a path runs through copies whose own arrivals reached no reader" {
   expect paths_with("""
     cache 1 core hill
-    cut ann east from 10ms
+    cut amy east from 10ms
     cut bo hill from 110ms until 200ms
-    ask ann /news/today
+    ask amy /news/today
     ask bo /news/today at 100ms lifetime 100ms
     ask bo /news/today at 300ms
     """)
     == ["paper sent \"Rain\" at 47ms → core → its copy → west → hill → its copy → bo at 302ms"]
 }
 
-// The answer to ann's second request settles her third too.
+// The answer to amy's second request settles her third too.
 test "an answer from a copy that settled nothing is left out" {
-  asks = "ask ann /news/today\nask ann /news/today at 100ms\nask ann /news/today at 101ms"
+  asks = "ask amy /news/today\nask amy /news/today at 100ms\nask amy /news/today at 101ms"
   expect paths_with("cache 1 east\n{asks}")
-    == ["paper sent \"Rain\" at 47ms → core → east", "├→ ann at 64ms", "└→ its copy → ann at 104ms"]
+    == ["paper sent \"Rain\" at 47ms → core → east", "├→ amy at 64ms", "└→ its copy → amy at 104ms"]
 }
 
 test "readers are named in ranges" {
-  nodes = [12, 7, 6, 5, 8, 8, 206].map(index => Node(index))
-  expect parser.parse(town).labels(nodes) == "ann, fans[1-3,7], bo"
+  nodes = [13, 8, 7, 6, 9, 9, 307].map(index => Node(index))
+  expect parser.parse(town).labels(nodes) == "amy, fans[1-3,7], bo"
 }
 
 test "a crowd's loss is traced to the request that it joined" {
@@ -128,41 +108,35 @@ test "a crowd's loss is traced to the request that it joined" {
     """
 }
 
-// The last section of the report, on one line.
-fn fate(lines: Str) -> Text {
-  (_, rest) = report(lines).cut_text("Unanswered")
-  (rest else "answered").words().list().join(" ")
-}
-
 test "each way to be refused is explained" {
-  expect fate("ask ann /sport") == "ann refused at 4ms east has no route onward"
-  expect fate("ask ann /news/no") == "ann refused at 34ms paper has no such item"
+  expect fate("ask amy /sport") == "amy refused at 4ms east has no route onward"
+  expect fate("ask amy /news/no") == "amy refused at 34ms paper has no such item"
   mirror = "publisher mirror\nlink mirror east 1ms\nadvertise mirror /"
-  expect fate("{mirror}\nask ann /news/no") == "ann refused at 36ms paper, mirror have no such item"
+  expect fate("{mirror}\nask amy /news/no") == "amy refused at 36ms paper, mirror have no such item"
   ring =
     "link hill east 1ms\nroute east / core\nroute core / west\nroute west / hill\nroute hill / east"
-  expect fate("{ring}\nask ann /x")
-    == "ann refused at 68ms east had seen its tag before, and took it for a loop"
-  expect fate("{ring}\nask ann /news/no")
+  expect fate("{ring}\nask amy /x")
+    == "amy refused at 68ms east had seen its tag before, and took it for a loop"
+  expect fate("{ring}\nask amy /news/no")
     .ends_with("paper has no such item, and another direction took it for a loop")
 }
 
 test "each way to expire is explained" {
   (fault, reason) = each(
-    ("lose ann east 100%", "the request from the reader to east was lost: the link dropped it"),
+    ("lose amy east 100%", "the request from the reader to east was lost: the link dropped it"),
     ("crash core", "the request from east to core was lost: the receiver was down"),
     ("crash paper from 20ms", "paper crashed, and forgot it"),
     ("slow core paper 100ms", "the request reached paper too late"),
     ("slow core paper 60ms", "paper had the answer ready too late"),
     ("slow core east 60ms from 20ms", "the answer reached east too late"),
   )
-  expect fate("{fault}\nask ann /news/today lifetime 100ms") == "ann expired at 100ms {reason}"
+  expect fate("{fault}\nask amy /news/today lifetime 100ms") == "amy expired at 100ms {reason}"
 }
 
 // The answer is lost, so east tries the other way to core. The request never passes a router twice.
 test "a request that reaches a router by a second way isn't said to have looped" {
-  expect fate("link east west 15ms\ncut core east from 20ms\nask ann /news/today")
-    == "ann expired at 4s the answer from core to east was lost: the link was cut "
+  expect fate("link east west 15ms\ncut core east from 20ms\nask amy /news/today")
+    == "amy expired at 4s the answer from core to east was lost: the link was cut "
       + "core had seen its tag before, and took it for a loop"
 }
 
@@ -174,7 +148,7 @@ test "a fault that begins after a request has expired isn't its reason" {
       "the request would have reached paper too late",
     ),
   )
-  expect fate("{faults}\nask ann /news/today lifetime 20ms") == "ann expired at 20ms {reason}"
+  expect fate("{faults}\nask amy /news/today lifetime 20ms") == "amy expired at 20ms {reason}"
 }
 
 // The lines of one section of the report on a name, without the section's indent.
@@ -371,7 +345,7 @@ expect report("cache 1 core") == "Nobody asked for anything.\n"
 
 test "a cache's counts have commas" {
   crowd = "reader crowd at core count 1200\nask crowd /news/today at 100ms"
-  expect report("cache 1 core\nfresh paper / 1s\nask ann /news/today\n{crowd}")
+  expect report("cache 1 core\nfresh paper / 1s\nask amy /news/today\n{crowd}")
     .ends_with("\n\nCaches\n  core: hits 1,200, misses 1, evictions 0\n")
 }
 
@@ -668,15 +642,6 @@ test "a tag that's been seen is refused, even with a copy" {
     """
 }
 
-const chain = """
-  router a b
-  publisher paper
-  link a b 5ms
-  link b paper 5ms
-  advertise paper /news
-  item paper /news/today Rain
-  """
-
 test "a retry gets past the link that lost the first try" {
   text = report_on("""
     {chain}
@@ -860,22 +825,22 @@ test "a request that joins again after a crash is counted once" {
 }
 
 test "retries that waited behind their request's own tries give that as a reason" {
-  expect report("cut east core\nask ann /news/today retry 100ms lifetime 700ms") == """
+  expect report("cut east core\nask amy /news/today retry 100ms lifetime 700ms") == """
     /news/today: 1 request, 0 answered, 6 retries; no publisher heard any
       Unanswered
-        ann expired at 700ms
+        amy expired at 700ms
           the request from east to core was lost: the link was cut
-          it waited at east behind ann's request of 0s
-          it waited at east behind ann's retry of 100ms
+          it waited at east behind amy's request of 0s
+          it waited at east behind amy's retry of 100ms
 
     """
 }
 
 // The first try is slow, so the retry's setback comes first.
 test "reasons are in the order that they arose, and not the order of the tries" {
-  faults = "slow ann east 1s until 1ms\nlose ann east 100% from 1ms\ncrash east"
-  expect fate("{faults}\nask ann /news/today retry 600ms")
-    == "ann expired at 4s the request from the reader to east was lost: the link dropped it "
+  faults = "slow amy east 1s until 1ms\nlose amy east 100% from 1ms\ncrash east"
+  expect fate("{faults}\nask amy /news/today retry 600ms")
+    == "amy expired at 4s the request from the reader to east was lost: the link dropped it "
       + "the request from the reader to east was lost: the receiver was down"
 }
 

@@ -2,43 +2,12 @@ import ./cache { CacheNote }
 import ./history { Ending, Outcome }
 import ./messages { Lack, Refusal, Tag }
 import ./parser
-import ./tangles {
+import ./testing/networks { ring, town }
+import ./testing/runs { endings }
+import ./testing/tangles {
   Tangle, cached_tangle, crowded_tangle, healing_tangle, lapsing_tangle, mesh, retrying_tangle,
   severed_tangle, tangle,
 }
-
-// How each request ended, with repeats counted, and how many requests the publishers heard.
-fn endings(text: Str) -> Text {
-  plan = parser.parse(text)
-  past = run(plan)
-  var counts = Map<Text, Int>()
-  for outcome in past.outcomes {
-    counts.increment(match outcome.ending {
-      :answered(arrival) => "answered at {past.events[arrival].at}"
-      :refused(_, refusal) => "{refusal.reason.name} at {plan.label(refusal.by)}"
-      :expired => "expired"
-    })
-  }
-
-  heard = past.events.count(event => {
-    event.what is :received(_, _) and plan.member(event.node).role is :publisher(_)
-  })
-
-  "{counts.map((ending, count) => "{count} {ending}").join(", ")}; heard {heard}"
-}
-
-const town = """
-  router core east west
-  link core east 10ms
-  link core west 20ms
-  publisher paper takes 30ms
-  link paper core 5ms
-  advertise paper /news
-  item paper /news/today Rain
-  reader ann at east
-  reader fans at east count 200
-  reader critics at west count 100
-  """
 
 test "hundreds of readers cost the publisher one request" {
   expect endings("{town}\nask fans /news/today\nask critics /news/today")
@@ -142,23 +111,6 @@ test "a shorter prefix is tried when the longer one's publisher refuses" {
   mirror = "publisher mirror\nlink mirror east 1ms\nadvertise mirror /\nitem mirror /news/old"
   expect endings("{town}\n{mirror}\nask ann /news/old") == "1 answered at 34ms; heard 2"
 }
-
-// The routes that are set by hand lead round the ring, and only `a` has another.
-const ring = """
-  router a b c
-  link a b 10ms
-  link b c 10ms
-  link c a 10ms
-  route a /x b
-  route b /x c
-  route c /x a
-  publisher paper
-  link paper a 1ms
-  advertise paper /
-  item paper /x
-  reader ann at a
-  reader cy at c
-  """
 
 test "a loop is refused, and those who joined it are still answered" {
   expect endings("{ring}\nask ann /x\nask cy /x at 25ms")
