@@ -1,12 +1,11 @@
 import random
-import ./messages { Request }
 import ./parser
 import ./simulation
+import ./testing/models { true_combinations, true_path }
 import ./testing/networks { chain, town }
+import ./testing/printed { drawn_paths, explained, section_lines }
 import ./testing/runs { fate, report, report_on }
-import ./testing/tangles {
-  Tangle, cached_tangle, forgetful_tangle, lapsing_tangle, retrying_tangle, tangle,
-}
+import ./testing/tangles { forgetful_tangle, troubled_tangles }
 
 expect report("") == "Nobody asked for anything.\n"
 
@@ -151,110 +150,6 @@ test "a fault that begins after a request has expired isn't its reason" {
   expect fate("{faults}\nask amy /news/today lifetime 20ms") == "amy expired at 20ms {reason}"
 }
 
-// The lines of one section of the report on a name, without the section's indent.
-fn section_lines(text: Str, name: Name, title: Str) -> List<Text> {
-  var lines = List<Text>(), is_in_topic = false, is_in_section = false
-  for line in text.lines() {
-    if line.strip_prefix("    ") is some(content) {
-      if is_in_topic and is_in_section { lines.push(content) }
-    } else if line.starts_with("/") {
-      is_in_topic = line.starts_with("{name.text()}: ")
-    } else {
-      is_in_section = line == "  {title}"
-    }
-  }
-
-  lines
-}
-
-// Reads the trees of return paths back, as a line such as "p0 r2 r1 u3 at 9ms" for each reader.
-// A hop through a copy reads "its".
-fn drawn_paths(lines: [Text]) -> Set<Text> {
-  var paths = Set<Text>(), trunks = List<Text>()
-  for line in lines {
-    // Each level is indented by three characters, the last two of which are the arrow and a space.
-    lead = if line.cut_text("├→ ").1 is none { line.cut_text("└→ ") } else { line.cut_text("├→ ") }
-    trunks.truncate(if lead.1 is none { 0 } else { lead.0.char_count() / 3 + 1 })
-    var path: Text = trunks.last() else ""
-    for hop in (lead.1 else line).split_text(" → ") {
-      word = if hop.contains(" from ") { " from " } else { " at " }
-      if hop.starts_with("u") and hop.cut_text(word) is (readers, some(times)) {
-        for reader in readers.split_text(", ") { _ = paths.add("{path}{reader}{word}{times}") }
-      } else {
-        path.add("{hop.cut(' ').0} ")
-      }
-    }
-
-    trunks.push(path)
-  }
-
-  paths
-}
-
-// The arrival that a router's copy came from, if that's where this answer came from. It's the last
-// answer that the router passed on, since nobody waits at a router while it has a fresh copy.
-fn kept_arrival(past: History, arrival: EventId) -> EventId? {
-  sending = past.events[arrival].cause else panic("it was sent")
-  history.Event { node, name, cause, .. } = past.events[sending]
-  if past.events[try cause].what is :received(_, :answer(_)) { return none }
-
-  past.events[..sending].last_where(event => {
-    (event.node, event.name) == (node, name)
-      and event.what is :sent(_, :answer(_))
-      and event.cause is some(prompt)
-      and past.events[prompt].what is :received(_, :answer(_))
-  })?.cause
-}
-
-// The way that an answer came, in the same form. A copy's readers all have its first and last
-// times.
-fn true_path(plan: Scenario, past: History, arrival: EventId) -> Text {
-  var times: List<Duration> = [past.events[arrival].at]
-  if kept_arrival(past, arrival) is some(kept) {
-    for outcome in past.outcomes {
-      if outcome.ending is :answered(other) and kept_arrival(past, other) == kept {
-        times.push(past.events[other].at)
-      }
-    }
-  }
-
-  var path = "{plan.label(past.events[arrival].node)} {span(times)}", id = arrival
-  while past.events[id].what is :received(from, :answer(_)) {
-    if kept_arrival(past, id) is some(kept) {
-      path = "{plan.label(from)} its {path}"
-      id = kept
-    } else {
-      path = "{plan.label(from)} {path}"
-      id = past.events[past.events[id].cause else panic("it was sent")].cause else break
-    }
-  }
-
-  path
-}
-
-fn troubled_tangles(edit rng: random.Rng) -> List<Tangle> {
-  [
-    tangle(edit rng, is_troubled: true),
-    lapsing_tangle(edit rng),
-    cached_tangle(edit rng, is_troubled: true),
-    retrying_tangle(edit rng),
-    forgetful_tangle(edit rng),
-  ]
-}
-
-// Reads back who is listed as unanswered with at least one reason, as in "u3 expired".
-fn explained(lines: [Text]) -> Set<Text> {
-  var found = Set<Text>()
-  for index, line in lines {
-    if line.starts_with(" ") { continue }
-    expect lines.get(index + 1) is some(reason) and reason.starts_with("  ")
-    verb = if line.contains(" refused ") { "refused" } else { "expired" }
-    for reader in line.cut_text(" {verb} ").0.split_text(", ") { _ = found.add("{reader} {verb}") }
-  }
-
-  found
-}
-
 test "whatever fails, the report shows each request's true path, or a reason" (seed: Int) {
   var rng = random.new(seed)
   for network in troubled_tangles(edit rng) {
@@ -276,41 +171,6 @@ test "whatever fails, the report shows each request's true path, or a reason" (s
       expect paths.all(path => path.starts_with("p"))
     }
   }
-}
-
-// The lines on combined requests, going only by the messages. A request was combined if a router
-// got it in time, and neither refused it nor sent it on. It joined the last that the router sent.
-fn true_combinations(plan: Scenario, past: History, name: Name) -> List<Text> {
-  var last_sent = Map<Node, Tag>(), groups = Map<(Node, Tag), List<Outcome>>()
-  for id, event in past.events {
-    if event.name != name or plan.member(event.node).role is not :router { continue }
-    if event.what is :sent(_, :request(request)) { last_sent[event.node] = request.tag }
-    :received(_, :request(Request { tag, expires, .. })) = event.what else continue
-    if expires <= event.at { continue }
-
-    sent = past.events[id..].filter_map(later => {
-      :sent(_, message) = later.what else return none
-      if later.cause == id { message } else { none }
-    })
-
-    if sent.any(message => message.tags() == [tag]) { continue }
-    behind = sent.first_where(message => message is :request(_))?.tags().first()
-    (joiner, leader) = (past.outcome_of(tag), behind else last_sent[event.node])
-    if joiner == past.outcome_of(leader) { continue }
-    edit joiners = groups.get_or_insert((event.node, leader), [])
-    joiners.push_unique(joiner)
-  }
-
-  groups.map((key, joiners) => {
-    (router, readers) = (plan.label(key.0), joiners.map(joiner => joiner.ask.reader))
-    first = past.events.first_where(event => {
-      event.what is :sent(_, message) and message.tags() == [key.1]
-    }) else panic("its reader sent it")
-
-    noun = if first.at == past.outcome_of(key.1).ask.at { "request" } else { "retry" }
-    request = "{plan.label(first.node)}'s {noun} of {first.at}"
-    "at {router}, {readers.size} joined {request}: {plan.labels(readers)}"
-  })
 }
 
 test "whatever fails, the report lists just the requests that were combined" (seed: Int) {

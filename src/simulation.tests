@@ -3,11 +3,12 @@ import ./parser
 import ./testing/audits {
   audit_answers, audit_cache, audit_combining, audit_retries, expect_heard_at_most, first_reply,
 }
+import ./testing/models { can_be_had, distances, expect_retried_to_an_end, expect_what_can_be_had }
 import ./testing/networks { ring, town }
 import ./testing/runs { endings }
 import ./testing/tangles {
-  Tangle, cached_tangle, crowded_tangle, healing_tangle, lapsing_tangle, mesh, retrying_tangle,
-  severed_tangle, tangle,
+  cached_tangle, crowded_tangle, healing_tangle, lapsing_tangle, mesh, retrying_tangle,
+  severed_tangle, tangle, wanting_at_once, without_delays,
 }
 
 test "hundreds of readers cost the publisher one request" {
@@ -260,59 +261,12 @@ test "hundreds of readers who retry cost a slow publisher no more than if they d
     == "200 answered at 1.262s; heard 3"
 }
 
-// Whether a publisher that's connected to the router has the item, and advertises a prefix of it.
-fn can_be_had(network: Tangle, router: Int, name: Str) -> Bool {
-  var connected = Set.of([router])
-  for _ in network.links {
-    for (a, b) in network.links {
-      if connected.has(a) or connected.has(b) { connected.extend([a, b]) }
-    }
-  }
-
-  network.sources.any(source => {
-    matches = source.prefix == "/" or "{name}/".starts_with("{source.prefix}/")
-    matches and source.item == name and connected.has(source.router)
-  })
-}
-
-fn expect_what_can_be_had(network: Tangle, past: History) {
-  for index, (router, name) in network.asks {
-    ending = past.outcomes[index].ending
-    if can_be_had(network, router, name) {
-      expect ending is :answered(arrival)
-        and past.events[arrival].what is :received(_, :answer(answer))
-        and answer.content == "all of {name}"
-    } else {
-      expect ending is :refused(_, _)
-    }
-  }
-}
-
 test "with no faults, what can be had arrives, and the rest is refused" (seed: Int) {
   var rng = random.new(seed)
   for _ in 0..5 {
     network = tangle(edit rng, is_troubled: false)
     expect_what_can_be_had(network, run(parser.parse(network.text)))
   }
-}
-
-// The least delay from each node to a publisher, if it's connected to one.
-fn distances(plan: Scenario) -> Map<Node, Duration> {
-  var found = Map<Node, Duration>()
-  for index, member in plan.members {
-    if member.role is :publisher(_) { found[Node(index)] = 0s }
-  }
-
-  for _ in plan.members {
-    for (a, b), link in plan.links {
-      for (from, to) in [(a, b), (b, a)] {
-        delay = (found.get(from) else continue) + link.delay
-        found[to] = min(found.get(to) else delay, delay)
-      }
-    }
-  }
-
-  found
 }
 
 // It may be less, for a reader who joins a nearer one's request.
@@ -470,16 +424,6 @@ test "with retries, the routers' rules for combining, answers and copies still h
   for router in 0..network.routers { audit_cache(plan, past, Node(router)) }
 }
 
-// Each try goes round a loop for itself. So where routes are set by hand, retries for an item that
-// can't be had may come faster than they're refused.
-fn expect_retried_to_an_end(network: Tangle, past: History) {
-  for index, (router, name) in network.asks {
-    ending = past.outcomes[index].ending
-    expect (ending is :answered(_)) == can_be_had(network, router, name)
-    expect ending is not :expired or network.text.contains("\nroute ")
-  }
-}
-
 test "with retries and no faults, what can be had arrives" (seed: Int) {
   var rng = random.new(seed)
   network = tangle(edit rng, is_troubled: false).with_retries(edit rng, least: 1)
@@ -528,24 +472,6 @@ test "a crowd that retries costs each publisher at most two requests for each ro
   expect_heard_at_most(plan, past, 2 * network.routers)
 }
 
-// Each group is at the router that's given, and wants /x at 600ms. If it's retrying then, its first
-// tries were lost on its own links.
-fn wanting_at_once(groups: [(Int, Duration, Bool)]) -> Text {
-  var text = ""
-  for group, (router, delay, is_retrying) in groups {
-    text.add("reader g{group} at r{router} count 3 delay {delay}\n")
-    text.add(
-      if is_retrying {
-        "lose g{group} r{router} 100% until 1ms\nask g{group} /x retry 600ms\n"
-      } else {
-        "ask g{group} /x at 600ms\n"
-      }
-    )
-  }
-
-  text
-}
-
 test "readers who retry at once fare just as if they had first asked then" (seed: Int) {
   var rng = random.new(seed)
   routers = 1 + rng.below(5)
@@ -555,12 +481,6 @@ test "readers who retry at once fare just as if they had first asked then" (seed
     expect endings(text + wanting_at_once(groups.map(group => (group.0, group.1, true))))
       == endings(text + wanting_at_once(groups.map(group => (group.0, group.1, false))))
   }
-}
-
-fn without_delays(network: Str) -> Text {
-  network.lines()
-    .map(line => if line.starts_with("link ") { "{line.cut_last(' ').0} 0s\n" } else { "{line}\n" })
-    .join("")
 }
 
 test "with no delays, first tries and retries that are due at once cost one request" (seed: Int) {

@@ -186,6 +186,17 @@ pub fn forgetful_tangle(edit rng: random.Rng) -> Tangle {
   made
 }
 
+// One network of each kind that has faults.
+pub fn troubled_tangles(edit rng: random.Rng) -> List<Tangle> {
+  [
+    tangle(edit rng, is_troubled: true),
+    lapsing_tangle(edit rng),
+    cached_tangle(edit rng, is_troubled: true),
+    retrying_tangle(edit rng),
+    forgetful_tangle(edit rng),
+  ]
+}
+
 // The text of a network with no faults or readers, whose nodes are declared in any order. Many ways
 // have equal delays, or none. Each publisher has /x, and may be linked to several routers.
 pub fn mesh(edit rng: random.Rng, routers: Int, publishers: Int) -> Text {
@@ -212,6 +223,30 @@ pub fn mesh(edit rng: random.Rng, routers: Int, publishers: Int) -> Text {
   }
 
   text
+}
+
+// Each group is at the router that's given, and wants /x at 600ms. If it's retrying then, its first
+// tries were lost on its own links.
+pub fn wanting_at_once(groups: [(Int, Duration, Bool)]) -> Text {
+  var text = ""
+  for group, (router, delay, is_retrying) in groups {
+    text.add("reader g{group} at r{router} count 3 delay {delay}\n")
+    text.add(
+      if is_retrying {
+        "lose g{group} r{router} 100% until 1ms\nask g{group} /x retry 600ms\n"
+      } else {
+        "ask g{group} /x at 600ms\n"
+      }
+    )
+  }
+
+  text
+}
+
+pub fn without_delays(network: Str) -> Text {
+  network.lines()
+    .map(line => if line.starts_with("link ") { "{line.cut_last(' ').0} 0s\n" } else { "{line}\n" })
+    .join("")
 }
 
 fn linked_routers(edit rng: random.Rng, most: Int) -> Tangle {
