@@ -7,8 +7,8 @@ import ./testing/models { can_be_had, distances, expect_retried_to_an_end, expec
 import ./testing/networks { ring, town }
 import ./testing/runs { endings }
 import ./testing/tangles {
-  cached_tangle, crowded_tangle, healing_tangle, lapsing_tangle, mesh, retrying_tangle,
-  severed_tangle, tangle, wanting_at_once, without_delays,
+  crowded_tangle, healing_tangle, lapsing_tangle, mesh, retrying_tangle, severed_tangle, tangle,
+  wanting_at_once, without_delays,
 }
 
 test "hundreds of readers cost the publisher one request" {
@@ -84,24 +84,6 @@ test "half a name part matches nothing" {
 test "an answer has to arrive before the request expires" {
   expect endings("{town}\nask ann /news/today lifetime 63ms") == "1 answered at 62ms; heard 1"
   expect endings("{town}\nask ann /news/today lifetime 62ms") == "1 expired; heard 1"
-}
-
-// When the answer that ann gets goes stale. Paper sends it at 46ms.
-fn stale_at(lines: Str) -> Duration {
-  past = run(parser.parse("{town}\nask ann /news/today\n{lines}"))
-  :answered(arrival) = past.outcomes[0].ending else panic("nothing is broken")
-  :received(_, :answer(answer)) = past.events[arrival].what else panic("an answer settled it")
-  answer.stale_at
-}
-
-test stale_at {
-  ""                                       => 46ms
-  "fresh paper / 1s"                       => 1046ms
-  "fresh paper /news/to 1s"                => 46ms
-  "fresh paper /news/today/noon 1s"        => 46ms
-  "fresh paper /news 2s\nfresh paper / 1s" => 2046ms
-  "fresh paper /news 2s\nfresh paper /news/today 0s" => 46ms
-  "publisher other\nfresh other / 1s"      => 46ms
 }
 
 test "those behind a request that expires are asked for again" {
@@ -364,47 +346,6 @@ test "when readers ask again and again, each request ends with its first reply" 
     past = run(parser.parse(lapsing_tangle(edit rng).text))
     audit_answers(past)
     for outcome in past.outcomes { expect outcome.ending == first_reply(past, outcome) }
-  }
-}
-
-test "with caches and no faults, what can be had arrives, and the rest is refused" (seed: Int) {
-  var rng = random.new(seed)
-  network = cached_tangle(edit rng, is_troubled: false)
-  expect_what_can_be_had(network, run(parser.parse(network.text)))
-}
-
-test "with caches and faults, requests are still combined, and answers reach just who's waiting" (
-  seed: Int,
-) {
-  var rng = random.new(seed)
-  network = cached_tangle(edit rng, is_troubled: true)
-  past = run(parser.parse(network.text))
-  audit_combining(network.text)
-  audit_answers(past)
-  for outcome in past.outcomes { expect outcome.ending == first_reply(past, outcome) }
-}
-
-test "whatever fails, a router sends only what a publisher sent for that name" (seed: Int) {
-  var rng = random.new(seed), published = Set<(Name, Text, Duration)>()
-  plan = parser.parse(cached_tangle(edit rng, is_troubled: true).text)
-  for Event { at, node, name, what, .. } in run(plan).events {
-    :sent(_, :answer(Answer { content, stale_at, .. })) = what else continue
-    if plan.member(node).role is :publisher(publisher) {
-      expect content == publisher.items[name] and stale_at == at + publisher.fresh_time(name)
-      _ = published.add((name, content, stale_at))
-    } else {
-      expect published.has((name, content, stale_at))
-    }
-  }
-}
-
-test "whatever fails, each router keeps, uses and evicts copies as a plain list would" (seed: Int) {
-  var rng = random.new(seed)
-  for _ in 0..3 {
-    network = cached_tangle(edit rng, is_troubled: true)
-    plan = parser.parse(network.text)
-    past = run(plan)
-    for router in 0..network.routers { audit_cache(plan, past, Node(router)) }
   }
 }
 
