@@ -209,61 +209,6 @@ test "a cache's counts have commas" {
     .ends_with("\n\nCaches\n  core: hits 1,200, misses 1, evictions 0\n")
 }
 
-test "a retry gets past the link that lost the first try" {
-  text = report_on("""
-    {chain}
-    reader ann at a
-    cut a b until 100ms
-    ask ann /news/today retry 600ms
-    """)
-
-  expect text == """
-    /news/today: 1 request, 1 answered, 1 retry; paper heard 1
-      Return paths
-        paper sent "Rain" at 611ms → b → a → ann at 622ms
-
-    """
-}
-
-test "each reader of a group times its own retries" {
-  text = report_on("""
-    {chain}
-    reader fans at a count 3
-    lose fans a 100% until 1s
-    ask fans /news/today every 100ms retry 700ms
-    """)
-
-  expect text == """
-    /news/today: 3 requests, 3 answered, 6 retries; paper heard 3
-      Return paths
-        paper sent "Rain" at 1.411s → b → a → fans[1] at 1.422s
-        paper sent "Rain" at 1.511s → b → a → fans[2] at 1.522s
-        paper sent "Rain" at 1.611s → b → a → fans[3] at 1.622s
-
-    """
-}
-
-test "a copy answers a retry, and the cache counts every try" {
-  text = report_on("""
-    {chain}
-    fresh paper /news 2s
-    cache 1 b
-    reader ann at a
-    cut a b from 10ms until 100ms
-    ask ann /news/today retry 600ms
-    """)
-
-  expect text == """
-    /news/today: 1 request, 1 answered, 1 retry; paper heard 1
-      Return paths
-        paper sent "Rain" at 11ms → b → its copy → a → ann at 612ms
-
-    Caches
-      b: hits 1, misses 1, evictions 0
-
-    """
-}
-
 test "an expired request is listed once, with the reasons of all its tries" {
   text = report_on("""
     {chain}
@@ -320,27 +265,6 @@ test "a refused request gives just that refusal" {
       Unanswered
         ann refused at 622ms
           paper has no such item
-
-    """
-}
-
-test "no retry is counted if the reply comes just when it's due" {
-  text = report_on("""
-    {chain}
-    reader ann at a
-    ask ann /news/today retry 22ms
-    ask ann /sport at 1s retry 2ms
-    """)
-
-  expect text == """
-    /news/today: 1 request, 1 answered; paper heard 1
-      Return paths
-        paper sent "Rain" at 11ms → b → a → ann at 22ms
-
-    /sport: 1 request, 0 answered; no publisher heard any
-      Unanswered
-        ann refused at 1.002s
-          a has no route onward
 
     """
 }
@@ -528,28 +452,6 @@ test "of two routes with equal delays, the one with fewer links is first" {
     /x: 1 request, 1 answered; paper heard 1
       Return paths
         paper sent "X" at 16ms → c → a → ann at 32ms
-
-    """
-}
-
-test "with no delays, readers who retry at once are combined" {
-  text = report_on("""
-    router a
-    publisher paper
-    link a paper 0s
-    advertise paper /
-    item paper /x X
-    reader fans at a count 300 delay 0s
-    crash a until 100ms
-    ask fans /x retry 600ms
-    """)
-
-  expect text == """
-    /x: 300 requests, 300 answered, 300 retries; paper heard 1
-      Return paths
-        paper sent "X" at 600ms → a → fans[1-300] at 600ms
-      Combined
-        at a, 299 joined fans[1]'s retry of 600ms: fans[2-300]
 
     """
 }

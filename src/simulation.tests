@@ -1,15 +1,10 @@
 import ./history { Outcome }
 import ./parser
-import ./testing/audits {
-  audit_answers, audit_cache, audit_combining, audit_retries, expect_heard_at_most, first_reply,
-}
-import ./testing/models { can_be_had, distances, expect_retried_to_an_end, expect_what_can_be_had }
+import ./testing/audits { audit_answers, audit_combining, expect_heard_at_most, first_reply }
+import ./testing/models { can_be_had, distances, expect_what_can_be_had }
 import ./testing/networks { ring, town }
 import ./testing/runs { endings }
-import ./testing/tangles {
-  crowded_tangle, healing_tangle, lapsing_tangle, mesh, retrying_tangle, severed_tangle, tangle,
-  wanting_at_once, without_delays,
-}
+import ./testing/tangles { crowded_tangle, lapsing_tangle, mesh, severed_tangle, tangle }
 
 test "hundreds of readers cost the publisher one request" {
   expect endings("{town}\nask fans /news/today\nask critics /news/today")
@@ -158,91 +153,6 @@ test "the seed decides what a lossy link drops" {
   expect endings(lossy) != endings("{lossy}\nseed 2")
 }
 
-// When the readers sent retries, and then how their requests ended.
-fn retries(lines: Str) -> Text {
-  text = "{town}\n{lines}"
-  past = run(parser.parse(text))
-  times = past.tries.filter_map((tag, tried) => {
-    if tag == past.outcome(tried.ask_id).first_tag { return none }
-    tried.at
-  })
-
-  "{times} {endings(text)}"
-}
-
-test "a reader retries until it's answered, refused or out of time" {
-  cut = "cut east core until 1s"
-  expect retries("{cut}\nask ann /news/today retry 600ms")
-    == "[600ms, 1.2s] 1 answered at 1.262s; heard 1"
-  expect retries("{cut}\nask ann /news/no retry 600ms")
-    == "[600ms, 1.2s] 1 no_item at paper; heard 1"
-  expect retries("{cut}\nask ann /news/today retry 600ms lifetime 1.2s")
-    == "[600ms] 1 expired; heard 0"
-  expect retries("cut east core\nask ann /news/today at 20000y retry 20000y")
-    == "[] 1 expired; heard 0"
-}
-
-test "a reply that arrives just when a retry is due comes first" {
-  expect retries("ask ann /news/today retry 62ms") == "[] 1 answered at 62ms; heard 1"
-  expect retries("ask ann /news/today retry 61999us") == "[61.999ms] 1 answered at 62ms; heard 2"
-  expect retries("ask ann /sport retry 2ms") == "[] 1 no_route at east; heard 0"
-
-  // This answer isn't even sent until the retry is due.
-  expect retries("reader cy at east delay 0s\nask cy /news/today retry 60ms")
-    == "[] 1 answered at 60ms; heard 1"
-}
-
-test "with no delays, a reply to an earlier try still prevents a retry" {
-  instant = """
-    reader cy at core delay 0s
-    reader di at core delay 0s
-    publisher desk
-    link desk core 0s
-    advertise desk /desk
-    item desk /desk
-    ask cy /desk retry 600ms
-    """
-
-  expect retries("{instant}\nslow desk core 600ms until 1ms") == "[] 1 answered at 600ms; heard 1"
-
-  // Di's request brings the answer that cy's first try is still waiting for.
-  expect retries("{instant}\ncrash desk until 1ms\nask di /desk at 600ms")
-    == "[] 2 answered at 600ms; heard 1"
-
-  // If that try was lost on the way, the retry joins her request.
-  expect retries("{instant}\nlose cy core 100% until 1ms\nask di /desk at 600ms")
-    == "[600ms] 2 answered at 600ms; heard 1"
-}
-
-test "a late reply to an earlier try ends the request" {
-  faults = "slow ann east 100ms until 1ms\nlose ann east 100% from 1ms until 100ms"
-  expect retries("{faults}\nask ann /sport retry 40ms")
-    == "[40ms, 80ms] 1 no_route at east; heard 0"
-  expect retries("{faults}\nask ann /news/today retry 60ms")
-    == "[60ms, 120ms] 1 answered at 162ms; heard 1"
-}
-
-test "an answer to a reader's other request stops its retries, and a refusal of that doesn't" {
-  lost = "lose ann east 100% until 1ms"
-  expect retries("{lost}\nask ann /news/today retry 1s\nask ann /news/today at 500ms")
-    == "[] 2 answered at 562ms; heard 1"
-  expect retries("{lost}\nask ann /news/no retry 1s\nask ann /news/no at 500ms")
-    == "[1s] 2 no_item at paper; heard 1"
-}
-
-test "a retry goes on at once if the router has no request out, and else after the timeout" {
-  expect retries("cut ann east from 50ms until 70ms\nask ann /news/today retry 200ms")
-    == "[200ms] 1 answered at 262ms; heard 2"
-  expect retries("cut core paper until 20ms\nask ann /news/today retry 200ms")
-    == "[200ms, 400ms] 1 answered at 562ms; heard 1"
-}
-
-test "hundreds of readers who retry cost a slow publisher no more than if they didn't" {
-  crowd = "{town}\nslow core paper 600ms\nask fans /news/today retry"
-  expect endings("{crowd} {each("50ms", "300ms", "600ms", "1h")}")
-    == "200 answered at 1.262s; heard 3"
-}
-
 test "with no faults, what can be had arrives, and the rest is refused" (seed: Int) {
   var rng = random.new(seed)
   for _ in 0..5 {
@@ -347,94 +257,4 @@ test "when readers ask again and again, each request ends with its first reply" 
     audit_answers(past)
     for outcome in past.outcomes { expect outcome.ending == first_reply(past, outcome) }
   }
-}
-
-test "whatever fails, a reader retries on time, and only while its request is open" (seed: Int) {
-  var rng = random.new(seed)
-  audit_retries(run(parser.parse(retrying_tangle(edit rng).text)))
-  audit_retries(run(parser.parse(tangle(edit rng, is_troubled: true).text)))
-}
-
-test "with retries, the routers' rules for combining, answers and copies still hold" (seed: Int) {
-  var rng = random.new(seed)
-  network = retrying_tangle(edit rng)
-  plan = parser.parse(network.text)
-  past = run(plan)
-  audit_combining(network.text)
-  audit_answers(past)
-  for router in 0..network.routers { audit_cache(plan, past, Node(router)) }
-}
-
-test "with retries and no faults, what can be had arrives" (seed: Int) {
-  var rng = random.new(seed)
-  network = tangle(edit rng, is_troubled: false).with_retries(edit rng, least: 1)
-  expect_retried_to_an_end(network, run(parser.parse(network.text)))
-}
-
-test "with retries, and neither faults nor routes set by hand, the rest is refused" (seed: Int) {
-  var rng = random.new(seed)
-  network = tangle(edit rng, is_troubled: false).with_retries(edit rng, least: 1)
-  text = network.text.lines().filter(line => not line.starts_with("route ")).join("\n")
-  expect_what_can_be_had(network, run(parser.parse(text)))
-}
-
-// Each turn round the ring takes 60ms. If the readers ask one after another, the last one's tries
-// have the most time left, so they take their turns first even once it has been refused.
-test "retries that go round a loop hold up other readers' refusals" {
-  circle = "{ring.replace("advertise paper /", "")}\nreader fans at a count 20\nask fans /x"
-  expect endings("{circle} lifetime 1.5s") == "20 looped at a; heard 0"
-  expect endings("{circle} lifetime 1.5s retry 20ms") == "20 looped at a; heard 0"
-  expect endings("{circle} lifetime 1.5s every 1ms") == "20 looped at a; heard 0"
-  expect endings("{circle} lifetime 1.5s every 1ms retry 20ms")
-    == "3 looped at a, 17 expired; heard 0"
-}
-
-test "once faults pass, a reader who retries gets what can be had, but for a loop" (seed: Int) {
-  var rng = random.new(seed)
-  network = healing_tangle(edit rng)
-  past = run(parser.parse(network.text))
-  for index, (router, name) in network.asks {
-    is_there = can_be_had(network, router, name)
-    expect match past.outcomes[index].ending {
-      :answered(_) => is_there
-      :refused(_, refusal) => refusal.involves_loop or not is_there
-      :expired => network.text.contains("\nroute ") and not is_there
-    }
-  }
-}
-
-// Retries that cross the answer on its way to the readers find their router idle, and cost a round.
-test "a crowd that retries costs each publisher at most two requests for each router" (seed: Int) {
-  var rng = random.new(seed)
-  network = crowded_tangle(edit rng, group_size: 10).with_retries(edit rng, least: 20)
-  plan = parser.parse("{network.text}patience 500ms")
-  past = run(plan)
-  expect_retried_to_an_end(network, past)
-  expect_heard_at_most(plan, past, 2 * network.routers)
-}
-
-test "readers who retry at once fare just as if they had first asked then" (seed: Int) {
-  var rng = random.new(seed)
-  routers = 1 + rng.below(5)
-  network = mesh(edit rng, routers, publishers: 1 + rng.below(2))
-  groups = List.filled_by(1 + rng.below(4), _ => (rng.below(routers), 1ms * (rng.below(4) / 3)))
-  for text in [network, without_delays(network)] {
-    expect endings(text + wanting_at_once(groups.map(group => (group.0, group.1, true))))
-      == endings(text + wanting_at_once(groups.map(group => (group.0, group.1, false))))
-  }
-}
-
-test "with no delays, first tries and retries that are due at once cost one request" (seed: Int) {
-  var rng = random.new(seed)
-  routers = 1 + rng.below(5)
-  groups = List.filled_by(2 + rng.below(3), at => {
-    (rng.below(routers), 0s, at == 0 or (at > 1 and rng.chance(0.5)))
-  })
-
-  var text = "publisher p\nadvertise p /\nitem p /x\nrouter r0\nlink p r0 0s\n"
-  for router in 1..routers {
-    text.add("router r{router}\nlink r{router} r{router - 1} 0s\n")
-  }
-
-  expect endings(text + wanting_at_once(groups)) == "{3 * groups.size} answered at 600ms; heard 1"
 }

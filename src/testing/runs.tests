@@ -24,6 +24,18 @@ pub fn endings(text: Str) -> Text {
   "{counts.map((ending, count) => "{count} {ending}").join(", ")}; heard {heard}"
 }
 
+// When the readers sent retries, and then how their requests ended.
+pub fn retries(lines: Str) -> Text {
+  text = "{town}\n{lines}"
+  past = run(parser.parse(text))
+  times = past.tries.filter_map((tag, tried) => {
+    if tag == past.outcome(tried.ask_id).first_tag { return none }
+    tried.at
+  })
+
+  "{times} {endings(text)}"
+}
+
 pub fn report_on(text: Str) -> Text {
   plan = parser.parse(text)
   write(plan, run(plan))
