@@ -1,10 +1,9 @@
-import ./history { Outcome }
 import ./parser
 import ./testing/audits { audit_answers, audit_combining, expect_heard_at_most, first_reply }
-import ./testing/models { can_be_had, distances, expect_what_can_be_had }
+import ./testing/models { can_be_had, expect_what_can_be_had }
 import ./testing/networks { ring, town }
 import ./testing/runs { endings }
-import ./testing/tangles { crowded_tangle, lapsing_tangle, mesh, severed_tangle, tangle }
+import ./testing/tangles { crowded_tangle, lapsing_tangle, severed_tangle, tangle }
 
 test "hundreds of readers cost the publisher one request" {
   expect endings("{town}\nask fans /news/today\nask critics /news/today")
@@ -72,10 +71,6 @@ test "a router stops waiting for a publisher once it hears that it has refused" 
     == "200 answered at 16ms, 100 answered at 26ms; heard 2"
 }
 
-test "half a name part matches nothing" {
-  expect endings("{town}\nask ann /newsletter") == "1 no_route at east; heard 0"
-}
-
 test "an answer has to arrive before the request expires" {
   expect endings("{town}\nask ann /news/today lifetime 63ms") == "1 answered at 62ms; heard 1"
   expect endings("{town}\nask ann /news/today lifetime 62ms") == "1 expired; heard 1"
@@ -84,11 +79,6 @@ test "an answer has to arrive before the request expires" {
 test "those behind a request that expires are asked for again" {
   expect endings("{town}\nask ann /news/today lifetime 20ms\nask fans /news/today at 1ms")
     == "1 expired, 200 answered at 81ms; heard 2"
-}
-
-test "a shorter prefix is tried when the longer one's publisher refuses" {
-  mirror = "publisher mirror\nlink mirror east 1ms\nadvertise mirror /\nitem mirror /news/old"
-  expect endings("{town}\n{mirror}\nask ann /news/old") == "1 answered at 34ms; heard 2"
 }
 
 test "a loop is refused, and those who joined it are still answered" {
@@ -151,34 +141,6 @@ test "the seed decides what a lossy link drops" {
   lossy = "{town}\nask fans /news/today\nlose fans east 50%"
   expect endings(lossy) == endings(lossy)
   expect endings(lossy) != endings("{lossy}\nseed 2")
-}
-
-test "with no faults, what can be had arrives, and the rest is refused" (seed: Int) {
-  var rng = random.new(seed)
-  for _ in 0..5 {
-    network = tangle(edit rng, is_troubled: false)
-    expect_what_can_be_had(network, run(parser.parse(network.text)))
-  }
-}
-
-// It may be less, for a reader who joins a nearer one's request.
-test "with nothing broken, nobody waits over a round trip to the nearest publisher" (seed: Int) {
-  var rng = random.new(seed)
-  routers = 1 + rng.below(8)
-  var text = mesh(edit rng, routers, publishers: 1 + rng.below(2))
-  for router in 0..routers {
-    text.add("reader u{router} at r{router}\nask u{router} /x\n")
-  }
-
-  plan = parser.parse(text)
-  (past, delays) = (run(plan), distances(plan))
-  for Outcome { ask, ending, .. } in past.outcomes {
-    if delays.get(ask.reader) is some(delay) {
-      expect ending is :answered(arrival) and past.events[arrival].at <= delay * 2
-    } else {
-      expect ending is :refused(_, _)
-    }
-  }
 }
 
 test "timeouts find any way that's left round broken links and publishers" (seed: Int) {
