@@ -1,11 +1,11 @@
 import random
 import ./parser
+import ./report { write }
 import ./simulation
 import ./testing/networks { chain }
-import ./testing/runs { fate, report, report_on }
-import ./testing/tangles {
-  cached_tangle, collapsing_tangle, lapsing_tangle, retrying_tangle, tangle,
-}
+import ./testing/printed { explained, section_lines }
+import ./testing/runs { fate, report_on, town_report }
+import ./testing/tangles { collapsing_tangle, troubled_tangles }
 
 // The reasons that are given for each request that went unanswered.
 fn explanations(text: Str) -> List<List<Text>> {
@@ -79,20 +79,21 @@ test "a fault that begins after a request has expired isn't its reason" {
 }
 
 test "a crowd's loss is traced to the request that it joined" {
-  expect report("cut core paper from 30ms\nask fans /news/today every 1ms lifetime 300ms") == """
-    /news/today: 200 requests, 0 answered; paper heard 1
-      Combined
-        at east, 199 joined fans[1]'s request of 0s: fans[2-200]
-      Unanswered
-        fans[1] expired at 300ms
-          the answer from paper to core was lost: the link was cut
-        fans[2-199] expired from 301ms to 498ms
-          it waited at east behind fans[1]'s request of 0s
-        fans[200] expired at 499ms
-          it waited at east behind fans[1]'s request of 0s
-          the request from core to paper was lost: the link was cut
+  expect town_report("cut core paper from 30ms\nask fans /news/today every 1ms lifetime 300ms")
+    == """
+      /news/today: 200 requests, 0 answered; paper heard 1
+        Combined
+          at east, 199 joined fans[1]'s request of 0s: fans[2-200]
+        Unanswered
+          fans[1] expired at 300ms
+            the answer from paper to core was lost: the link was cut
+          fans[2-199] expired from 301ms to 498ms
+            it waited at east behind fans[1]'s request of 0s
+          fans[200] expired at 499ms
+            it waited at east behind fans[1]'s request of 0s
+            the request from core to paper was lost: the link was cut
 
-    """
+      """
 }
 
 test "a brief request that arrives after a refusal has lapsed waited behind an older one" {
@@ -182,7 +183,7 @@ test "a refused request gives just that refusal" {
 }
 
 test "retries that waited behind their request's own tries give that as a reason" {
-  expect report("cut east core\nask amy /news/today retry 100ms lifetime 700ms") == """
+  expect town_report("cut east core\nask amy /news/today retry 100ms lifetime 700ms") == """
     /news/today: 1 request, 0 answered, 6 retries; no publisher heard any
       Unanswered
         amy expired at 700ms
@@ -201,31 +202,28 @@ test "reasons are in the order that they arose, and not the order of the tries" 
       + "the request from the reader to east was lost: the receiver was down"
 }
 
-test "whatever fails, each unanswered request has a reason" (seed: Int) {
+test "whatever fails, each unanswered request has a reason, which the report shows" (seed: Int) {
   var rng = random.new(seed)
   for _ in 0..5 {
-    expect not explanations(tangle(edit rng, is_troubled: true).text).has([])
-  }
-}
+    for network in troubled_tangles(edit rng) {
+      plan = parser.parse(network.text)
+      past = simulation.run(plan)
+      (why, text) = (Reasons(plan, past), write(plan, past))
+      for name, outcomes in past.outcomes.group_by(outcome => outcome.ask.name) {
+        var unanswered = Set<Text>()
+        for outcome in outcomes {
+          expect why.of(outcome).is_empty() == (outcome.ending is :answered(_))
+          reader = plan.label(outcome.ask.reader)
+          _ = match outcome.ending {
+            :answered(_) => continue
+            :refused(_, _) => unanswered.add("{reader} refused")
+            :expired => unanswered.add("{reader} expired")
+          }
+        }
 
-test "each unanswered request has a reason, as refusals lapse" (seed: Int) {
-  var rng = random.new(seed)
-  for _ in 0..5 {
-    expect not explanations(lapsing_tangle(edit rng).text).has([])
-  }
-}
-
-test "each unanswered request has a reason, with caches" (seed: Int) {
-  var rng = random.new(seed)
-  for _ in 0..3 {
-    expect not explanations(cached_tangle(edit rng, is_troubled: true).text).has([])
-  }
-}
-
-test "each unanswered request has a reason, with retries" (seed: Int) {
-  var rng = random.new(seed)
-  for _ in 0..3 {
-    expect not explanations(retrying_tangle(edit rng).text).has([])
+        expect explained(section_lines(text, name, "Unanswered")) == unanswered
+      }
+    }
   }
 }
 

@@ -1,27 +1,28 @@
 import random
 import ./parser
 import ./simulation
-import ./testing/models { true_combinations, true_path }
+import ./testing/models { true_combinations }
 import ./testing/networks { town }
-import ./testing/printed { drawn_paths, explained, section_lines }
-import ./testing/runs { report, report_on }
+import ./testing/printed { section_lines }
+import ./testing/runs { report_on, town_report }
 import ./testing/tangles { forgetful_tangle, troubled_tangles }
 
-expect report("") == "Nobody asked for anything.\n"
-expect report("cache 1 core") == "Nobody asked for anything.\n"
+expect town_report("") == "Nobody asked for anything.\n"
+expect town_report("cache 1 core") == "Nobody asked for anything.\n"
 
 test "each name has its own report, and each answer its own path" {
-  expect report("item paper /news\nask amy /news/today\nask amy /news at 1s\nask amy /news") == """
-    /news/today: 1 request, 1 answered; paper heard 1
-      Return paths
-        paper sent "Rain" at 47ms → core → east → amy at 64ms
+  expect town_report("item paper /news\nask amy /news/today\nask amy /news at 1s\nask amy /news")
+    == """
+      /news/today: 1 request, 1 answered; paper heard 1
+        Return paths
+          paper sent "Rain" at 47ms → core → east → amy at 64ms
 
-    /news: 2 requests, 2 answered; paper heard 2
-      Return paths
-        paper sent it at 47ms → core → east → amy at 64ms
-        paper sent it at 1.047s → core → east → amy at 1.064s
+      /news: 2 requests, 2 answered; paper heard 2
+        Return paths
+          paper sent it at 47ms → core → east → amy at 64ms
+          paper sent it at 1.047s → core → east → amy at 1.064s
 
-    """
+      """
 }
 
 test "readers are named in ranges" {
@@ -31,7 +32,7 @@ test "readers are named in ranges" {
 
 test "a cache's counts have commas" {
   crowd = "reader crowd at core count 1200\nask crowd /news/today at 100ms"
-  expect report("cache 1 core\nfresh paper / 1s\nask amy /news/today\n{crowd}")
+  expect town_report("cache 1 core\nfresh paper / 1s\nask amy /news/today\n{crowd}")
     .ends_with("\n\nCaches\n  core: hits 1,200, misses 1, evictions 0\n")
 }
 
@@ -61,7 +62,7 @@ test "a request that joins a retry is said to have" {
 
 // Every retry before 500ms waits at east, behind the first request.
 test "a request is combined once, however many of its tries joined, and never with itself" {
-  expect report("cut east core until 100ms\nask fans /news/today retry 110ms") == """
+  expect town_report("cut east core until 100ms\nask fans /news/today retry 110ms") == """
     /news/today: 200 requests, 200 answered, 1,000 retries; paper heard 1
       Return paths
         paper sent "Rain" at 546ms → core → east → fans[1-200] at 562ms
@@ -103,29 +104,6 @@ test "a request that joins again after a crash is counted once" {
         at core, 1 joined ann's request of 0s: bo
 
     """
-}
-
-test "whatever fails, the report shows each request's true path, or a reason" (seed: Int) {
-  var rng = random.new(seed)
-  for network in troubled_tangles(edit rng) {
-    plan = parser.parse(network.text)
-    past = simulation.run(plan)
-    text = write(plan, past)
-    for name, outcomes in past.outcomes.group_by(outcome => outcome.ask.name) {
-      var paths = Set<Text>(), unanswered = Set<Text>()
-      for Outcome { ask, ending, .. } in outcomes {
-        _ = match ending {
-          :answered(arrival) => paths.add(true_path(plan, past, arrival))
-          :refused(_, _) => unanswered.add("{plan.label(ask.reader)} refused")
-          :expired => unanswered.add("{plan.label(ask.reader)} expired")
-        }
-      }
-
-      expect drawn_paths(section_lines(text, name, "Return paths")) == paths
-      expect explained(section_lines(text, name, "Unanswered")) == unanswered
-      expect paths.all(path => path.starts_with("p"))
-    }
-  }
 }
 
 test "whatever fails, the report lists just the requests that were combined" (seed: Int) {

@@ -1,15 +1,21 @@
+import random
 import ./names { Name }
-import ./testing/printed { section_lines }
-import ./testing/runs { report }
+import ./parser
+import ./report { write }
+import ./simulation
+import ./testing/models { true_path }
+import ./testing/printed { drawn_paths, section_lines }
+import ./testing/runs { town_report }
+import ./testing/tangles { troubled_tangles }
 
 // The return paths of /news/today, which stays fresh for a minute.
 fn paths_with(lines: Str) -> List<Text> {
-  text = report("fresh paper /news 1m\n{lines}")
+  text = town_report("fresh paper /news 1m\n{lines}")
   section_lines(text, Name { parts: ["news", "today"] }, "Return paths")
 }
 
 test "an answer's paths branch where the requests met" {
-  expect report("ask bo /news/today\nask amy /news/today\nask fans /news/today") == """
+  expect town_report("ask bo /news/today\nask amy /news/today\nask fans /news/today") == """
     /news/today: 202 requests, 202 answered; paper heard 1
       Return paths
         paper sent "Rain" at 46ms → core
@@ -62,4 +68,22 @@ test "an answer from a copy that settled nothing is left out" {
   asks = "ask amy /news/today\nask amy /news/today at 100ms\nask amy /news/today at 101ms"
   expect paths_with("cache 1 east\n{asks}")
     == ["paper sent \"Rain\" at 47ms → core → east", "├→ amy at 64ms", "└→ its copy → amy at 104ms"]
+}
+
+test "whatever fails, the report shows each answer's true path" (seed: Int) {
+  var rng = random.new(seed)
+  for network in troubled_tangles(edit rng) {
+    plan = parser.parse(network.text)
+    past = simulation.run(plan)
+    text = write(plan, past)
+    for name, outcomes in past.outcomes.group_by(outcome => outcome.ask.name) {
+      var paths = Set<Text>()
+      for outcome in outcomes {
+        if outcome.ending is :answered(arrival) { _ = paths.add(true_path(plan, past, arrival)) }
+      }
+
+      expect drawn_paths(section_lines(text, name, "Return paths")) == paths
+      expect paths.all(path => path.starts_with("p"))
+    }
+  }
 }

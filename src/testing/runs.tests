@@ -42,10 +42,10 @@ pub fn report_on(text: Str) -> Text {
 }
 
 // The report on the town, with these lines added.
-pub fn report(lines: Str) -> Text { report_on("{town}\n{lines}") }
+pub fn town_report(lines: Str) -> Text { report_on("{town}\n{lines}") }
 
 // The last section of the report, on one line.
 pub fn fate(lines: Str) -> Text {
-  (_, rest) = report(lines).cut_text("Unanswered")
+  (_, rest) = town_report(lines).cut_text("Unanswered")
   (rest else "answered").words().list().join(" ")
 }
