@@ -79,6 +79,30 @@ test "with no delays, readers who retry at once are combined" {
     """
 }
 
+test "with no delays, retries join a first try of the same time" {
+  text = report_on("""
+    router a
+    publisher paper
+    link a paper 0s
+    advertise paper /
+    item paper /x X
+    reader ann at a delay 0s
+    reader fans at a count 3 delay 0s
+    lose fans a 100% until 1ms
+    ask fans /x retry 600ms
+    ask ann /x at 600ms
+    """)
+
+  expect text == """
+    /x: 4 requests, 4 answered, 3 retries; paper heard 1
+      Return paths
+        paper sent "X" at 600ms → a → ann, fans[1-3] at 600ms
+      Combined
+        at a, 3 joined ann's request of 600ms: fans[1-3]
+
+    """
+}
+
 test "readers who retry at once fare just as if they had first asked then" (seed: Int) {
   var rng = random.new(seed)
   routers = 1 + rng.below(5)

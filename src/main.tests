@@ -1,5 +1,5 @@
 // These tests run the real main on a simulated machine.
-import server/scenarios { CommandResult, run_command }
+import server/scenarios { CommandResult, run_command, write_file }
 
 const hello = """
   router r
@@ -93,6 +93,52 @@ test "--trace shows each retry, with the tag of its request's first try" with sc
       "  1.201s  /hello  r sends retry #082a4514 of #0fc710c5 to p, which expires at 4s",
       "  1.206s  /hello  p gets retry #082a4514 of #0fc710c5 from r",
     ]
+  })
+}
+
+test "--trace shows a combined request taking over from a lost one" with scenarios {
+  with_tool(() => {
+    write_file(
+      "town.txt",
+      """
+        router a
+        publisher paper
+        link a paper 5ms
+        advertise paper /news
+        item paper /news/today Rain
+        reader ann at a
+        reader bo at a
+        cut a paper until 100ms
+        ask ann /news/today
+        ask bo /news/today at 10ms
+        """,
+    )
+
+    expect run_command("--trace town.txt").stdout == """
+            0s  /news/today  ann sends request #0fc710c5 to a, which expires at 4s
+           1ms  /news/today  a gets request #0fc710c5 from ann
+           1ms  /news/today  a sends request #0fc710c5 to paper, which expires at 4s
+           6ms  /news/today  paper misses request #0fc710c5 from a: the link was cut
+          10ms  /news/today  bo sends request #47364cea to a, which expires at 4.01s
+          11ms  /news/today  a gets request #47364cea from bo
+          11ms  /news/today  a combines #47364cea with #0fc710c5
+         501ms  /news/today  a times out on paper for #0fc710c5
+         501ms  /news/today  a sends request #47364cea to paper, which expires at 4.01s
+         506ms  /news/today  paper gets request #47364cea from a
+         506ms  /news/today  paper sends answer #47364cea to a
+         511ms  /news/today  a gets answer #47364cea from paper
+         511ms  /news/today  a sends answer #0fc710c5 to ann
+         511ms  /news/today  a sends answer #47364cea to bo
+         512ms  /news/today  ann gets answer #0fc710c5 from a
+         512ms  /news/today  bo gets answer #47364cea from a
+
+      /news/today: 2 requests, 2 answered; paper heard 1
+        Return paths
+          paper sent "Rain" at 506ms → a → ann, bo at 512ms
+        Combined
+          at a, 1 joined ann's request of 0s: bo
+
+      """
   })
 }
 

@@ -5,7 +5,7 @@ import ../simulation { run }
 import ../testing/audits { audit_answers, audit_combining, expect_heard_at_most, first_reply }
 import ../testing/models { expect_what_can_be_had }
 import ../testing/networks { town }
-import ../testing/runs { endings }
+import ../testing/runs { endings, report_on }
 import ../testing/tangles { crowded_tangle, lapsing_tangle, tangle }
 
 test "hundreds of readers cost the publisher one request" {
@@ -21,6 +21,38 @@ test "those behind a request that expires are asked for again" {
 test "an answer has to arrive before the request expires" {
   expect endings("{town}\nask ann /news/today lifetime 63ms") == "1 answered at 62ms; heard 1"
   expect endings("{town}\nask ann /news/today lifetime 62ms") == "1 expired; heard 1"
+}
+
+test "a newcomer joins the request that has taken over from a lost one" {
+  text = report_on("""
+    router a
+    publisher paper
+    link a paper 5ms
+    advertise paper /
+    item paper /x X
+    reader ann at a
+    reader bo at a delay 3ms
+    reader cy at a delay 2ms
+    reader dee at a
+    cut a paper until 100ms
+    ask ann /x
+    ask bo /x
+    ask cy /x
+    ask dee /x at 505ms
+    """)
+
+  expect text == """
+    /x: 4 requests, 4 answered; paper heard 1
+      Return paths
+        paper sent "X" at 506ms → a
+        ├→ ann, dee at 512ms
+        ├→ cy at 513ms
+        └→ bo at 514ms
+      Combined
+        at a, 2 joined ann's request of 0s: bo, cy
+        at a, 1 joined cy's request of 0s: dee
+
+    """
 }
 
 // Requests from different routers may miss each other, so the limit isn't 1. The patience is longer

@@ -4,7 +4,7 @@ import ../parser
 import ../simulation { run }
 import ../testing/models { can_be_had }
 import ../testing/networks { town }
-import ../testing/runs { endings }
+import ../testing/runs { endings, report_on }
 import ../testing/tangles { severed_tangle }
 
 // Without faults, ann's request is on the link from east to core from 1ms to 11ms. It waits at
@@ -57,6 +57,30 @@ test "where the real ways round are broken too, each costs a patience" {
   }
 
   expect endings(text) == "200 answered at {562ms + 500ms * neighbors}; heard 1"
+}
+
+test "a late answer is still taken after a timeout" {
+  text = report_on("""
+    router a
+    publisher paper
+    publisher mirror takes 1s
+    link a paper 5ms
+    link a mirror 10ms
+    advertise paper /x
+    advertise mirror /x
+    item paper /x X
+    item mirror /x X
+    reader ann at a
+    slow a paper 300ms
+    ask ann /x
+    """)
+
+  expect text == """
+    /x: 1 request, 1 answered; paper heard 1, mirror heard 1
+      Return paths
+        paper sent "X" at 306ms → a → ann at 612ms
+
+    """
 }
 
 test "timeouts find any way that's left round broken links and publishers" (seed: Int) {

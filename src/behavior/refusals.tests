@@ -4,7 +4,7 @@ import ../parser
 import ../simulation { run }
 import ../testing/models { can_be_had }
 import ../testing/networks { ring, town }
-import ../testing/runs { endings }
+import ../testing/runs { endings, report_on }
 import ../testing/tangles { lapsing_tangle, tangle }
 
 test "hundreds who want a missing item cost it one too" {
@@ -76,6 +76,35 @@ test "a loop is refused, and those who joined it are still answered" {
 test "routers that are waiting for each other time out, and look elsewhere" {
   expect endings("{ring}\nask ann /x\nask cy /x")
     == "1 answered at 504ms, 1 answered at 514ms; heard 1"
+}
+
+test "where routes only loop, each request goes round for itself" {
+  text = report_on("""
+    router a b c
+    link a b 10ms
+    link b c 10ms
+    link c a 10ms
+    route a /x b
+    route b /x c
+    route c /x a
+    reader ann at a
+    reader cy at c
+    ask ann /x
+    ask cy /x at 25ms
+    """)
+
+  expect text == """
+    /x: 2 requests, 0 answered; no publisher heard any
+      Combined
+        at c, 1 joined ann's request of 0s: cy
+        at a, 1 joined ann's request of 0s: cy
+      Unanswered
+        ann refused at 62ms
+          a had seen its tag before, and took it for a loop
+        cy refused at 112ms
+          c had seen its tag before, and took it for a loop
+
+    """
 }
 
 // A reader that's refused stops hoping, so silence or a lapse must never pass for a refusal.

@@ -167,6 +167,66 @@ test "a hub still takes a real way round, through its ring" {
     """
 }
 
+test "a fallback answers each request that the longer match can't" {
+  text = report_on("""
+    router a
+    publisher paper
+    publisher archive
+    link a paper 10ms
+    link a archive 2ms
+    advertise paper /news
+    advertise archive /
+    item archive /newsletter Monthly
+    item archive /news/old Snow
+    reader ann at a
+    ask ann /newsletter
+    ask ann /news/old lifetime 1s
+    ask ann /news/old at 500ms
+    ask ann /news/old at 2s
+    """)
+
+  expect text == """
+    /newsletter: 1 request, 1 answered; archive heard 1
+      Return paths
+        archive sent "Monthly" at 3ms → a → ann at 6ms
+
+    /news/old: 3 requests, 3 answered; paper heard 2, archive heard 3
+      Return paths
+        archive sent "Snow" at 23ms → a → ann at 26ms
+        archive sent "Snow" at 503ms → a → ann at 506ms
+        archive sent "Snow" at 2.023s → a → ann at 2.026s
+
+    """
+}
+
+// The best way that a offers is by b and hub itself. So a is tried before c, though its real way is
+// far longer.
+test "a route is ranked by its neighbor's best way, even one that passes the router" {
+  text = report_on("""
+    router hub a b c
+    publisher paper
+    link hub paper 1ms
+    link hub a 1ms
+    link a b 1ms
+    link b hub 1ms
+    link a paper 100ms
+    link hub c 1ms
+    link c paper 20ms
+    advertise paper /
+    item paper /x X
+    reader ann at hub
+    cut hub paper
+    ask ann /x
+    """)
+
+  expect text == """
+    /x: 1 request, 1 answered; paper heard 1
+      Return paths
+        paper sent "X" at 606ms → a → hub → ann at 708ms
+
+    """
+}
+
 test "with no faults, what can be had arrives, and the rest is refused" (seed: Int) {
   var rng = random.new(seed)
   for _ in 0..5 {
