@@ -142,6 +142,25 @@ test "--trace shows a combined request taking over from a lost one" with scenari
   })
 }
 
+const readme: [u8] = embed "../README.md"
+const examples = embed "../examples/"
+
+// Text as README.md shows it, in a block of its own.
+fn as_block(text: Str) -> Text {
+  lines = text.trim_end().lines().map(line => if line.is_empty() { "" } else { "    {line}" })
+  "\n\n{lines.join("\n")}\n\n"
+}
+
+test "README.md's examples run as shown" with scenarios {
+  (name, is_listed) = each(("first.txt", true), ("retry.txt", true), ("cache.txt", false))
+  input = try examples.first_where(example => example.0 == name)?.1.utf8()
+  with_tool(() => {
+    output = run_command("", input).stdout
+    expect readme.contains(as_block("$ tmp/main examples/{name}\n{output}"))
+    expect readme.contains(as_block(input)) == is_listed
+  })
+}
+
 const loop_example: [u8] = embed "../examples/loop.txt"
 const crowd_example: [u8] = embed "../examples/crowd.txt"
 
