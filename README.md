@@ -182,12 +182,12 @@ NOTES.md has the finer rules, such as how ties are broken.
 - Prefixes match whole parts of a name. A request skips a longer match only if it came from there or
   has tried it, if that neighbor or its publisher has refused, or if that neighbor has lately left
   requests unanswered for a whole `patience`.
-- A request is never sent back where it came from, or twice to one neighbor.
-- An unexpired request whose tag has been seen is refused as a loop. That refusal ends no other
-  wait, unless it also brings news that a publisher lacks the item, and that was the wait's last
-  way.
+- A waiting request is never sent back where it came from, or twice to one neighbor.
+- A router remembers each tag until its request expires, unless it crashes, and refuses that tag as
+  a loop if it comes again. That refusal ends no other wait, unless it also brings news that a
+  publisher lacks the item, and that was the wait's last way.
 - Any other request is refused only when every way onward has refused, or leads to a publisher that
-  has.
+  has. When a refusal or news of one closes its last way, it's refused at once.
 - A cache never holds more copies than its number, and a copy is just what arrived for that name.
 
 It also proves that a name's longest `fresh` prefix decides its time, that a reply ends a reader's
