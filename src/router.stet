@@ -101,9 +101,8 @@ pub fn Router.handle(edit self, now: Duration, name: Name, input: Input) -> Resp
 
   (cached, notes) = consult(edit @cache, @by_name[name], now, name, input)
 
-  // These show the prover that this is the same call as the one in the claim above.
+  // This shows the prover that the next line is the same call as the claim above makes.
   prove identical(@by_name[name], (old self).record(name))
-  prove identical(cached, (old self).copy_for(now, name, input))
   actions = @by_name[name].handle(now, input, cached)
   if @by_name[name].is_spent() { @by_name.swap_remove(name) }
   Response { notes, actions }
